@@ -1,0 +1,76 @@
+import ./fixtures { audit, day, delivery, farm, inspection, lenient_scheme, season_of }
+import ./scheme { Kind, Quota }
+import ./season { Delivery, Member }
+
+fn complaint(season: Season, scheme: Scheme = lenient_scheme()) -> Text {
+  check(scheme, season) catch problem { return problem.text() }
+  "none"
+}
+
+test "records on the season's first and last days are accepted, and so is an outsider's leaf" {
+  season = Season {
+    ..season_of(1),
+    inspections: [inspection("a", 1, "ann", ["records"])],
+    audits: [audit("a", 365, ["pesticide"])],
+    deliveries: [delivery("outsider", 5)],
+  }
+
+  expect complaint(season) == "none"
+}
+
+test "a group needs a member" {
+  expect complaint(season_of(0)) == "members: the group has no members"
+}
+
+test "an id can't be listed twice" {
+  one = season_of(1)
+  expect complaint(Season { ..one, members: one.members + one.members })
+    == `members[1]: "A" is listed twice`
+  expect complaint(Season {
+    ..one,
+    members: one.members + [Member { id: "B", farms: [farm("a")] }],
+  }) == `members[1].farms[0]: "a" is listed twice`
+
+  expect complaint(Season { ..one, inspectors: ["ann", "ann"] })
+    == `inspectors[1]: "ann" is listed twice`
+
+  scheme = lenient_scheme()
+  kind = Kind { id: "new", sample: Quota { at_least: 1 } }
+  expect complaint(one, Scheme { ..scheme, criteria: scheme.criteria + scheme.criteria })
+    == `criteria[4]: "records" is listed twice`
+  expect complaint(one, Scheme { ..scheme, kinds: [kind, kind] })
+    == `kinds[1]: "new" is listed twice`
+}
+
+test "a misspelled id is refused" {
+  one = season_of(1)
+  expect complaint(Season { ..one, inspections: [inspection("A", 1, "ann")] })
+    == `inspections[0].farm: "A" isn't listed`
+  expect complaint(Season { ..one, inspections: [inspection("a", 1, "Ann")] })
+    == `inspections[0].inspector: "Ann" isn't listed`
+  expect complaint(Season { ..one, inspections: [inspection("a", 1, "ann", ["record"])] })
+    == `inspections[0].lapses: "record" isn't listed`
+  expect complaint(Season { ..one, audits: [audit("b", 1)] }) == `audits[0].farm: "b" isn't listed`
+  expect complaint(Season { ..one, audits: [audit("a", 1, ["records", "glove"])] })
+    == `audits[0].lapses: "glove" isn't listed`
+  expect complaint(Season { ..one, members: [Member { id: "A", farms: [farm("a", 1, ["nwe"])] }] })
+    == `members[0].farms[0].kinds: "nwe" isn't listed`
+}
+
+test "a record from another season is refused" {
+  one = season_of(1)
+  on = each(0, 366, 900_000)
+  outside = "[0].date: {day(on)} is outside the season"
+  expect complaint(Season { ..one, inspections: [inspection("a", on, "ann")] })
+    == "inspections{outside}"
+  expect complaint(Season { ..one, audits: [audit("a", on)] }) == "audits{outside}"
+  expect complaint(Season { ..one, deliveries: [Delivery { farm: "a", date: day(on), kg: 1 }] })
+    == "deliveries{outside}"
+}
+
+test "weights that would overflow are refused" {
+  huge = delivery("a", 50_000_000_000_000_000)
+  expect complaint(Season { ..season_of(1), deliveries: [huge] }) == "none"
+  expect complaint(Season { ..season_of(1), deliveries: [huge, huge] })
+    == "deliveries[1].kg: the kilograms are too many to add up"
+}
