@@ -57,3 +57,8 @@ pub data Limits {
   uninspected_percent: Percent,     // of all members, those with a farm that no inspector visited
   overdelivering_percent: Percent,  // of all members, those with a farm above its ceiling
 }
+
+// The id has to be one of the scheme's, as `consistency.check` makes sure of a season's lapses.
+pub fn Scheme.criterion(self, id: Str) -> read Criterion {
+  @criteria.first_where(criterion => criterion.id == id) else panic("a lapse names a criterion")
+}
