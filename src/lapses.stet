@@ -1,0 +1,58 @@
+// Works out which of a farm's lapses are still open at the end of the season.
+import json { Json }
+import time { Date }
+import ./dossiers { FarmDossier }
+import ./scheme { Consequence, Criterion, Id, Scheme }
+
+pub type Visitor = auditor | inspector
+pub data Lapse { criterion: Id, consequence: Consequence, found_by: Visitor }
+
+pub Lapse is Json
+
+// A lapse is closed by a later visit that doesn't find it. That has to be the auditor's if the
+// auditor found it, and is never an unreliable inspector's. One that fails the group stays open.
+//
+// Each criterion is listed once, in the scheme's order, and as the auditor's if both found it.
+pub fn still_open(scheme: Scheme, farm: FarmDossier, unreliable: Set<Text>) -> List<Lapse> {
+  // Whatever the inspectors say, what the auditor found at the last visit is open.
+  claim every audit in farm.audits {
+    every criterion in scheme.criteria {
+      if audit.lapses.has(criterion.id) and farm.audits.all(other => other.date <= audit.date) {
+        result.has(Lapse {
+          criterion: criterion.id,
+          consequence: criterion.consequence,
+          found_by: :auditor,
+        })
+      }
+    }
+  }
+
+  audit_dates = farm.audits.map(audit => audit.date)
+  trusted_dates = farm.inspections
+    .filter(inspection => not unreliable.has(inspection.inspector))
+    .map(inspection => inspection.date)
+  last_audit = audit_dates.max()
+  last_trusted_visit = (audit_dates + trusted_dates).max()
+
+  scheme.criteria.filter_map(criterion => {
+    found_by: Visitor = if farm.audits.any(
+      audit => leaves_open(criterion, audit.lapses, audit.date, last_audit)
+    ) {
+      :auditor
+    } else if farm.inspections.any(
+      visit => leaves_open(criterion, visit.lapses, visit.date, last_trusted_visit)
+    ) {
+      :inspector
+    } else {
+      return none
+    }
+
+    Lapse { criterion: criterion.id, consequence: criterion.consequence, found_by }
+  })
+}
+
+// Whether a visit found this lapse, and the last visit that could close it didn't come later.
+fn leaves_open(criterion: Criterion, found: [Id], date: Date, last_visit: Date?) -> Bool {
+  is_replaced = last_visit is some(last) and last > date
+  found.has(criterion.id) and (criterion.consequence is :fails_group or not is_replaced)
+}
