@@ -1,0 +1,67 @@
+// Decides each member's standing, from what was found on the member's own farms.
+import json { Json }
+import ./dossiers { Dossier, FarmDossier }
+import ./harvest { Yield }
+import ./lapses { Lapse }
+import ./scheme { Id, Scheme }
+import ./season { Farm, Kg }
+
+pub table Standing | may_sell_certified: Bool {
+  good             | true
+  warned           | true
+  unverified       | false
+  suspended        | false
+}
+
+pub data Findings { id: Id, name: Text, standing: Standing, farms: List<FarmFindings> }
+
+pub data FarmFindings {
+  farm: Farm,
+  is_inspected: Bool,
+  is_audited: Bool,
+  is_verified: Bool,  // The auditor or a reliable inspector has seen it.
+  open_lapses: List<Lapse>,
+  yield: Yield,
+  delivered: Kg,
+  plausible: Kg,  // As much of `delivered` as it could have grown.
+}
+
+pub FarmFindings is Json
+
+pub fn examine(scheme: Scheme, member: Dossier, unreliable: Set<Text>) -> Findings {
+  farms = member.farms.map(farm => examine_farm(scheme, farm, unreliable))
+  Findings { id: member.id, name: member.name, standing: decide(farms), farms }
+}
+
+fn examine_farm(scheme: Scheme, dossier: FarmDossier, unreliable: Set<Text>) -> FarmFindings {
+  hectares = dossier.farm.hectares
+  is_audited = not dossier.audits.is_empty()
+  FarmFindings {
+    farm: dossier.farm,
+    is_inspected: not dossier.inspections.is_empty(),
+    is_audited,
+    is_verified: is_audited
+      or dossier.inspections.any(visit => not unreliable.has(visit.inspector)),
+    open_lapses: lapses.still_open(scheme, dossier, unreliable),
+    yield: harvest.judge(scheme.harvest, hectares, dossier.delivered),
+    delivered: dossier.delivered,
+    plausible: harvest.plausible_part(scheme.harvest, hectares, dossier.delivered),
+  }
+}
+
+// The worst farm decides, since a member can pass one farm's leaf off as another's.
+fn decide(farms: [FarmFindings]) -> Standing {
+  claim result.may_sell_certified == every farm in farms {
+    farm.is_verified and every lapse in farm.open_lapses { lapse.consequence is :warns }
+  }
+
+  if farms.any(farm => farm.open_lapses.any(lapse => lapse.consequence is not :warns)) {
+    :suspended
+  } else if farms.any(farm => not farm.is_verified) {
+    :unverified
+  } else if farms.any(farm => not farm.open_lapses.is_empty() or farm.yield is not :plausible) {
+    :warned
+  } else {
+    :good
+  }
+}
