@@ -1,0 +1,71 @@
+// Decides whether the group keeps its certificate.
+import json { Json }
+import ./inspectors { Review }
+import ./scheme { Limits, Percent }
+import ./standing { Findings }
+
+// `undecided` means that nothing fails the group so far, but the auditor's sample is short.
+pub type Verdict = keeps | undecided | loses
+
+// A reason to lose the certificate. Each but the first is one of the scheme's limits.
+pub type Ground = fatal_lapse | unreliable_inspectors | missed | uninspected | overdelivering
+
+pub data Decision { verdict: Verdict, grounds: List<Ground>, tally: Tally }
+
+pub Decision is Json
+
+// What the scheme's limits are compared with. All but `unreliable_inspectors` count members.
+pub data Tally {
+  members: Size,
+  audited: Size,
+  fatal_lapse: Size,  // Those with a lapse whose consequence is `fails_group`.
+  missed: Size,
+  uninspected: Size,
+  overdelivering: Size,
+  unreliable_inspectors: Size,
+}
+
+pub fn count(members: [Findings], reviews: [Review]) -> Tally {
+  missed = Set.of(reviews.flat_map(review => review.misses.map(miss => miss.member)))
+  Tally {
+    members: members.size,
+    audited: members.count(member => member.farms.any(farm => farm.is_audited)),
+    fatal_lapse: members.count(member => has_fatal_lapse(member)),
+    missed: members.count(member => missed.has(member.id)),
+    uninspected: members.count(member => member.farms.any(farm => not farm.is_inspected)),
+    overdelivering: members.count(member => member.farms.any(farm => farm.yield is :too_high)),
+    unreliable_inspectors: reviews.count(review => review.is_unreliable),
+  }
+}
+
+fn has_fatal_lapse(member: Findings) -> Bool {
+  member.farms.any(farm => farm.open_lapses.any(lapse => lapse.consequence is :fails_group))
+}
+
+// Percentages are in hundredths, so 10,000 is everyone.
+pub spec fn breaks_a_rule(limits: Limits, tally: Tally, is_sample_complete: Bool) -> Bool {
+  tally.fatal_lapse > 0
+    or tally.unreliable_inspectors > limits.unreliable_inspectors
+    or (is_sample_complete and tally.missed * 10_000 > tally.audited * limits.missed_percent.units)
+    or tally.uninspected * 10_000 > tally.members * limits.uninspected_percent.units
+    or tally.overdelivering * 10_000 > tally.members * limits.overdelivering_percent.units
+}
+
+pub fn decide(limits: Limits, tally: Tally, is_sample_complete: Bool) -> Decision {
+  claim (result.verdict is :loses) == breaks_a_rule(limits, tally, is_sample_complete)
+  claim (result.verdict is :keeps) == (is_sample_complete and result.verdict is not :loses)
+
+  grounds = Ground.all.filter(ground => match ground {
+    :fatal_lapse => tally.fatal_lapse > 0
+    :unreliable_inspectors => tally.unreliable_inspectors > limits.unreliable_inspectors
+    // In a sample that has only begun, the first miss would be 100%.
+    :missed => is_sample_complete and is_over(tally.missed, tally.audited, limits.missed_percent)
+    :uninspected => is_over(tally.uninspected, tally.members, limits.uninspected_percent)
+    :overdelivering => is_over(tally.overdelivering, tally.members, limits.overdelivering_percent)
+  })
+
+  if not grounds.is_empty() { return Decision { verdict: :loses, grounds, tally } }
+  Decision { verdict: if is_sample_complete { :keeps } else { :undecided }, grounds, tally }
+}
+
+fn is_over(part: Size, whole: Size, limit: Percent) -> Bool { part * 10_000 > whole * limit.units }
