@@ -17,6 +17,8 @@ pub data Season {
 
 pub Season is Json
 
+pub fn Season.farms(self) -> List<Farm> { @members.flat_map(member => member.farms) }
+
 pub data Member { id: Id, name: Text = "", farms: List<Farm> }
   where not farms.is_empty(), "a member needs a farm"
 

@@ -29,6 +29,8 @@ pub data FarmFindings {
 pub FarmFindings is Json
 
 pub fn examine(scheme: Scheme, member: Dossier, unreliable: Set<Text>) -> Findings {
+  claim result.farms.sum(farm => farm.delivered.units) == dossiers.delivered_by(member)
+
   farms = member.farms.map(farm => examine_farm(scheme, farm, unreliable))
   Findings { id: member.id, name: member.name, standing: decide(farms), farms }
 }

@@ -1,0 +1,72 @@
+// The library's entry point: `assess` takes a scheme and a season, and returns the whole report.
+import json { Json }
+import ./consistency { Problem }
+import ./dossiers { Outsider }
+import ./inspectors { Review }
+import ./leaf { Leaf }
+import ./sample { Sample }
+import ./scheme { Id, Scheme }
+import ./season { Season }
+import ./standing { FarmFindings, Findings, Standing }
+import ./verdict { Decision, Verdict }
+
+// Members and inspectors are in the season's order.
+pub data Report {
+  decision: Decision,
+  sample: Sample,
+  inspectors: List<Review>,
+  leaf: Leaf,
+  outsiders: List<Outsider>,
+  members: List<MemberReport>,
+}
+
+pub Report is Json
+
+pub data MemberReport {
+  id: Id,
+  name: Text,
+  standing: Standing,
+  leaf: Leaf,
+  farms: List<FarmFindings>,
+}
+
+pub fn assess(scheme: Scheme, season: Season) -> Report fails Problem {
+  // Certified and uncertified leaf add up exactly to the kilograms delivered.
+  claim if succeeds {
+    leaf.adds_up(result.leaf)
+      and result.leaf.delivered.units == season.deliveries.sum(delivery => delivery.kg.units)
+      and every member in result.members { leaf.adds_up(member.leaf) }
+  }
+
+  consistency.check(scheme, season)
+  files = dossiers.compile(season)
+  reviews = inspectors.review_all(scheme, season.inspectors, files.members)
+  unreliable =
+    Set<Text>.of(reviews.filter(review => review.is_unreliable).map(review => review.inspector))
+  findings = files.members.map(member => standing.examine(scheme, member, unreliable))
+
+  coverage = sample.measure(scheme, season.farms(), season.audits)
+  decision = verdict.decide(scheme.limits, verdict.count(findings, reviews), coverage.is_complete())
+  members = findings.map(member => report_member(member, decision.verdict))
+  Report {
+    decision,
+    sample: coverage,
+    inspectors: reviews,
+    leaf: leaf.of_group(members.map(member => member.leaf), files.outsiders),
+    outsiders: files.outsiders,
+    members,
+  }
+}
+
+fn report_member(member: Findings, group_verdict: Verdict) -> MemberReport {
+  claim leaf.adds_up(result.leaf)
+  claim result.leaf.delivered.units == member.farms.sum(farm => farm.delivered.units)
+
+  MemberReport {
+    id: member.id,
+    name: member.name,
+    standing: member.standing,
+    leaf: leaf.of_member(member, group_verdict),
+    farms: member.farms,
+  }
+}
