@@ -4,6 +4,7 @@ import ./consistency { Problem }
 import ./dossiers { Outsider }
 import ./inspectors { Review }
 import ./leaf { Leaf }
+import ./revisits { Revisit }
 import ./sample { Sample }
 import ./scheme { Id, Scheme }
 import ./season { Season }
@@ -18,6 +19,7 @@ pub data Report {
   leaf: Leaf,
   outsiders: List<Outsider>,
   members: List<MemberReport>,
+  revisits: List<Revisit>,
 }
 
 pub Report is Json
@@ -55,6 +57,7 @@ pub fn assess(scheme: Scheme, season: Season) -> Report fails Problem {
     leaf: leaf.of_group(members.map(member => member.leaf), files.outsiders),
     outsiders: files.outsiders,
     members,
+    revisits: revisits.plan(scheme, findings, coverage),
   }
 }
 

@@ -1,0 +1,53 @@
+import ./certification
+import ./fixtures { audit, delivery, inspection, lenient_scheme, season_of }
+import ./scheme { Kind, Quota }
+import ./season { Season }
+
+fn planned(scheme: Scheme, season: Season) -> List<Text> {
+  certification.assess(scheme, season).revisits.map(revisit => {
+    "{revisit.by.name} {revisit.farm}: {revisit.reasons.map(reason => reason.name).join(" ")}"
+  })
+}
+
+fn passed_by_ann(member_count: Int) -> Season {
+  season = season_of(member_count)
+  Season { ..season, inspections: season.farms().map(farm => inspection(farm.id, 1, "ann")) }
+}
+
+test "a group in good order has nothing to revisit" {
+  expect planned(lenient_scheme(), passed_by_ann(3)).is_empty()
+}
+
+test "each doubt sends the right visitor" {
+  var scheme = lenient_scheme(), season = passed_by_ann(3)
+  scheme.harvest.min_kg_per_hectare = 10
+  season.members = season_of(5).members
+  season.inspections.push(inspection("d", 1, "ben", ["records"]))
+  season.audits = [audit("a", 9, ["records"]), audit("b", 9, ["pesticide"])]
+  season.deliveries = ["b", "c", "d"].map(id => delivery(id, 10)) + [delivery("a", 1001)]
+  expect planned(scheme, season) == [
+    "auditor a: auditor_lapse",
+    "auditor b: auditor_lapse",
+    "inspector a: harvest_too_high",
+    "inspector c: unreliable_inspector",
+    "inspector d: inspector_lapse",
+    "inspector e: never_inspected harvest_too_low",
+  ]
+}
+
+test "a short sample is filled by a farm of both missing kinds, and then by one in doubt" {
+  one = Quota { at_least: 1 }
+  var scheme = lenient_scheme(), season = passed_by_ann(6)
+  scheme.sample = Quota { at_least: 3 }
+  scheme.kinds = [
+    Kind { id: "new", sample: one },
+    Kind { id: "large", from_hectares: 2, sample: one },
+  ]
+  season.members[1].farms[0].kinds = ["new"]
+  season.members[2].farms[0].hectares = 2
+  season.members[3].farms[0] = Farm { id: "d", hectares: 2, kinds: ["new"] }
+  season.deliveries = [delivery("f", 1001)]
+  season.audits = [audit("a", 8), audit("a", 9)]
+  expect planned(scheme, season)
+    == ["auditor d: sample", "auditor f: sample", "inspector f: harvest_too_high"]
+}
