@@ -1,4 +1,4 @@
-// certify SCHEME SEASON
+// certify [--json] SCHEME SEASON
 //
 // Reads the two files, has the library assess them, and prints its report.
 import cli
@@ -6,6 +6,7 @@ import io
 import json { Json }
 import system
 import ./certification
+import ./printout
 import ./scheme { Scheme }
 import ./season { Season }
 
@@ -13,9 +14,10 @@ import ./season { Season }
 data Options {
   scheme: cli.File,  // the scheme's rules, in JSON
   season: cli.File,  // the group's records, in JSON
+  is_json: Bool,     // print the report as JSON
 }
 
-Options is cli.Cli { scheme as "SCHEME", season as "SEASON" }
+Options is cli.Cli { scheme as "SCHEME", season as "SEASON", is_json as "--json" }
 
 // Each one holds the message for the user.
 type Failure = refused(Text) | read_failed(Text) | write_failed(Text)
@@ -30,7 +32,12 @@ fn run(options: Options) {
   rules = load<Scheme>(options.scheme, "scheme")
   records = load<Season>(options.season, "season")
   report = certification.assess(rules, records) catch e { fail Failure.refused("{e}") }
-  output = json.pretty(json.encode(report)) + "\n"
+  output = if options.is_json {
+    json.pretty(json.encode(report)) + "\n"
+  } else {
+    printout.text(report)
+  }
+
   io.with_stdout(add => add(output)) catch e {
     fail Failure.write_failed("the report is incomplete: {e.text()}")
   }

@@ -3,6 +3,7 @@ import server/scenarios { CommandResult, run_command, start_command, write_file 
 
 const example_scheme: Str = embed "../example/scheme.json"
 const example_season: Str = embed "../example/season.json"
+const example_report: Str = embed "../example/report.txt"
 
 fn with_example(scene: fn()) {
   files = [("scheme", example_scheme), ("season", example_season)]
@@ -13,9 +14,15 @@ fn refusal(message: Str) -> CommandResult {
   CommandResult { exit_code: 1, stderr: "certify: {message}\n" }
 }
 
+test "the example's report is printed for people" with scenarios {
+  with_example(() => {
+    expect run_command("scheme season") == CommandResult { stdout: example_report }
+  })
+}
+
 test "the example's report is printed as JSON" with scenarios {
   with_example(() => {
-    run = run_command("scheme season")
+    run = run_command("--json scheme season")
     expect run.exit_code == 0 and run.stderr == ""
     report = json.parse(run.stdout)
     expect report.at("decision").at("verdict").text() == "keeps"

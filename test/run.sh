@@ -4,7 +4,7 @@ set -eu
 example=$(dirname "$0")/../example
 
 "$PROGRAM" "$example/scheme.json" "$example/season.json" > out
-grep -q '"verdict": "keeps"' out
+diff "$example/report.txt" out
 
 # The files in the wrong order are refused, and no report is printed.
 code=0
