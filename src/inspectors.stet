@@ -32,7 +32,7 @@ pub fn review_all(scheme: Scheme, inspectors: [Id], members: [Dossier]) -> List<
   var comparisons = List<Comparison>()
   for member in members {
     for farm in member.farms {
-      for inspection in farm.inspections {
+      for inspection in distinct_visits(farm.inspections) {
         if compare(scheme, member.id, farm, inspection) is some(comparison) {
           comparisons.push(comparison)
         }
@@ -41,6 +41,13 @@ pub fn review_all(scheme: Scheme, inspectors: [Id], members: [Dossier]) -> List<
   }
 
   inspectors.map(inspector => review(scheme.inspectors, inspector, comparisons))
+}
+
+// In order of date, and with one for each inspector on each day.
+fn distinct_visits(inspections: [Inspection]) -> List<Inspection> {
+  var visits = inspections.sorted_by(visit => (visit.date, visit.inspector[..]))
+  visits.dedup_by(visit => (visit.date, visit.inspector))
+  visits
 }
 
 fn review(rules: InspectorRules, inspector: Id, comparisons: [Comparison]) -> Review {

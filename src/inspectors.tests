@@ -84,3 +84,9 @@ test "the scheme can limit how old an inspection is compared" {
   ann = reviews([inspection("a", 1, "ann")], [audit("a", audit_day, ["records"])], scheme)[0]
   expect ann.members_missed == missed
 }
+
+test "misses are listed by date, and once even if an inspection was recorded twice" {
+  later = inspection("a", 2, "ann")
+  ann = reviews([later, inspection("a", 1, "ann"), later], [audit("a", 2, ["records"])])[0]
+  expect ann.misses.map(miss => miss.inspected) == [day(1), day(2)]
+}
