@@ -32,12 +32,47 @@ pub data MemberReport {
   farms: List<FarmFindings>,
 }
 
+spec fn is_earned(member: MemberReport, scheme: Scheme, group_verdict: Verdict) -> Bool {
+  member.leaf.certified == 0
+    or (group_verdict is :keeps
+      and standing.are_in_order(member.farms)
+      and member.leaf.certified.units == member.farms.sum(farm => farm.plausible.units)
+      and standing.are_capped(scheme, member.farms))
+}
+
 pub fn assess(scheme: Scheme, season: Season) -> Report fails Problem {
   // Certified and uncertified leaf add up exactly to the kilograms delivered.
   claim if succeeds {
     leaf.adds_up(result.leaf)
       and result.leaf.delivered.units == season.deliveries.sum(delivery => delivery.kg.units)
       and every member in result.members { leaf.adds_up(member.leaf) }
+  }
+
+  // The sample counts farms and not visits, and the group never passes on one that's short.
+  claim if succeeds {
+    result.sample.overall.audited == sample.audited_count(season.farms(), season.audits)
+      and result.sample.is_complete() == sample.satisfies(scheme, season.farms(), season.audits)
+      and (result.decision.verdict is :keeps)
+        == (result.sample.is_complete() and result.decision.verdict is not :loses)
+  }
+
+  // The group loses its certificate exactly when one of the supplied rules says so.
+  claim if succeeds {
+    (result.decision.verdict is :loses)
+      == verdict.breaks_a_rule(scheme.limits, result.decision.tally, result.sample.is_complete())
+  }
+
+  // All the certified leaf is some member's, and that member had earned it.
+  claim if succeeds {
+    result.leaf.certified.units == result.members.sum(member => member.leaf.certified.units)
+      and every member in result.members { is_earned(member, scheme, result.decision.verdict) }
+  }
+
+  // One member is never enough to make an inspector unreliable.
+  claim if succeeds {
+    every review in result.inspectors {
+      if review.is_unreliable { inspectors.has_repeats(review) }
+    }
   }
 
   consistency.check(scheme, season)

@@ -27,8 +27,18 @@ pub data Comparison {
   missed: List<Id>,
 }
 
+pub spec fn has_repeats(review: Review) -> Bool {
+  any first in review.misses {
+    any second in review.misses { first.member != second.member }
+  }
+}
+
 // Returns a review of each inspector, in order.
 pub fn review_all(scheme: Scheme, inspectors: [Id], members: [Dossier]) -> List<Review> {
+  claim every review in result {
+    if review.is_unreliable { has_repeats(review) }
+  }
+
   var comparisons = List<Comparison>()
   for member in members {
     for farm in member.farms {
@@ -51,11 +61,7 @@ fn distinct_visits(inspections: [Inspection]) -> List<Inspection> {
 }
 
 fn review(rules: InspectorRules, inspector: Id, comparisons: [Comparison]) -> Review {
-  claim if result.is_unreliable {
-    any first in result.misses {
-      any second in result.misses { first.member != second.member }
-    }
-  }
+  claim if result.is_unreliable { has_repeats(result) }
 
   own = comparisons.filter(comparison => comparison.inspector == inspector)
   misses = own.filter(comparison => not comparison.missed.is_empty())

@@ -28,8 +28,25 @@ pub data FarmFindings {
 
 pub FarmFindings is Json
 
+// Each farm is verified, and has no open lapse that's worse than a warning.
+pub spec fn are_in_order(farms: [FarmFindings]) -> Bool {
+  every farm in farms {
+    farm.is_verified and every lapse in farm.open_lapses { lapse.consequence is :warns }
+  }
+}
+
+// No farm is credited with more than it delivered or could have grown.
+pub spec fn are_capped(scheme: Scheme, farms: [FarmFindings]) -> Bool {
+  every farm in farms {
+    farm.plausible <= farm.delivered
+      and harvest.could_grow(scheme.harvest, farm.farm.hectares, farm.plausible.units)
+  }
+}
+
 pub fn examine(scheme: Scheme, member: Dossier, unreliable: Set<Text>) -> Findings {
   claim result.farms.sum(farm => farm.delivered.units) == dossiers.delivered_by(member)
+  claim result.standing.may_sell_certified == are_in_order(result.farms)
+  claim are_capped(scheme, result.farms)
 
   farms = member.farms.map(farm => examine_farm(scheme, farm, unreliable))
   Findings { id: member.id, name: member.name, standing: decide(farms), farms }
@@ -53,9 +70,7 @@ fn examine_farm(scheme: Scheme, dossier: FarmDossier, unreliable: Set<Text>) -> 
 
 // The worst farm decides, since a member can pass one farm's leaf off as another's.
 fn decide(farms: [FarmFindings]) -> Standing {
-  claim result.may_sell_certified == every farm in farms {
-    farm.is_verified and every lapse in farm.open_lapses { lapse.consequence is :warns }
-  }
+  claim result.may_sell_certified == are_in_order(farms)
 
   if farms.any(farm => farm.open_lapses.any(lapse => lapse.consequence is not :warns)) {
     :suspended
