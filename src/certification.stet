@@ -3,6 +3,7 @@ import json { Json }
 import ./consistency { Problem }
 import ./dossiers { Outsider }
 import ./inspectors { Review }
+import ./lapses
 import ./leaf { Leaf }
 import ./revisits { Revisit }
 import ./sample { Sample }
@@ -62,6 +63,11 @@ pub fn assess(scheme: Scheme, season: Season) -> Report fails Problem {
       == verdict.breaks_a_rule(scheme.limits, result.decision.tally, result.sample.is_complete())
   }
 
+  // A lapse is only fatal if a visit found it, and its criterion says that it fails the group.
+  claim if succeeds and result.decision.tally.fatal_lapse > 0 {
+    lapses.any_fatal(scheme, season.audits, season.inspections)
+  }
+
   // All the certified leaf is some member's, and that member had earned it.
   claim if succeeds {
     result.leaf.certified.units == result.members.sum(member => member.leaf.certified.units)
@@ -81,6 +87,19 @@ pub fn assess(scheme: Scheme, season: Season) -> Report fails Problem {
   unreliable =
     Set<Text>.of(reviews.filter(review => review.is_unreliable).map(review => review.inspector))
   findings = files.members.map(member => standing.examine(scheme, member, unreliable))
+  prove every member in files.members {
+    every farm in member.farms {
+      if lapses.any_fatal(scheme, farm.audits, farm.inspections) {
+        lapses.any_fatal(scheme, season.audits, season.inspections)
+      }
+    }
+  }
+
+  prove every member in findings {
+    if standing.has_fatal_lapse(member) {
+      lapses.any_fatal(scheme, season.audits, season.inspections)
+    }
+  }
 
   coverage = sample.measure(scheme, season.farms(), season.audits)
   decision = verdict.decide(scheme.limits, verdict.count(findings, reviews), coverage.is_complete())

@@ -2,7 +2,7 @@
 // otherwise hide a lapse or shrink the sample, with nothing to show for it.
 import time { Date }
 import ./scheme { Id, Scheme }
-import ./season { Kg, Season }
+import ./season { Farm, Kg, Season }
 
 // `at` says which record is wrong, as in "audits[3]".
 pub data Problem { at: Text, reason: Reason }
@@ -26,8 +26,17 @@ Problem is Shown {
   }
 }
 
+// A farm that was registered twice would count twice toward the sample.
+pub spec fn has_distinct_ids(farms: [Farm]) -> Bool {
+  every j in 0..farms.size {
+    every i in 0..j { farms[i].id != farms[j].id }
+  }
+}
+
 // Fails with the first problem that it finds.
 pub fn check(scheme: Scheme, season: Season) fails Problem {
+  claim if succeeds { has_distinct_ids(season.farms()) }
+
   criteria = distinct(scheme.criteria.map(criterion => criterion.id), "criteria")
   kinds = distinct(scheme.kinds.map(kind => kind.id), "kinds")
   inspectors = distinct(season.inspectors, "inspectors")
@@ -51,12 +60,21 @@ pub fn check(scheme: Scheme, season: Season) fails Problem {
 
 // Returns the farms' ids.
 fn check_register(season: Season, kinds: Set<Text>) -> Set<Text> {
+  claim if succeeds { has_distinct_ids(season.farms()) }
+
   if season.members.is_empty() { fail Problem { at: "members", reason: :no_members } }
   _ = distinct(season.members.map(member => member.id), "members")
 
   var farms = Set<Text>()
   for i, member in season.members {
+    spec earlier = season.members[..i].flat_map(other => other.farms)
+
+    invariant has_distinct_ids(earlier) and earlier.all(farm => farms.has(farm.id))
+
     for j, farm in member.farms {
+      invariant has_distinct_ids(earlier + member.farms[..j])
+      invariant (earlier + member.farms[..j]).all(done => farms.has(done.id))
+
       at = "members[{i}].farms[{j}]"
       if not farms.add(farm.id) { fail Problem { at, reason: :repeated_id(farm.id) } }
       for kind in farm.kinds { check_listed(kinds, kind, "{at}.kinds") }

@@ -20,12 +20,21 @@ pub Outsider is Json
 
 pub spec fn delivered_by(member: Dossier) -> Int { member.farms.sum(farm => farm.delivered.units) }
 
+// The dossier has all of the farm's visits, and no others.
+pub spec fn is_filed(dossier: FarmDossier, season: Season) -> Bool {
+  dossier.audits == season.audits.filter(audit => audit.farm == dossier.farm.id)
+    and dossier.inspections == season.inspections.filter(visit => visit.farm == dossier.farm.id)
+}
+
 // The season should have passed `consistency.check`.
 pub fn compile(season: Season) -> Dossiers {
   // Every delivery is put down to a member or to an outsider, once.
   claim result.members.sum(member => delivered_by(member))
       + result.outsiders.sum(outsider => outsider.delivered.units)
     == season.deliveries.sum(delivery => delivery.kg.units)
+  claim every member in result.members {
+    every farm in member.farms { is_filed(farm, season) }
+  }
 
   inspections = season.inspections.group_by(inspection => inspection.farm)
   audits = season.audits.group_by(audit => audit.farm)
@@ -48,6 +57,10 @@ fn compile_member(
 ) -> Dossier {
   claim delivered_by(result) + unclaimed.values().sum(kg => kg.units)
     == (old unclaimed).values().sum(kg => kg.units)
+  claim every dossier in result.farms {
+    dossier.audits == (audits.get(dossier.farm.id) else [])
+      and dossier.inspections == (inspections.get(dossier.farm.id) else [])
+  }
 
   var farms = List<FarmDossier>()
   for farm in member.farms {

@@ -3,11 +3,21 @@ import json { Json }
 import time { Date }
 import ./dossiers { FarmDossier }
 import ./scheme { Consequence, Criterion, Id, Scheme }
+import ./season { Audit, Inspection }
 
 pub type Visitor = auditor | inspector
 pub data Lapse { criterion: Id, consequence: Consequence, found_by: Visitor }
 
 pub Lapse is Json
+
+// Whether one of these visits found a lapse that the scheme says fails the group.
+pub spec fn any_fatal(scheme: Scheme, audits: [Audit], inspections: [Inspection]) -> Bool {
+  any criterion in scheme.criteria {
+    criterion.consequence is :fails_group
+      and (audits.any(audit => audit.lapses.has(criterion.id))
+        or inspections.any(inspection => inspection.lapses.has(criterion.id)))
+  }
+}
 
 // A lapse is closed by a later visit that doesn't find it. That has to be the auditor's if the
 // auditor found it, and is never an unreliable inspector's. One that fails the group stays open.
@@ -26,6 +36,9 @@ pub fn still_open(scheme: Scheme, farm: FarmDossier, unreliable: Set<Text>) -> L
       }
     }
   }
+
+  claim result.any(lapse => lapse.consequence is :fails_group)
+    == any_fatal(scheme, farm.audits, farm.inspections)
 
   audit_dates = farm.audits.map(audit => audit.date)
   trusted_dates = farm.inspections

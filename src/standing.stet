@@ -43,10 +43,17 @@ pub spec fn are_capped(scheme: Scheme, farms: [FarmFindings]) -> Bool {
   }
 }
 
+pub fn has_fatal_lapse(member: Findings) -> Bool {
+  member.farms.any(farm => farm.open_lapses.any(lapse => lapse.consequence is :fails_group))
+}
+
 pub fn examine(scheme: Scheme, member: Dossier, unreliable: Set<Text>) -> Findings {
   claim result.farms.sum(farm => farm.delivered.units) == dossiers.delivered_by(member)
   claim result.standing.may_sell_certified == are_in_order(result.farms)
   claim are_capped(scheme, result.farms)
+  claim if has_fatal_lapse(result) {
+    any farm in member.farms { lapses.any_fatal(scheme, farm.audits, farm.inspections) }
+  }
 
   farms = member.farms.map(farm => examine_farm(scheme, farm, unreliable))
   Findings { id: member.id, name: member.name, standing: decide(farms), farms }

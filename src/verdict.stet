@@ -30,16 +30,12 @@ pub fn count(members: [Findings], reviews: [Review]) -> Tally {
   Tally {
     members: members.size,
     audited: members.count(member => member.farms.any(farm => farm.is_audited)),
-    fatal_lapse: members.count(member => has_fatal_lapse(member)),
+    fatal_lapse: members.count(member => standing.has_fatal_lapse(member)),
     missed: members.count(member => missed.has(member.id)),
     uninspected: members.count(member => member.farms.any(farm => not farm.is_inspected)),
     overdelivering: members.count(member => member.farms.any(farm => farm.yield is :too_high)),
     unreliable_inspectors: reviews.count(review => review.is_unreliable),
   }
-}
-
-fn has_fatal_lapse(member: Findings) -> Bool {
-  member.farms.any(farm => farm.open_lapses.any(lapse => lapse.consequence is :fails_group))
 }
 
 // Percentages are in hundredths, so 10,000 is everyone.
