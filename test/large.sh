@@ -1,0 +1,39 @@
+#!/bin/sh
+# Assesses a cooperative far larger than a real one: 10,000 members who each deliver every week.
+set -eu
+example=$(dirname "$0")/../example
+
+# Each of 100 inspectors passes 100 farms. The auditor visits the first 100 farms twice, and finds a
+# lapse at two of them, both inspector I0's. That suspends two members, and leaves none unverified,
+# since the auditor saw all of I0's farms.
+awk 'function comma(i) { return i ? "," : "" }
+BEGIN {
+  n = 10000
+  printf "{\"from\":\"2026-01-01\",\"to\":\"2026-12-31\",\"members\":["
+  for (i = 0; i < n; i++)
+    printf "%s{\"id\":\"M%d\",\"farms\":[{\"id\":\"F%d\",\"hectares\":0.2}]}", comma(i), i, i
+  printf "],\"inspectors\":["
+  for (i = 0; i < 100; i++) printf "%s\"I%d\"", comma(i), i
+  printf "],\"deliveries\":["
+  for (i = 0; i < n * 52; i++)
+    printf "%s{\"farm\":\"F%d\",\"date\":\"2026-06-01\",\"kg\":40.01}", comma(i), i % n
+  printf "],\"inspections\":["
+  for (i = 0; i < n; i++)
+    printf "%s{\"farm\":\"F%d\",\"date\":\"2026-05-01\",\"inspector\":\"I%d\",\"lapses\":[]}",
+      comma(i), i, int(i / 100)
+  printf "],\"audits\":["
+  for (i = 0; i < 200; i++)
+    printf "%s{\"farm\":\"F%d\",\"date\":\"2026-09-0%d\",\"lapses\":[%s]}",
+      comma(i), i % 100, 1 + int(i / 100), (i % 100 < 2 ? "\"river-buffer\"" : "")
+  print "]}"
+}' > season.json
+
+"$PROGRAM" "$example/scheme.json" season.json > report
+tr -s ' ' < report > out
+grep -qx 'The group keeps its certificate.' out
+grep -qx 'All farms 10000 100 100' out
+grep -qx 'I0 100 2 unreliable: repeated misses' out
+grep -qx 'Total 20,805,200.00 20,801,038.96 4,161.04' out
+
+"$PROGRAM" --json "$example/scheme.json" season.json > out
+[ "$(grep -c '"standing": "good"' out)" = 9998 ]
