@@ -22,3 +22,45 @@ SPEC.md is a short brief, so these were decided here. The scheme's owner should 
    unverified, or beyond what a farm could have grown.
 6. An inspector is never called unreliable because of one member.
 7. The cooperative can't clear a lapse that the auditor found.
+
+## Other rules
+Visits:
+- A visit checks every criterion, so one that it doesn't list was met.
+- A lapse is closed by a visit on a later day that doesn't find it. Only the auditor closes the
+  auditor's findings. An inspector's are closed by the auditor, or by any reliable inspector.
+- An unreliable inspector's findings still count against a member, but their passes count for nothing.
+- One side's visits to a farm on the same day are read together. The order of the visits and
+  deliveries never matters.
+
+Misses:
+- An inspection is compared with the first audit on or after its day, unless another inspection came
+  between those days. One on the audit's own day doesn't replace an earlier one.
+- A miss is a lapse in that audit which the inspection didn't list, even one that only warns. It
+  stays on the inspector's record after the lapse is closed.
+- A lapse on a farm that nobody inspected is nobody's miss. The farm counts as uninspected.
+
+The sample and the limits:
+- A quota rounds up, and never asks for more farms than there are. One farm can stand for several kinds.
+- Being exactly on a limit, or on a harvest's minimum or maximum, is allowed.
+- The limit on missed lapses only applies once the sample is complete. The others apply at once.
+- One member can put a small group or sample over a percentage limit. That is the scheme saying so.
+- A farm that only an unreliable inspector visited still counts as inspected for the group's limit.
+
+Leaf:
+- Each farm has its own ceiling, which rounds down to 0.01 kg. A member's farms don't share one.
+- Leaf from a farm that isn't in the register is accepted, listed, and never certified.
+- Two identical deliveries are two deliveries.
+
+Farms to visit again:
+- The auditor is sent to the auditor's open lapses, and to enough new farms to complete the sample.
+  Those that fill several kinds come first, then those in doubt, then the register's order. The list
+  isn't random, and isn't always the shortest.
+- An inspector is sent to an inspector's open lapses, to implausible harvests, and to farms that
+  were never inspected or only seen by an unreliable inspector.
+
+Input that's refused:
+- An unknown JSON field; a blank or repeated id; a visit that names an unlisted farm, inspector or
+  criterion; and a farm that names an unlisted kind. Ids are compared exactly, including case.
+- A record dated outside the season. To add a later revisit, move the season's last day.
+- A group with no members, a member with no farm, an area of zero, and a negative weight.
+- A weight or a percentage with more than two decimal places, or an area with more than four.
