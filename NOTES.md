@@ -28,7 +28,7 @@ Visits:
 - A visit checks every criterion, so one that it doesn't list was met.
 - A lapse is closed by a visit on a later day that doesn't find it. Only the auditor closes the
   auditor's findings. An inspector's are closed by the auditor, or by any reliable inspector.
-- An unreliable inspector's findings still count against a member, but their passes count for nothing.
+- An unreliable inspector's findings still count against a member, but their visits verify no farm.
 - One side's visits to a farm on the same day are read together. The order of the visits and
   deliveries never matters.
 
