@@ -87,6 +87,8 @@ pub fn assess(scheme: Scheme, season: Season) -> Report fails Problem {
   unreliable =
     Set<Text>.of(reviews.filter(review => review.is_unreliable).map(review => review.inspector))
   findings = files.members.map(member => standing.examine(scheme, member, unreliable))
+
+  // A fatal lapse is traced back to a farm's visits, and from those to the season's.
   prove every member in files.members {
     every farm in member.farms {
       if lapses.any_fatal(scheme, farm.audits, farm.inspections) {
