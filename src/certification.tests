@@ -44,6 +44,15 @@ test "an inspector's repeated misses put the inspector's other farms in doubt" {
   expect strict.decision.grounds == [:unreliable_inspectors]
 }
 
+test "two misses cost the group nothing if the scheme asks for three" {
+  audits = [audit("a", 9, ["records"]), audit("b", 9, ["records"])]
+  var scheme = lenient_scheme()
+  scheme.inspectors.unreliable_at_members = 3
+  scheme.limits.unreliable_inspectors = 0
+  report = assess(scheme, Season { ..inspected_season(), audits })
+  expect report.decision.verdict == :keeps and standings(report) == "warned warned good good"
+}
+
 test "no leaf is certified while the sample is short" {
   scheme = Scheme { ..lenient_scheme(), sample: Quota { at_least: 2 } }
   report = assess(scheme, Season { ..inspected_season(), audits: [audit("a", 8), audit("a", 9)] })

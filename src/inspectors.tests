@@ -43,6 +43,20 @@ test "misses with two members make one inspector unreliable, but not two" {
   expect different.map(review => review.is_unreliable) == [false, false]
 }
 
+test "the scheme says how many members it takes" {
+  var scheme = lenient_scheme()
+  (threshold, missed, is_unreliable) =
+    each((2, 3, true), (3, 2, false), (3, 3, true), (4, 3, false))
+  scheme.inspectors.unreliable_at_members = threshold
+  farms: List<Id> = ["a", "b", "c"]
+  ann = reviews(
+    farms.map(id => inspection(id, 1, "ann")),
+    farms[..missed].map(id => audit(id, 9, ["records"])),
+    scheme,
+  )[0]
+  expect ann.members_missed == missed and ann.is_unreliable == is_unreliable
+}
+
 test "one member counts once, however many lapses, visits and farms" {
   lapses: List<Id> = ["records", "pesticide"]
   ann = reviews(
@@ -50,6 +64,7 @@ test "one member counts once, however many lapses, visits and farms" {
     [audit("a", 9, lapses), audit("a", 30, lapses), audit("a2", 9, lapses)],
   )[0]
   expect ann.misses.size == 3 and ann.members_missed == 1 and not ann.is_unreliable
+  expect ann.members_compared == 1
 }
 
 test "only the last inspection before the audit is compared with it" {

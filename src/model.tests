@@ -2,9 +2,10 @@
 // model calls none of the library's code.
 import time { Date }
 import ./certification
-import ./fixtures { audit, delivery, farm, inspection, lenient_scheme, season_of }
+import ./fixtures { audit, day, delivery, farm, inspection, lenient_scheme, season_of }
+import ./inspectors { Comparison, Review }
 import ./scheme { Criterion, Hundredths, Id, Kind, Limits, Percent, Quota, Scheme }
-import ./season { Farm, Inspection, Member, Season }
+import ./season { Farm, Member, Season }
 
 // There are few farms and days, so that visits often meet.
 type Plot = a | a2 | b | c
@@ -12,6 +13,7 @@ type Inspector = ann | ben
 type Day = Int where 1 <= it <= 4
 type Quarters = Int where 0 <= it <= 4
 type Few = Int where 0 <= it <= 2
+type Threshold = Int where 2 <= it <= 3
 type Weight = Hundredths where 0 <= it <= 1200
 
 data Seen { records: Bool, gloves: Bool, pesticide: Bool }
@@ -20,6 +22,7 @@ type Event =
   | inspected(Plot, Day, Inspector, Seen)
   | audited(Plot, Day, Seen)
   | delivered(Plot?, Weight)
+  | overlooked(Plot, Inspector)  // A miss takes two visits, and repeats would be rare without this.
 
 data Rules {
   is_pesticide_fatal: Bool,
@@ -28,6 +31,7 @@ data Rules {
   new_share: Quarters,
   large_at_least: Few,
   compare_within_days: Few?,
+  unreliable_at_members: Threshold,
   unreliable_inspectors: Few,
   missed: Quarters,
   uninspected: Quarters,
@@ -46,6 +50,7 @@ fn scheme_with(rules: Rules) -> Scheme {
   ]
   scheme.harvest.min_kg_per_hectare = 1
   scheme.inspectors.compare_within_days = rules.compare_within_days.map(days => Size(days))
+  scheme.inspectors.unreliable_at_members = rules.unreliable_at_members
   scheme.limits = Limits {
     unreliable_inspectors: rules.unreliable_inspectors,
     missed_percent: percent(4 - rules.missed),
@@ -75,6 +80,10 @@ fn season_with(events: [Event]) -> Season {
         season.inspections.push(inspection(plot.name, on, who.name, lapses_in(seen)))
       :audited(plot, on, seen) => season.audits.push(audit(plot.name, on, lapses_in(seen)))
       :delivered(plot, kg) => season.deliveries.push(delivery(plot?.name else "outsider", kg))
+      :overlooked(plot, who) => {
+        season.inspections.push(inspection(plot.name, 2, who.name))
+        season.audits.push(audit(plot.name, 2, ["records"]))
+      }
     }
   }
 
@@ -104,31 +113,72 @@ fn Model.is_sample_complete(self) -> Bool {
     and @meets(@scheme.kinds[1].sample, farms.filter(farm => farm.id == "a" or farm.id == "b"))
 }
 
-fn Model.is_miss(self, visit: Inspection) -> Bool {
-  audits = @season.audits.filter(other => other.farm == visit.farm and other.date >= visit.date)
-  inspections = @season.inspections.filter(other => other.farm == visit.farm)
-  audits.any(check => {
-    days = check.date.day_number() - visit.date.day_number()
-    audits.all(other => other.date >= check.date)
-      and inspections.all(other => other.date <= visit.date or other.date >= check.date)
-      and days <= (@scheme.inspectors.compare_within_days else 999)
-      and check.lapses.any(lapse => {
-        lapse != "gloves"
-          and inspections.all(other => other.date != visit.date or not other.lapses.has(lapse))
+// The days on which anything happens, in order.
+fn days() -> List<Date> { List.filled_by(4, i => day(i + 1)) }
+
+// Whether an inspection on the first day is compared with an audit on the second.
+fn Model.is_compared(self, farm: Farm, inspected: Date, audited: Date) -> Bool {
+  audits = @season.audits.filter(visit => visit.farm == farm.id and visit.date >= inspected)
+  inspections = @season.inspections.filter(visit => visit.farm == farm.id)
+  wait = audited.day_number() - inspected.day_number()
+  audits.any(visit => visit.date == audited)
+    and audits.all(visit => visit.date >= audited)
+    and inspections.all(visit => visit.date <= inspected or visit.date >= audited)
+    and wait <= (@scheme.inspectors.compare_within_days else 999)
+}
+
+fn Model.is_overlooked(self, farm: Farm, lapse: Id, inspected: Date, audited: Date) -> Bool {
+  @season.audits.any(visit => {
+    visit.farm == farm.id and visit.date == audited and visit.lapses.has(lapse)
+  })
+    and not @season.inspections.any(visit => {
+      visit.farm == farm.id and visit.date == inspected and visit.lapses.has(lapse)
+    })
+}
+
+fn Model.comparisons(self, inspector: Id, member: Member) -> List<Comparison> {
+  blamable: List<Id> = ["pesticide", "records"]
+  var comparisons = List<Comparison>()
+  for farm in member.farms {
+    own = @season.inspections.filter(
+      visit => visit.farm == farm.id and visit.inspector == inspector
+    )
+    for inspected in days().filter(date => own.any(visit => visit.date == date)) {
+      audited = days().first_where(date => @is_compared(farm, inspected, date)) else continue
+      missed = blamable.filter(lapse => @is_overlooked(farm, lapse, inspected, audited))
+      comparisons.push(Comparison {
+        member: member.id,
+        farm: farm.id,
+        inspector,
+        inspected,
+        audited,
+        missed,
       })
-  })
+    }
+  }
+
+  comparisons
 }
 
-fn Model.missed(self, inspector: Str, member: Member) -> Bool {
-  @season.inspections.any(visit => {
-    visit.inspector == inspector
-      and member.farms.any(farm => farm.id == visit.farm)
-      and @is_miss(visit)
-  })
+fn Model.misses(self, inspector: Id, member: Member) -> List<Comparison> {
+  @comparisons(inspector, member).filter(comparison => comparison.missed.size > 0)
 }
 
-fn Model.is_unreliable(self, inspector: Str) -> Bool {
-  @season.members.count(member => @missed(inspector, member)) >= 2
+fn Model.missed(self, inspector: Id, member: Member) -> Bool { @misses(inspector, member).size > 0 }
+
+fn Model.is_unreliable(self, inspector: Id) -> Bool {
+  @season.members.count(member => @missed(inspector, member))
+    >= @scheme.inspectors.unreliable_at_members
+}
+
+fn Model.review(self, inspector: Id) -> Review {
+  Review {
+    inspector,
+    members_compared: @season.members.count(member => @comparisons(inspector, member).size > 0),
+    members_missed: @season.members.count(member => @missed(inspector, member)),
+    is_unreliable: @is_unreliable(inspector),
+    misses: @season.members.flat_map(member => @misses(inspector, member)),
+  }
 }
 
 fn Model.trusted_days(self, farm: Farm) -> List<Date> {
@@ -192,11 +242,7 @@ test "a report agrees with the model" (rules: Rules, events: List<Event>) {
   report = certification.assess(model.scheme, model.season)
   expect report.decision.verdict.name == model.verdict()
   expect report.sample.is_complete() == model.is_sample_complete()
-  for review in report.inspectors {
-    expect review.members_missed
-      == model.season.members.count(member => model.missed(review.inspector, member))
-    expect review.is_unreliable == model.is_unreliable(review.inspector)
-  }
+  expect report.inspectors == model.season.inspectors.map(inspector => model.review(inspector))
 
   var certified = 0
   for i, member in model.season.members {
