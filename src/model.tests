@@ -1,11 +1,18 @@
 // Compares `assess` with a slow, plain reading of the rules, on small generated cooperatives. The
-// model calls none of the library's code.
+// model fills in the library's records, and calls none of its code.
 import time { Date }
-import ./certification
+import ./certification { MemberReport }
+import ./dossiers { Outsider }
 import ./fixtures { audit, day, delivery, farm, inspection, lenient_scheme, season_of }
+import ./harvest { Yield }
 import ./inspectors { Comparison, Review }
+import ./lapses { Lapse, Visitor }
+import ./leaf { Leaf }
+import ./sample { Coverage, KindCoverage, Sample }
 import ./scheme { Criterion, Hundredths, Id, Kind, Limits, Percent, Quota, Scheme }
-import ./season { Farm, Member, Season }
+import ./season { Farm, Kg, Member, Season }
+import ./standing { FarmFindings, Standing }
+import ./verdict { Decision, Ground, Tally, Verdict }
 
 // There are few farms and days, so that visits often meet.
 type Plot = a | a2 | b | c
@@ -72,6 +79,7 @@ fn lapses_in(seen: Seen) -> List<Id> {
 fn season_with(events: [Event]) -> Season {
   var season = season_of(3)
   season.members[0].farms.push(farm("a2", 0.25, ["new"]))
+  season.members[1].name = "Wanjiru"
   season.members[1].farms[0].kinds = ["new"]
   season.members[2].farms[0].hectares = 0.5
   for event in events {
@@ -98,19 +106,38 @@ fn Model.is_inspected(self, farm: Farm) -> Bool {
   @season.inspections.any(visit => visit.farm == farm.id)
 }
 
-fn Model.meets(self, quota: Quota, farms: [Farm]) -> Bool {
-  n = farms.count(farm => @is_audited(farm))
-  n == farms.size
-    or (n >= quota.at_least
-      and n * 10_000 >= farms.size * quota.percent.units
-      and (n * n >= farms.size or not quota.square_root))
+fn Model.farms(self) -> List<Farm> { @season.members.flat_map(member => member.farms) }
+
+fn is_of_kind(farm: Farm, kind: Id) -> Bool {
+  farm.id == "b" or farm.id == if kind == "new" { "a2" } else { "a" }
 }
 
+fn meets(quota: Quota, visited: Int, farms: Int) -> Bool {
+  visited >= quota.at_least
+    and visited * 10_000 >= farms * quota.percent.units
+    and (visited * visited >= farms or not quota.square_root)
+}
+
+fn Model.coverage(self, quota: Quota, farms: [Farm]) -> Coverage {
+  var required = 0
+  while required < farms.size and not meets(quota, required, farms.size) { required += 1 }
+  Coverage { farms: farms.size, required, audited: farms.count(farm => @is_audited(farm)) }
+}
+
+fn Model.sample(self) -> Sample {
+  kinds = @scheme.kinds.map(kind => KindCoverage {
+    kind: kind.id,
+    coverage: @coverage(kind.sample, @farms().filter(farm => is_of_kind(farm, kind.id))),
+  })
+
+  Sample { overall: @coverage(@scheme.sample, @farms()), kinds }
+}
+
+fn is_short(coverage: Coverage) -> Bool { coverage.audited < coverage.required }
+
 fn Model.is_sample_complete(self) -> Bool {
-  farms = @season.members.flat_map(member => member.farms)
-  @meets(@scheme.sample, farms)
-    and @meets(@scheme.kinds[0].sample, farms.filter(farm => farm.id == "a2" or farm.id == "b"))
-    and @meets(@scheme.kinds[1].sample, farms.filter(farm => farm.id == "a" or farm.id == "b"))
+  sample = @sample()
+  not is_short(sample.overall) and not sample.kinds.any(kind => is_short(kind.coverage))
 }
 
 // The days on which anything happens, in order.
@@ -188,17 +215,24 @@ fn Model.trusted_days(self, farm: Farm) -> List<Date> {
       .map(visit => visit.date)
 }
 
-fn Model.is_open(self, farm: Farm, criterion: Criterion) -> Bool {
+// Whose finding of this lapse is still open, if anyone's is.
+fn Model.finder(self, farm: Farm, criterion: Criterion) -> Visitor? {
   audits = @season.audits.filter(visit => visit.farm == farm.id)
   is_fatal = criterion.consequence == :fails_group
-  audits.any(visit => {
-    visit.lapses.has(criterion.id) and (is_fatal or audits.all(other => other.date <= visit.date))
-  })
-    or @season.inspections.any(visit => {
-      visit.farm == farm.id
-        and visit.lapses.has(criterion.id)
-        and (is_fatal or @trusted_days(farm).all(date => date <= visit.date))
-    })
+  for visit in audits.filter(visit => visit.lapses.has(criterion.id)) {
+    if is_fatal or audits.all(other => other.date <= visit.date) { return :auditor }
+  }
+
+  for visit in @season.inspections {
+    if visit.farm != farm.id or not visit.lapses.has(criterion.id) { continue }
+    if is_fatal or @trusted_days(farm).all(date => date <= visit.date) { return :inspector }
+  }
+
+  none
+}
+
+fn Model.is_open(self, farm: Farm, criterion: Criterion) -> Bool {
+  @finder(farm, criterion) is not none
 }
 
 // These are in hundredths of a kilogram. A hectare gives from 1 to 1,000 kg.
@@ -208,69 +242,137 @@ fn Model.delivered(self, farm: Farm) -> Int {
 
 fn ceiling(farm: Farm) -> Int { farm.hectares.units * 10 }
 
+fn Model.yield(self, farm: Farm) -> Yield {
+  if @delivered(farm) > ceiling(farm) { return :too_high }
+  if @delivered(farm) < farm.hectares.units / 100 { :too_low } else { :plausible }
+}
+
 fn Model.is_in_order(self, farm: Farm) -> Bool {
-  farm.hectares.units / 100 <= @delivered(farm) <= ceiling(farm)
-    and not @scheme.criteria.any(criterion => @is_open(farm, criterion))
+  @yield(farm) == :plausible and not @scheme.criteria.any(criterion => @is_open(farm, criterion))
 }
 
-fn Model.standing(self, member: Member) -> Str {
-  if member.farms.any(farm => @is_open(farm, @scheme.criteria[2])) { return "suspended" }
-  if member.farms.any(farm => @trusted_days(farm).is_empty()) { return "unverified" }
-  if member.farms.all(farm => @is_in_order(farm)) { "good" } else { "warned" }
+fn Model.findings(self, farm: Farm) -> FarmFindings {
+  open_lapses = @scheme.criteria.filter_map(criterion => {
+    found_by = try @finder(farm, criterion)
+    Lapse { criterion: criterion.id, consequence: criterion.consequence, found_by }
+  })
+
+  FarmFindings {
+    farm,
+    is_inspected: @is_inspected(farm),
+    is_audited: @is_audited(farm),
+    is_verified: not @trusted_days(farm).is_empty(),
+    open_lapses,
+    yield: @yield(farm),
+    delivered: Kg.units(@delivered(farm)),
+    plausible: Kg.units(min(@delivered(farm), ceiling(farm))),
+  }
 }
 
-fn Model.verdict(self) -> Str {
+fn Model.standing(self, member: Member) -> Standing {
+  if member.farms.any(farm => @is_open(farm, @scheme.criteria[2])) { return :suspended }
+  if member.farms.any(farm => @trusted_days(farm).is_empty()) { return :unverified }
+  if member.farms.all(farm => @is_in_order(farm)) { :good } else { :warned }
+}
+
+fn Model.tally(self) -> Tally {
   members = @season.members
-  limits = @scheme.limits
-  pesticide = @scheme.criteria[2]
-  audited = members.count(member => member.farms.any(farm => @is_audited(farm)))
-  missed = members.count(member => @missed("ann", member) or @missed("ben", member))
-  uninspected = members.count(member => not member.farms.all(farm => @is_inspected(farm)))
-  over = members.count(member => member.farms.any(farm => @delivered(farm) > ceiling(farm)))
-  loses = (pesticide.consequence == :fails_group
-      and members.any(member => @standing(member) == "suspended"))
-    or @season.inspectors.count(inspector => @is_unreliable(inspector))
-      > limits.unreliable_inspectors
-    or (@is_sample_complete() and missed > audited * limits.missed_percent.units / 10_000)
-    or uninspected > members.size * limits.uninspected_percent.units / 10_000
-    or over > members.size * limits.overdelivering_percent.units / 10_000
-  if loses { "loses" } else if @is_sample_complete() { "keeps" } else { "undecided" }
+  is_fatal = @scheme.criteria[2].consequence == :fails_group
+  Tally {
+    members: members.size,
+    audited: members.count(member => member.farms.any(farm => @is_audited(farm))),
+    fatal_lapse: members.count(member => is_fatal and @standing(member) == :suspended),
+    missed: members.count(member => @missed("ann", member) or @missed("ben", member)),
+    uninspected: members.count(member => not member.farms.all(farm => @is_inspected(farm))),
+    overdelivering: members.count(member => member.farms.any(farm => @yield(farm) == :too_high)),
+    unreliable_inspectors: @season.inspectors.count(inspector => @is_unreliable(inspector)),
+  }
+}
+
+// The most members that a limit allows.
+fn allowed(limit: Percent, members: Int) -> Int { members * limit.units / 10_000 }
+
+fn Model.decision(self) -> Decision {
+  (tally, limits, is_complete) = (@tally(), @scheme.limits, @is_sample_complete())
+  var grounds = List<Ground>()
+  if tally.fatal_lapse > 0 { grounds.push(:fatal_lapse) }
+  if tally.unreliable_inspectors > limits.unreliable_inspectors {
+    grounds.push(:unreliable_inspectors)
+  }
+
+  if is_complete and tally.missed > allowed(limits.missed_percent, tally.audited) {
+    grounds.push(:missed)
+  }
+
+  if tally.uninspected > allowed(limits.uninspected_percent, tally.members) {
+    grounds.push(:uninspected)
+  }
+
+  if tally.overdelivering > allowed(limits.overdelivering_percent, tally.members) {
+    grounds.push(:overdelivering)
+  }
+
+  verdict: Verdict = if grounds.size > 0 {
+    :loses
+  } else if is_complete {
+    :keeps
+  } else {
+    :undecided
+  }
+
+  Decision { verdict, grounds, tally }
+}
+
+fn leaf_of(delivered: Int, certified: Int) -> Leaf {
+  Leaf {
+    delivered: Kg.units(delivered),
+    certified: Kg.units(certified),
+    uncertified: Kg.units(delivered - certified),
+  }
+}
+
+fn Model.member_report(self, member: Member, verdict: Verdict) -> MemberReport {
+  standing = @standing(member)
+  may_sell = verdict == :keeps and (standing == :good or standing == :warned)
+  plausible = member.farms.sum(farm => min(@delivered(farm), ceiling(farm)))
+  MemberReport {
+    id: member.id,
+    name: member.name,
+    standing,
+    leaf: leaf_of(member.farms.sum(farm => @delivered(farm)), if may_sell { plausible } else { 0 }),
+    farms: member.farms.map(farm => @findings(farm)),
+  }
+}
+
+fn Model.outsiders(self) -> List<Outsider> {
+  loads = @season.deliveries.filter(load => load.farm == "outsider")
+  if loads.is_empty() { return [] }
+  [Outsider { farm: "outsider", delivered: loads.sum(load => load.kg) }]
 }
 
 test "a report agrees with the model" (rules: Rules, events: List<Event>) {
   model = Model { scheme: scheme_with(rules), season: season_with(events) }
   report = certification.assess(model.scheme, model.season)
-  expect report.decision.verdict.name == model.verdict()
+  decision = model.decision()
+  members = model.season.members.map(member => model.member_report(member, decision.verdict))
+  expect report.decision == decision
+  expect report.sample == model.sample()
   expect report.sample.is_complete() == model.is_sample_complete()
   expect report.inspectors == model.season.inspectors.map(inspector => model.review(inspector))
+  expect report.members == members
+  expect report.outsiders == model.outsiders()
+  expect report.leaf == leaf_of(
+    model.season.deliveries.sum(load => load.kg.units),
+    members.sum(member => member.leaf.certified.units),
+  )
 
-  var certified = 0
-  for i, member in model.season.members {
-    standing = model.standing(member)
-    may_sell = model.verdict() == "keeps" and (standing == "good" or standing == "warned")
-    allowed = if may_sell {
-      member.farms.sum(farm => min(model.delivered(farm), ceiling(farm)))
-    } else {
-      0
-    }
-
-    certified += allowed
-    expect report.members[i].standing.name == standing
-    expect report.members[i].leaf.certified.units == allowed
-    expect report.members[i].leaf.delivered.units == member.farms.sum(farm => model.delivered(farm))
-
-    for farm in member.farms {
-      is_settled = model.is_in_order(farm)
-        and model.is_inspected(farm)
-        and not model.trusted_days(farm).is_empty()
-      expect is_settled
-        == report.revisits.all(visit => visit.farm != farm.id or visit.reasons == [:sample])
-    }
+  for farm in model.farms() {
+    is_settled = model.is_in_order(farm)
+      and model.is_inspected(farm)
+      and not model.trusted_days(farm).is_empty()
+    expect is_settled
+      == report.revisits.all(visit => visit.farm != farm.id or visit.reasons == [:sample])
   }
-
-  expect report.leaf.certified.units == certified
-  expect report.leaf.uncertified.units
-    == model.season.deliveries.sum(load => load.kg.units) - certified
 }
 
 test "auditing the suggested farms completes the sample" (rules: Rules, events: List<Event>) {
