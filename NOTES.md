@@ -55,6 +55,7 @@ Farms to visit again:
 - The auditor is sent to the auditor's open lapses, and to enough new farms to complete the sample.
   Those that fill several kinds come first, then those in doubt, then the register's order. The list
   isn't random, and isn't always the shortest.
+- A farm is in doubt if it's unverified, or has an open lapse or an implausible harvest.
 - An inspector is sent to an inspector's open lapses, to implausible harvests, and to farms that
   were never inspected or only seen by an unreliable inspector.
 

@@ -8,6 +8,7 @@ import ./harvest { Yield }
 import ./inspectors { Comparison, Review }
 import ./lapses { Lapse, Visitor }
 import ./leaf { Leaf }
+import ./revisits { Revisit }
 import ./sample { Coverage, KindCoverage, Sample }
 import ./scheme { Criterion, Hundredths, Id, Kind, Limits, Percent, Quota, Scheme }
 import ./season { Farm, Kg, Member, Season }
@@ -37,6 +38,7 @@ data Rules {
   has_square_root: Bool,
   new_share: Quarters,
   large_at_least: Few,
+  has_minimum_harvest: Bool,  // With one, most farms are in doubt for having delivered nothing.
   compare_within_days: Few?,
   unreliable_at_members: Threshold,
   unreliable_inspectors: Few,
@@ -55,7 +57,7 @@ fn scheme_with(rules: Rules) -> Scheme {
     Kind { id: "new", sample: Quota { at_least: 0, percent: percent(rules.new_share) } },
     Kind { id: "large", from_hectares: 1, sample: Quota { at_least: rules.large_at_least } },
   ]
-  scheme.harvest.min_kg_per_hectare = 1
+  if rules.has_minimum_harvest { scheme.harvest.min_kg_per_hectare = 1 }
   scheme.inspectors.compare_within_days = rules.compare_within_days.map(days => Size(days))
   scheme.inspectors.unreliable_at_members = rules.unreliable_at_members
   scheme.limits = Limits {
@@ -235,7 +237,7 @@ fn Model.is_open(self, farm: Farm, criterion: Criterion) -> Bool {
   @finder(farm, criterion) is not none
 }
 
-// These are in hundredths of a kilogram. A hectare gives from 1 to 1,000 kg.
+// These are in hundredths of a kilogram. A hectare gives at most 1,000 kg.
 fn Model.delivered(self, farm: Farm) -> Int {
   @season.deliveries.filter(load => load.farm == farm.id).sum(load => load.kg.units)
 }
@@ -244,7 +246,8 @@ fn ceiling(farm: Farm) -> Int { farm.hectares.units * 10 }
 
 fn Model.yield(self, farm: Farm) -> Yield {
   if @delivered(farm) > ceiling(farm) { return :too_high }
-  if @delivered(farm) < farm.hectares.units / 100 { :too_low } else { :plausible }
+  least = farm.hectares.units * @scheme.harvest.min_kg_per_hectare / 100
+  if @delivered(farm) < least { :too_low } else { :plausible }
 }
 
 fn Model.is_in_order(self, farm: Farm) -> Bool {
@@ -350,6 +353,66 @@ fn Model.outsiders(self) -> List<Outsider> {
   [Outsider { farm: "outsider", delivered: loads.sum(load => load.kg) }]
 }
 
+// The kinds that the farm is of, and whose sample is short.
+fn Model.gaps(self, farm: Farm) -> Int {
+  @sample().kinds.count(kind => is_of_kind(farm, kind.kind) and is_short(kind.coverage))
+}
+
+// Has the auditor visit one farm at a time, until the sample is complete.
+fn Model.to_sample(self) -> List<Id> {
+  var later = copy self, picks = List<Id>()
+  while not later.is_sample_complete() {
+    unaudited = @farms().filter(farm => not later.is_audited(farm))
+    needed = unaudited.filter(farm => later.gaps(farm) > 0)
+    best = if needed.is_empty() {
+      unaudited.min_by(farm => @is_trusted(farm))
+    } else {
+      needed.min_by(farm => (-@gaps(farm), @is_trusted(farm)))
+    }
+
+    pick = best?.id else panic("auditing every farm completes a sample")
+    picks.push(pick)
+    later.season.audits.push(audit(pick, 4))
+  }
+
+  picks
+}
+
+fn Model.is_trusted(self, farm: Farm) -> Bool {
+  @is_in_order(farm) and not @trusted_days(farm).is_empty()
+}
+
+fn Model.has_open_finding(self, farm: Farm, visitor: Visitor) -> Bool {
+  @scheme.criteria.any(criterion => @finder(farm, criterion) == visitor)
+}
+
+fn Model.revisits(self) -> List<Revisit> {
+  to_sample = @to_sample()
+  var by_auditor = List<Revisit>(), by_inspector = List<Revisit>()
+  for member in @season.members {
+    for farm in member.farms {
+      var visit = Revisit { farm: farm.id, member: member.id, by: :auditor, reasons: [] }
+      if to_sample.has(farm.id) { visit.reasons.push(:sample) }
+      if @has_open_finding(farm, :auditor) { visit.reasons.push(:auditor_lapse) }
+      by_auditor.push(visit)
+
+      visit = Revisit { farm: farm.id, member: member.id, by: :inspector, reasons: [] }
+      if @has_open_finding(farm, :inspector) { visit.reasons.push(:inspector_lapse) }
+      if not @is_inspected(farm) {
+        visit.reasons.push(:never_inspected)
+      } else if @trusted_days(farm).is_empty() {
+        visit.reasons.push(:unreliable_inspector)
+      }
+
+      if @yield(farm) == :too_high { visit.reasons.push(:harvest_too_high) }
+      if @yield(farm) == :too_low { visit.reasons.push(:harvest_too_low) }
+      by_inspector.push(visit)
+    }
+  }
+
+  (by_auditor + by_inspector).filter(visit => visit.reasons.size > 0)
+}
+
 test "a report agrees with the model" (rules: Rules, events: List<Event>) {
   model = Model { scheme: scheme_with(rules), season: season_with(events) }
   report = certification.assess(model.scheme, model.season)
@@ -365,14 +428,7 @@ test "a report agrees with the model" (rules: Rules, events: List<Event>) {
     model.season.deliveries.sum(load => load.kg.units),
     members.sum(member => member.leaf.certified.units),
   )
-
-  for farm in model.farms() {
-    is_settled = model.is_in_order(farm)
-      and model.is_inspected(farm)
-      and not model.trusted_days(farm).is_empty()
-    expect is_settled
-      == report.revisits.all(visit => visit.farm != farm.id or visit.reasons == [:sample])
-  }
+  expect report.revisits == model.revisits()
 }
 
 test "auditing the suggested farms completes the sample" (rules: Rules, events: List<Event>) {

@@ -51,3 +51,39 @@ test "a short sample is filled by a farm of both missing kinds, and then by one 
   expect planned(scheme, season)
     == ["auditor d: sample", "auditor f: sample", "inspector f: harvest_too_high"]
 }
+
+// The farms that the auditor is sent to for the sample's sake.
+fn sampled(scheme: Scheme, season: Season) -> List<Id> {
+  certification.assess(scheme, season).revisits
+    .filter(revisit => revisit.reasons.has(:sample))
+    .map(revisit => revisit.farm)
+}
+
+type Doubt = uninspected | unreliable_inspector | open_lapse | too_high | too_low
+
+test "any one doubt puts a farm ahead of those before it in the register" {
+  var scheme = lenient_scheme(), season = passed_by_ann(4)
+  scheme.harvest.min_kg_per_hectare = 10
+  season.deliveries = season.farms().map(farm => delivery(farm.id, 10))
+
+  // Ben is unreliable, after misses at a and b. One more farm is needed, overall or of a kind.
+  season.inspections[0].inspector = "ben"
+  season.inspections[1].inspector = "ben"
+  season.audits = [audit("a", 9, ["records"]), audit("b", 9, ["records"])]
+  if each(true, false) {
+    scheme.sample = Quota { at_least: 3 }
+  } else {
+    scheme.kinds = [Kind { id: "large", from_hectares: 1, sample: Quota { at_least: 3 } }]
+  }
+
+  expect sampled(scheme, season) == ["c"]
+  match each(Doubt.all) {
+    :uninspected => season.inspections.truncate(3)
+    :unreliable_inspector => season.inspections[3].inspector = "ben"
+    :open_lapse => season.inspections[3].lapses = ["records"]
+    :too_high => season.deliveries[3].kg = 1000.01
+    :too_low => season.deliveries[3].kg = 9.99
+  }
+
+  expect sampled(scheme, season) == ["d"]
+}
