@@ -42,6 +42,9 @@ spec fn is_earned(member: MemberReport, scheme: Scheme, group_verdict: Verdict) 
 }
 
 pub fn assess(scheme: Scheme, season: Season) -> Report fails Problem {
+  // Only records that don't fit together are refused.
+  claim succeeds == consistency.is_consistent(scheme, season)
+
   // Certified and uncertified leaf add up exactly to the kilograms delivered.
   claim if succeeds {
     leaf.adds_up(result.leaf)

@@ -2,7 +2,7 @@
 // otherwise hide a lapse or shrink the sample, with nothing to show for it.
 import time { Date }
 import ./scheme { Id, Scheme }
-import ./season { Farm, Kg, Season }
+import ./season { Audit, Farm, Inspection, Kg, Season }
 
 // `at` says which record is wrong, as in "audits[3]".
 pub data Problem { at: Text, reason: Reason }
@@ -33,16 +33,61 @@ pub spec fn has_distinct_ids(farms: [Farm]) -> Bool {
   }
 }
 
+pub spec fn is_consistent(scheme: Scheme, season: Season) -> Bool {
+  scheme.criteria.all_distinct(criterion => criterion.id)
+    and scheme.kinds.all_distinct(kind => kind.id)
+    and season.inspectors.all_distinct(id => id)
+    and is_register_sound(season)
+    and season.register().all(farm => {
+      farm.kinds.all(id => scheme.kinds.any(kind => kind.id == id))
+    })
+    and season.inspections.all(visit => is_inspection_sound(scheme, season, visit))
+    and season.audits.all(visit => is_audit_sound(scheme, season, visit))
+    and are_deliveries_sound(season)
+}
+
+spec fn is_register_sound(season: Season) -> Bool {
+  season.members.size > 0
+    and season.members.all_distinct(member => member.id)
+    and has_distinct_ids(season.register())
+}
+
+spec fn is_inspection_sound(scheme: Scheme, season: Season, visit: Inspection) -> Bool {
+  season.inspectors.has(visit.inspector)
+    and is_visit_sound(scheme, season, visit.farm, visit.date, visit.lapses)
+}
+
+spec fn is_audit_sound(scheme: Scheme, season: Season, visit: Audit) -> Bool {
+  is_visit_sound(scheme, season, visit.farm, visit.date, visit.lapses)
+}
+
+spec fn is_visit_sound(scheme: Scheme, season: Season, at: Id, date: Date, lapses: [Id]) -> Bool {
+  season.register().any(farm => farm.id == at)
+    and season.from <= date <= season.to
+    and lapses.all(id => scheme.criteria.any(criterion => criterion.id == id))
+}
+
+spec fn are_deliveries_sound(season: Season) -> Bool {
+  season.deliveries.all(delivery => season.from <= delivery.date <= season.to)
+    and season.deliveries.sum(delivery => delivery.kg.units) <= Int.max_value()
+}
+
 // Fails with the first problem that it finds.
 pub fn check(scheme: Scheme, season: Season) fails Problem {
-  claim if succeeds { has_distinct_ids(season.farms()) }
+  claim succeeds == is_consistent(scheme, season)
 
   criteria = distinct(scheme.criteria.map(criterion => criterion.id), "criteria")
   kinds = distinct(scheme.kinds.map(kind => kind.id), "kinds")
   inspectors = distinct(season.inspectors, "inspectors")
   farms = check_register(season, kinds)
 
+  prove every id: Text {
+    criteria.has(id) == scheme.criteria.any(criterion => criterion.id == id)
+  }
+
   for i, inspection in season.inspections {
+    invariant season.inspections[..i].all(visit => is_inspection_sound(scheme, season, visit))
+
     check_listed(farms, inspection.farm, "inspections[{i}].farm")
     check_listed(inspectors, inspection.inspector, "inspections[{i}].inspector")
     check_date(season, inspection.date, "inspections[{i}].date")
@@ -50,6 +95,8 @@ pub fn check(scheme: Scheme, season: Season) fails Problem {
   }
 
   for i, audit in season.audits {
+    invariant season.audits[..i].all(visit => is_audit_sound(scheme, season, visit))
+
     check_listed(farms, audit.farm, "audits[{i}].farm")
     check_date(season, audit.date, "audits[{i}].date")
     for lapse in audit.lapses { check_listed(criteria, lapse, "audits[{i}].lapses") }
@@ -60,7 +107,14 @@ pub fn check(scheme: Scheme, season: Season) fails Problem {
 
 // Returns the farms' ids.
 fn check_register(season: Season, kinds: Set<Text>) -> Set<Text> {
-  claim if succeeds { has_distinct_ids(season.farms()) }
+  claim succeeds
+    == (is_register_sound(season)
+      and season.register().all(farm => farm.kinds.all(id => kinds.has(id))))
+  claim if succeeds {
+    every id: Text {
+      result.has(id) == season.register().any(farm => farm.id == id)
+    }
+  }
 
   if season.members.is_empty() { fail Problem { at: "members", reason: :no_members } }
   _ = distinct(season.members.map(member => member.id), "members")
@@ -69,11 +123,15 @@ fn check_register(season: Season, kinds: Set<Text>) -> Set<Text> {
   for i, member in season.members {
     spec earlier = season.members[..i].flat_map(other => other.farms)
 
-    invariant has_distinct_ids(earlier) and earlier.all(farm => farms.has(farm.id))
+    invariant is_registered(earlier, farms, kinds)
+
+    prove season.register()
+      == earlier + member.farms + season.members[i + 1..].flat_map(other => other.farms)
 
     for j, farm in member.farms {
-      invariant has_distinct_ids(earlier + member.farms[..j])
-      invariant (earlier + member.farms[..j]).all(done => farms.has(done.id))
+      invariant is_registered(earlier + member.farms[..j], farms, kinds)
+
+      prove season.register()[earlier.size + j] == farm
 
       at = "members[{i}].farms[{j}]"
       if not farms.add(farm.id) { fail Problem { at, reason: :repeated_id(farm.id) } }
@@ -84,10 +142,21 @@ fn check_register(season: Season, kinds: Set<Text>) -> Set<Text> {
   farms
 }
 
+// These farms have passed, and `ids` holds just theirs.
+spec fn is_registered(farms: [Farm], ids: Set<Text>, kinds: Set<Text>) -> Bool {
+  has_distinct_ids(farms)
+    and farms.all(farm => farm.kinds.all(id => kinds.has(id)))
+    and every id: Text { ids.has(id) == farms.any(farm => farm.id == id) }
+}
+
 // A delivery may name a farm that isn't listed. That leaf did arrive, and has to be accounted for.
 fn check_deliveries(season: Season) {
+  claim succeeds == are_deliveries_sound(season)
+
   var total: Kg = 0
   for i, delivery in season.deliveries {
+    invariant total.units == season.deliveries[..i].sum(done => done.kg.units)
+
     check_date(season, delivery.date, "deliveries[{i}].date")
     total = total.checked_add(delivery.kg)
       else fail Problem { at: "deliveries[{i}].kg", reason: :too_much_leaf }
@@ -95,8 +164,16 @@ fn check_deliveries(season: Season) {
 }
 
 fn distinct(ids: [Id], list_name: Str) -> Set<Text> {
+  claim succeeds == ids.all_distinct(id => id)
+  claim if succeeds {
+    every id: Text { result.has(id) == ids.any(other => other == id) }
+  }
+
   var seen = Set<Text>()
   for i, id in ids {
+    invariant ids[..i].all_distinct(done => done)
+    invariant every other: Text { seen.has(other) == ids[..i].any(done => done == other) }
+
     if not seen.add(id) {
       fail Problem { at: "{list_name}[{i}]", reason: :repeated_id(id) }
     }

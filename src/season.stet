@@ -17,7 +17,14 @@ pub data Season {
 
 pub Season is Json
 
-pub fn Season.farms(self) -> List<Farm> { @members.flat_map(member => member.farms) }
+// All the farms, as claims name them.
+pub spec fn Season.register(self) -> [Farm] { @members.flat_map(member => member.farms) }
+
+pub fn Season.farms(self) -> List<Farm> {
+  claim result == @register()
+
+  @members.flat_map(member => member.farms)
+}
 
 pub data Member { id: Id, name: Text = "", farms: List<Farm> }
   where not farms.is_empty(), "a member needs a farm"
