@@ -6,9 +6,10 @@ import ./inspectors { Review }
 import ./lapses
 import ./leaf { Leaf }
 import ./revisits { Revisit }
+import ./rulebook
 import ./sample { Sample }
 import ./scheme { Id, Scheme }
-import ./season { Season }
+import ./season { Member, Season }
 import ./standing { FarmFindings, Findings, Standing }
 import ./verdict { Decision, Verdict }
 
@@ -39,6 +40,28 @@ spec fn is_earned(member: MemberReport, scheme: Scheme, group_verdict: Verdict) 
       and standing.are_in_order(member.farms)
       and member.leaf.certified.units == member.farms.sum(farm => farm.plausible.units)
       and standing.are_capped(scheme, member.farms))
+}
+
+// The member is credited with their own farms' leaf, and gets all that their standing has earned.
+spec fn is_credited(
+  report: MemberReport,
+  scheme: Scheme,
+  season: Season,
+  member: Member,
+  group_verdict: Verdict,
+) -> Bool {
+  may_certify = group_verdict is :keeps and report.standing is :good | :warned
+  report.id == member.id
+    and report.name == member.name
+    and standing.are_true_of(report.farms, scheme, season, member)
+    and report.leaf.delivered.units
+      == member.farms.sum(farm => rulebook.delivered(season.deliveries, farm.id))
+    and report.leaf.certified.units
+      == if may_certify {
+        member.farms.sum(farm => rulebook.plausible(scheme, season, farm))
+      } else {
+        0
+      }
 }
 
 pub fn assess(scheme: Scheme, season: Season) -> Report fails Problem {
@@ -77,6 +100,12 @@ pub fn assess(scheme: Scheme, season: Season) -> Report fails Problem {
       and every member in result.members { is_earned(member, scheme, result.decision.verdict) }
   }
 
+  claim if succeeds {
+    result.members.size == season.members.size and every i, member in result.members {
+      is_credited(member, scheme, season, season.members[i], result.decision.verdict)
+    }
+  }
+
   // One member is never enough to make an inspector unreliable.
   claim if succeeds {
     every review in result.inspectors {
@@ -109,6 +138,12 @@ pub fn assess(scheme: Scheme, season: Season) -> Report fails Problem {
   coverage = sample.measure(scheme, season.farms(), season.audits)
   decision = verdict.decide(scheme.limits, verdict.count(findings, reviews), coverage.is_complete())
   members = findings.map(member => report_member(member, decision.verdict))
+  prove every i, member in members {
+    is_credited(member, scheme, season, season.members[i], decision.verdict)
+  } by {
+    standing.leaf_is_own(findings[i].farms, scheme, season, season.members[i])
+  }
+
   Report {
     decision,
     sample: coverage,

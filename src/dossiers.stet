@@ -1,5 +1,7 @@
 // Sorts a season's records by member and farm, which is how every rule looks at them.
 import json { Json }
+import ./consistency
+import ./rulebook
 import ./scheme { Id }
 import ./season { Audit, Delivery, Farm, Inspection, Kg, Member, Season }
 
@@ -26,6 +28,29 @@ pub spec fn is_filed(dossier: FarmDossier, season: Season) -> Bool {
     and dossier.inspections == season.inspections.filter(visit => visit.farm == dossier.farm.id)
 }
 
+pub spec fn is_complete(dossier: FarmDossier, season: Season) -> Bool {
+  is_filed(dossier, season)
+    and dossier.delivered.units == rulebook.delivered(season.deliveries, dossier.farm.id)
+}
+
+pub spec fn is_dossier_of(dossier: Dossier, member: Member, season: Season) -> Bool {
+  dossier.id == member.id
+    and dossier.name == member.name
+    and dossier.farms.size == member.farms.size
+    and every i, filed in dossier.farms {
+      filed.farm == member.farms[i] and is_complete(filed, season)
+    }
+}
+
+pub spec fn are_dossiers_of(members: [Dossier], season: Season) -> Bool {
+  members.size == season.members.size
+    and every i, dossier in members { is_dossier_of(dossier, season.members[i], season) }
+}
+
+spec fn weight_of(by_farm: Map<Text, Kg>, farm: Text) -> Int {
+  if by_farm.get(farm) is some(kg) { kg.units } else { 0 }
+}
+
 // The season should have passed `consistency.check`.
 pub fn compile(season: Season) -> Dossiers {
   // Every delivery is put down to a member or to an outsider, once.
@@ -36,11 +61,31 @@ pub fn compile(season: Season) -> Dossiers {
     every farm in member.farms { is_filed(farm, season) }
   }
 
+  claim if consistency.has_distinct_ids(season.register()) {
+    are_dossiers_of(result.members, season)
+  }
+
   inspections = season.inspections.group_by(inspection => inspection.farm)
   audits = season.audits.group_by(audit => audit.farm)
   var unclaimed = weigh(season.deliveries), members = List<Dossier>()
-  for member in season.members {
+  spec is_distinct = consistency.has_distinct_ids(season.register())
+  for i, member in season.members {
+    spec earlier = season.members[..i].flat_map(other => other.farms)
+
+    invariant members.size == i
+    invariant if is_distinct {
+      every at, done in members { is_dossier_of(done, season.members[at], season) }
+    }
+
+    invariant every id: Text {
+      earlier.any(farm => farm.id == id)
+        or weight_of(unclaimed, id) == rulebook.delivered(season.deliveries, id)
+    }
+
+    proof farms_are_apart(season, i)
     members.push(compile_member(member, inspections, audits, edit unclaimed))
+    prove every farm in members[i].farms { is_filed(farm, season) }
+    prove if is_distinct { is_dossier_of(members[i], member, season) }
   }
 
   outsiders =
@@ -62,8 +107,34 @@ fn compile_member(
       and dossier.inspections == (inspections.get(dossier.farm.id) else [])
   }
 
+  claim result.id == member.id and result.name == member.name
+  claim result.farms.size == member.farms.size
+  claim every i, dossier in result.farms { dossier.farm == member.farms[i] }
+  claim if consistency.has_distinct_ids(member.farms) {
+    every dossier in result.farms {
+      dossier.delivered.units == weight_of(old unclaimed, dossier.farm.id)
+    }
+  }
+
+  claim every id: Text {
+    member.farms.any(farm => farm.id == id)
+      or weight_of(unclaimed, id) == weight_of(old unclaimed, id)
+  }
+
   var farms = List<FarmDossier>()
-  for farm in member.farms {
+  for i, farm in member.farms {
+    invariant farms.size == i and every at, done in farms { done.farm == member.farms[at] }
+    invariant if consistency.has_distinct_ids(member.farms) {
+      every done in farms {
+        done.delivered.units == weight_of(old unclaimed, done.farm.id)
+      }
+    }
+
+    invariant every id: Text {
+      member.farms[..i].any(done => done.id == id)
+        or weight_of(unclaimed, id) == weight_of(old unclaimed, id)
+    }
+
     farms.push(FarmDossier {
       farm,
       delivered: unclaimed.swap_remove(farm.id) else 0,
@@ -77,8 +148,35 @@ fn compile_member(
 
 fn weigh(deliveries: [Delivery]) -> Map<Text, Kg> {
   claim result.values().sum(kg => kg.units) == deliveries.sum(delivery => delivery.kg.units)
+  claim every id: Text { weight_of(result, id) == rulebook.delivered(deliveries, id) }
 
   var by_farm = Map<Text, Kg>()
-  for delivery in deliveries { by_farm.get_or_insert(delivery.farm, 0) += delivery.kg }
+  for i, delivery in deliveries {
+    invariant every id: Text {
+      weight_of(by_farm, id) == rulebook.delivered(deliveries[..i], id)
+    }
+
+    by_farm.get_or_insert(delivery.farm, 0) += delivery.kg
+  }
+
   by_farm
+}
+
+// A member's farms differ from each other, and from those of the members before.
+proof fn farms_are_apart(season: Season, at: Int) {
+  require 0 <= at < season.members.size
+
+  spec earlier = season.members[..at].flat_map(member => member.farms)
+  spec own = season.members[at].farms
+
+  claim season.members[..at + 1].flat_map(member => member.farms) == earlier + own
+  claim if consistency.has_distinct_ids(season.register()) {
+    consistency.has_distinct_ids(own)
+      and every farm in own { not earlier.any(other => other.id == farm.id) }
+  }
+
+  prove season.register()
+    == earlier + own + season.members[at + 1..].flat_map(member => member.farms)
+  prove every i, farm in own { season.register()[earlier.size + i] == farm }
+  prove every i, farm in earlier { season.register()[i] == farm }
 }

@@ -3,8 +3,9 @@ import json { Json }
 import ./dossiers { Dossier, FarmDossier }
 import ./harvest { Yield }
 import ./lapses { Lapse }
+import ./rulebook
 import ./scheme { Id, Scheme }
-import ./season { Farm, Kg }
+import ./season { Farm, Kg, Member, Season }
 
 pub table Standing | may_sell_certified: Bool {
   good             | true
@@ -43,6 +44,28 @@ pub spec fn are_capped(scheme: Scheme, farms: [FarmFindings]) -> Bool {
   }
 }
 
+// What's reported of the farm is what the season's records show.
+pub spec fn is_true_of_farm(
+  found: FarmFindings,
+  scheme: Scheme,
+  season: Season,
+  farm: Farm,
+) -> Bool {
+  found.farm == farm
+    and found.delivered.units == rulebook.delivered(season.deliveries, farm.id)
+    and found.plausible.units == rulebook.plausible(scheme, season, farm)
+}
+
+pub spec fn are_true_of(
+  farms: [FarmFindings],
+  scheme: Scheme,
+  season: Season,
+  member: Member,
+) -> Bool {
+  farms.size == member.farms.size
+    and every i, found in farms { is_true_of_farm(found, scheme, season, member.farms[i]) }
+}
+
 pub fn has_fatal_lapse(member: Findings) -> Bool {
   member.farms.any(farm => farm.open_lapses.any(lapse => lapse.consequence is :fails_group))
 }
@@ -55,11 +78,26 @@ pub fn examine(scheme: Scheme, member: Dossier, unreliable: Set<Text>) -> Findin
     any farm in member.farms { lapses.any_fatal(scheme, farm.audits, farm.inspections) }
   }
 
+  claim result.id == member.id and result.name == member.name
+  claim every season: Season {
+    every record: Member {
+      if dossiers.is_dossier_of(member, record, season) {
+        are_true_of(result.farms, scheme, season, record)
+      }
+    }
+  }
+
   farms = member.farms.map(farm => examine_farm(scheme, farm, unreliable))
   Findings { id: member.id, name: member.name, standing: decide(farms), farms }
 }
 
 fn examine_farm(scheme: Scheme, dossier: FarmDossier, unreliable: Set<Text>) -> FarmFindings {
+  claim every season: Season {
+    if dossiers.is_complete(dossier, season) {
+      is_true_of_farm(result, scheme, season, dossier.farm)
+    }
+  }
+
   hectares = dossier.farm.hectares
   is_audited = not dossier.audits.is_empty()
   FarmFindings {
@@ -88,4 +126,13 @@ fn decide(farms: [FarmFindings]) -> Standing {
   } else {
     :good
   }
+}
+
+pub proof fn leaf_is_own(farms: [FarmFindings], scheme: Scheme, season: Season, member: Member) {
+  require are_true_of(farms, scheme, season, member)
+
+  claim farms.sum(found => found.delivered.units)
+    == member.farms.sum(farm => rulebook.delivered(season.deliveries, farm.id))
+  claim farms.sum(found => found.plausible.units)
+    == member.farms.sum(farm => rulebook.plausible(scheme, season, farm))
 }
