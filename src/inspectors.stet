@@ -3,8 +3,9 @@
 import json { Json }
 import time { Date }
 import ./dossiers { Dossier, FarmDossier }
+import ./rulebook
 import ./scheme { Id, InspectorRules, Scheme }
-import ./season { Inspection }
+import ./season { Audit, Inspection, Season }
 
 pub data Review {
   inspector: Id,
@@ -39,22 +40,87 @@ pub fn review_all(scheme: Scheme, inspectors: [Id], members: [Dossier]) -> List<
     if review.is_unreliable { has_repeats(review) }
   }
 
-  var comparisons = List<Comparison>()
-  for member in members {
-    for farm in member.farms {
-      for inspection in distinct_visits(farm.inspections) {
-        if compare(scheme, member.id, farm, inspection) is some(comparison) {
-          comparisons.push(comparison)
+  comparisons =
+    members.flat_map(member => member.farms.flat_map(farm => compare_farm(scheme, member.id, farm)))
+  inspectors.map(inspector => review(scheme.inspectors, inspector, comparisons))
+}
+
+// `criterion` finds the right one only if no id is repeated.
+spec fn can_compare(scheme: Scheme, season: Season, farm: FarmDossier) -> Bool {
+  dossiers.is_filed(farm, season) and scheme.criteria.all_distinct(criterion => criterion.id)
+}
+
+spec fn is_about(
+  comparison: Comparison,
+  scheme: Scheme,
+  season: Season,
+  visit: Inspection,
+) -> Bool {
+  comparison.inspector == visit.inspector
+    and (not comparison.missed.is_empty()) == rulebook.is_miss(scheme, season, visit)
+}
+
+fn compare_farm(scheme: Scheme, member: Id, farm: FarmDossier) -> List<Comparison> {
+  claim every comparison in result { comparison.member == member }
+  claim every season: Season {
+    every inspector: Text {
+      if can_compare(scheme, season, farm) {
+        result.any(comparison => comparison.inspector == inspector)
+            == rulebook.was_checked_at(scheme, season, inspector, farm.farm)
+          and result.any(
+            comparison => comparison.inspector == inspector and not comparison.missed.is_empty()
+          ) == rulebook.missed_at(scheme, season, inspector, farm.farm)
+      }
+    }
+  }
+
+  visits = distinct_visits(farm.inspections)
+  comparisons = visits.filter_map(visit => compare(scheme, member, farm, visit))
+  prove every season: Season {
+    if can_compare(scheme, season, farm) {
+      every comparison in comparisons {
+        any visit in season.inspections {
+          visit.farm == farm.farm.id
+            and rulebook.is_checked(scheme, season, visit)
+            and is_about(comparison, scheme, season, visit)
         }
       }
     }
   }
 
-  inspectors.map(inspector => review(scheme.inspectors, inspector, comparisons))
+  prove every season: Season {
+    if can_compare(scheme, season, farm) {
+      every visit in visits {
+        if rulebook.is_checked(scheme, season, visit) {
+          comparisons.any(comparison => is_about(comparison, scheme, season, visit))
+        }
+      }
+    }
+  }
+
+  prove every season: Season {
+    if can_compare(scheme, season, farm) {
+      every visit in farm.inspections {
+        any kept in visits {
+          kept.inspector == visit.inspector
+            and rulebook.is_checked(scheme, season, kept)
+              == rulebook.is_checked(scheme, season, visit)
+            and rulebook.is_miss(scheme, season, kept) == rulebook.is_miss(scheme, season, visit)
+        }
+      }
+    }
+  }
+
+  comparisons
 }
 
 // In order of date, and with one for each inspector on each day.
 fn distinct_visits(inspections: [Inspection]) -> List<Inspection> {
+  claim every visit in result { inspections.has(visit) }
+  claim every visit in inspections {
+    result.any(kept => kept.date == visit.date and kept.inspector == visit.inspector)
+  }
+
   var visits = inspections.sorted_by(visit => (visit.date, visit.inspector[..]))
   visits.dedup_by(visit => (visit.date, visit.inspector))
   visits
@@ -81,26 +147,90 @@ fn count_members(comparisons: [Comparison]) -> Size {
 
 // Visits by one side on one day are read together, so the order of the records doesn't matter.
 fn compare(scheme: Scheme, member: Id, farm: FarmDossier, inspection: Inspection) -> Comparison? {
-  inspected = inspection.date
-  audited = try comparable_audit_date(scheme.inspectors, farm, inspected)
-  found = farm.audits.filter(audit => audit.date == audited).flat_map(audit => audit.lapses)
-  missed = Set.of(found).keys().filter(lapse => {
-    scheme.criterion(lapse).counts_as_miss
-      and not farm.inspections.any(other => other.date == inspected and other.lapses.has(lapse))
-  })
+  claim if result is some(comparison) {
+    comparison.member == member and comparison.inspector == inspection.inspector
+  }
 
+  claim every season: Season {
+    if can_compare(scheme, season, farm) and inspection.farm == farm.farm.id {
+      (result is not none) == rulebook.is_checked(scheme, season, inspection)
+        and (result is some(comparison) and not comparison.missed.is_empty())
+          == rulebook.is_miss(scheme, season, inspection)
+    }
+  }
+
+  inspected = inspection.date
+  audited = try comparable_audit_date(scheme, farm, inspection)
   Comparison {
     member,
     farm: farm.farm.id,
     inspector: inspection.inspector,
     inspected,
     audited,
-    missed: missed.sorted(),
+    missed: missed_lapses(scheme, farm, inspection, audited),
   }
 }
 
+fn missed_lapses(
+  scheme: Scheme,
+  farm: FarmDossier,
+  inspection: Inspection,
+  audited: Date,
+) -> List<Id> {
+  claim every season: Season {
+    if can_compare(scheme, season, farm) and inspection.farm == farm.farm.id {
+      (not result.is_empty()) == any audit in farm.audits {
+        audit.date == audited
+          and audit.lapses.any(lapse => rulebook.is_overlooked(scheme, season, inspection, lapse))
+      }
+    }
+  }
+
+  found = found_on(farm.audits, audited)
+  missed = found.filter(lapse => is_missed(scheme, farm, inspection, lapse))
+  prove (not missed.is_empty()) == found.any(lapse => is_missed(scheme, farm, inspection, lapse))
+  missed.sorted()
+}
+
+// Lists each lapse once.
+fn found_on(audits: [Audit], date: Date) -> List<Id> {
+  claim every lapse in result {
+    audits.any(audit => audit.date == date and audit.lapses.has(lapse))
+  }
+
+  claim every audit in audits {
+    every lapse in audit.lapses {
+      if audit.date == date { result.has(lapse) }
+    }
+  }
+
+  Set.of(audits.filter(audit => audit.date == date).flat_map(audit => audit.lapses)).keys()
+}
+
+fn is_missed(scheme: Scheme, farm: FarmDossier, inspection: Inspection, lapse: Id) -> Bool {
+  claim every season: Season {
+    if can_compare(scheme, season, farm) and inspection.farm == farm.farm.id {
+      result == rulebook.is_overlooked(scheme, season, inspection, lapse)
+    }
+  }
+
+  scheme.criterion(lapse).counts_as_miss
+    and not farm.inspections.any(other => other.date == inspection.date and other.lapses.has(lapse))
+}
+
 // Only the first audit after an inspection can test it, since what a later one adds is new.
-fn comparable_audit_date(rules: InspectorRules, farm: FarmDossier, inspected: Date) -> Date? {
+fn comparable_audit_date(scheme: Scheme, farm: FarmDossier, inspection: Inspection) -> Date? {
+  claim if result is some(date) { farm.audits.any(audit => audit.date == date) }
+  claim every season: Season {
+    if dossiers.is_filed(farm, season) and inspection.farm == farm.farm.id {
+      every audit in farm.audits {
+        (result == audit.date) == rulebook.is_compared(scheme, season, inspection, audit)
+      }
+    }
+  }
+
+  rules = scheme.inspectors
+  inspected = inspection.date
   audited = try farm.audits.map(audit => audit.date).filter(date => date >= inspected).min()
 
   // An inspection on the audit's own day doesn't replace an earlier one. Otherwise an inspector who

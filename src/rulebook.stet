@@ -1,5 +1,6 @@
 // The rules of NOTES.md, stated of a season's records as they're supplied. `assess` is proved to
 // follow them. None of this runs, and it must call none of the code that it judges.
+import time
 import ./scheme { Scheme }
 import ./season { Audit, Delivery, Farm, Inspection, Member, Season }
 
@@ -15,4 +16,54 @@ pub spec fn ceiling(scheme: Scheme, farm: Farm) -> Int {
 
 pub spec fn plausible(scheme: Scheme, season: Season, farm: Farm) -> Int {
   min(delivered(season.deliveries, farm.id), ceiling(scheme, farm))
+}
+
+// Misses.
+
+// The audit is the first on or after the inspection's day, with no inspection between those days.
+pub spec fn is_compared(scheme: Scheme, season: Season, visit: Inspection, audit: Audit) -> Bool {
+  audit.farm == visit.farm
+    and audit.date >= visit.date
+    and not season.audits.any(
+      other => other.farm == visit.farm and visit.date <= other.date < audit.date
+    )
+    and not season.inspections.any(
+      other => other.farm == visit.farm and visit.date < other.date < audit.date
+    )
+    and if scheme.inspectors.compare_within_days is some(limit) {
+      time.days_between(visit.date, audit.date) <= limit
+    } else {
+      true
+    }
+}
+
+// An inspector can be blamed for this lapse, and no inspection on that day listed it.
+pub spec fn is_overlooked(scheme: Scheme, season: Season, visit: Inspection, lapse: Text) -> Bool {
+  scheme.criteria.any(criterion => criterion.id == lapse and criterion.counts_as_miss)
+    and not season.inspections.any(
+      other => other.farm == visit.farm and other.date == visit.date and other.lapses.has(lapse)
+    )
+}
+
+pub spec fn is_checked(scheme: Scheme, season: Season, visit: Inspection) -> Bool {
+  season.audits.any(audit => is_compared(scheme, season, visit, audit))
+}
+
+pub spec fn is_miss(scheme: Scheme, season: Season, visit: Inspection) -> Bool {
+  any audit in season.audits {
+    is_compared(scheme, season, visit, audit)
+      and audit.lapses.any(lapse => is_overlooked(scheme, season, visit, lapse))
+  }
+}
+
+pub spec fn was_checked_at(scheme: Scheme, season: Season, inspector: Text, farm: Farm) -> Bool {
+  any visit in season.inspections {
+    visit.inspector == inspector and visit.farm == farm.id and is_checked(scheme, season, visit)
+  }
+}
+
+pub spec fn missed_at(scheme: Scheme, season: Season, inspector: Text, farm: Farm) -> Bool {
+  any visit in season.inspections {
+    visit.inspector == inspector and visit.farm == farm.id and is_miss(scheme, season, visit)
+  }
 }
