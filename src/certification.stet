@@ -106,6 +106,14 @@ pub fn assess(scheme: Scheme, season: Season) -> Report fails Problem {
     }
   }
 
+  // An inspector is unreliable exactly when the records show as many members missed as the scheme
+  // says.
+  claim if succeeds {
+    result.inspectors.size == season.inspectors.size and every i, review in result.inspectors {
+      inspectors.is_true_of(review, scheme, season, season.inspectors[i])
+    }
+  }
+
   // One member is never enough to make an inspector unreliable.
   claim if succeeds {
     every review in result.inspectors {

@@ -4,8 +4,8 @@ import json { Json }
 import time { Date }
 import ./dossiers { Dossier, FarmDossier }
 import ./rulebook
-import ./scheme { Id, InspectorRules, Scheme }
-import ./season { Audit, Inspection, Season }
+import ./scheme { Id, Scheme }
+import ./season { Audit, Inspection, Member, Season }
 
 pub data Review {
   inspector: Id,
@@ -34,15 +34,91 @@ pub spec fn has_repeats(review: Review) -> Bool {
   }
 }
 
+// The review's counts and finding are what the season's records show.
+pub spec fn is_true_of(review: Review, scheme: Scheme, season: Season, inspector: Text) -> Bool {
+  review.inspector == inspector
+    and review.members_compared
+      == season.members.count(member => rulebook.was_checked(scheme, season, inspector, member))
+    and review.members_missed == rulebook.members_missed(scheme, season, inspector)
+    and review.is_unreliable == rulebook.is_unreliable(scheme, season, inspector)
+    and every member in season.members {
+      review.misses.any(miss => miss.member == member.id)
+        == rulebook.missed(scheme, season, inspector, member)
+    }
+}
+
+pub spec fn can_review(scheme: Scheme, season: Season, members: [Dossier]) -> Bool {
+  dossiers.are_dossiers_of(members, season)
+    and season.members.all_distinct(member => member.id)
+    and scheme.criteria.all_distinct(criterion => criterion.id)
+}
+
 // Returns a review of each inspector, in order.
 pub fn review_all(scheme: Scheme, inspectors: [Id], members: [Dossier]) -> List<Review> {
   claim every review in result {
     if review.is_unreliable { has_repeats(review) }
   }
 
-  comparisons =
-    members.flat_map(member => member.farms.flat_map(farm => compare_farm(scheme, member.id, farm)))
-  inspectors.map(inspector => review(scheme.inspectors, inspector, comparisons))
+  claim result.size == inspectors.size
+  claim every season: Season {
+    if can_review(scheme, season, members) {
+      every i, review in result { is_true_of(review, scheme, season, inspectors[i]) }
+    }
+  }
+
+  comparisons = compare_all(scheme, members)
+  inspectors.map(inspector => review(scheme, inspector, comparisons))
+}
+
+// The comparisons show whether the inspector was checked at this member's farms, and missed a
+// lapse.
+spec fn tell_of(
+  comparisons: [Comparison],
+  scheme: Scheme,
+  season: Season,
+  inspector: Text,
+  member: Member,
+) -> Bool {
+  comparisons.any(each => each.member == member.id and each.inspector == inspector)
+      == rulebook.was_checked(scheme, season, inspector, member)
+    and comparisons.any(
+      each => each.member == member.id
+        and each.inspector == inspector
+        and not each.missed.is_empty()
+    ) == rulebook.missed(scheme, season, inspector, member)
+}
+
+spec fn are_of_members(comparisons: [Comparison], members: [Member]) -> Bool {
+  members.all_distinct(member => member.id)
+    and every comparison in comparisons { members.any(member => member.id == comparison.member) }
+}
+
+spec fn tell_of_all(comparisons: [Comparison], scheme: Scheme, season: Season) -> Bool {
+  are_of_members(comparisons, season.members) and every inspector: Text {
+    every member in season.members { tell_of(comparisons, scheme, season, inspector, member) }
+  }
+}
+
+fn compare_all(scheme: Scheme, members: [Dossier]) -> List<Comparison> {
+  claim every season: Season {
+    if can_review(scheme, season, members) { tell_of_all(result, scheme, season) }
+  }
+
+  members.flat_map(member => compare_member(scheme, member))
+}
+
+fn compare_member(scheme: Scheme, member: Dossier) -> List<Comparison> {
+  claim every comparison in result { comparison.member == member.id }
+  claim every season: Season {
+    every record: Member {
+      if dossiers.is_dossier_of(member, record, season)
+          and scheme.criteria.all_distinct(criterion => criterion.id) {
+        every inspector: Text { tell_of(result, scheme, season, inspector, record) }
+      }
+    }
+  }
+
+  member.farms.flat_map(farm => compare_farm(scheme, member.id, farm))
 }
 
 // `criterion` finds the right one only if no id is repeated.
@@ -126,23 +202,67 @@ fn distinct_visits(inspections: [Inspection]) -> List<Inspection> {
   visits
 }
 
-fn review(rules: InspectorRules, inspector: Id, comparisons: [Comparison]) -> Review {
+fn review(scheme: Scheme, inspector: Id, comparisons: [Comparison]) -> Review {
   claim if result.is_unreliable { has_repeats(result) }
+  claim every season: Season {
+    if tell_of_all(comparisons, scheme, season) { is_true_of(result, scheme, season, inspector) }
+  }
 
   own = comparisons.filter(comparison => comparison.inspector == inspector)
   misses = own.filter(comparison => not comparison.missed.is_empty())
+  prove every season: Season {
+    if tell_of_all(comparisons, scheme, season) {
+      are_of_members(own, season.members)
+        and are_of_members(misses, season.members)
+        and every member in season.members {
+          own.any(each => each.member == member.id)
+              == rulebook.was_checked(scheme, season, inspector, member)
+            and misses.any(each => each.member == member.id)
+              == rulebook.missed(scheme, season, inspector, member)
+        }
+    }
+  }
+
   members_missed = count_members(misses)
   Review {
     inspector,
     members_compared: count_members(own),
     members_missed,
-    is_unreliable: members_missed >= rules.unreliable_at_members,
+    is_unreliable: members_missed >= scheme.inspectors.unreliable_at_members,
     misses,
   }
 }
 
 fn count_members(comparisons: [Comparison]) -> Size {
-  Set.of(comparisons.map(comparison => comparison.member)).size
+  claim every season: Season {
+    if are_of_members(comparisons, season.members) {
+      result == season.members.count(member => comparisons.any(each => each.member == member.id))
+    }
+  }
+
+  ids = Set.of(comparisons.map(comparison => comparison.member))
+  prove every season: Season {
+    if are_of_members(comparisons, season.members) {
+      ids.size == season.members.count(member => comparisons.any(each => each.member == member.id))
+    }
+  } by {
+    one_id_each(ids.keys(), season.members, comparisons)
+  }
+
+  ids.size
+}
+
+// There are as many ids in the comparisons as there are members whom they name.
+proof fn one_id_each(ids: [Id], members: [Member], comparisons: [Comparison]) {
+  require are_of_members(comparisons, members), ids.all_distinct(id => id)
+  require every id in ids { comparisons.any(each => each.member == id) }
+  require every each in comparisons { ids.has(each.member) }
+
+  claim ids.size == members.count(member => comparisons.any(each => each.member == member.id))
+
+  spec named = members.filter(member => comparisons.any(each => each.member == member.id))
+  pigeonhole(named, member => member.id, ids)
+  pigeonhole(ids, id => id, named.map(member => member.id))
 }
 
 // Visits by one side on one day are read together, so the order of the records doesn't matter.

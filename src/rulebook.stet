@@ -67,3 +67,19 @@ pub spec fn missed_at(scheme: Scheme, season: Season, inspector: Text, farm: Far
     visit.inspector == inspector and visit.farm == farm.id and is_miss(scheme, season, visit)
   }
 }
+
+pub spec fn was_checked(scheme: Scheme, season: Season, inspector: Text, member: Member) -> Bool {
+  member.farms.any(farm => was_checked_at(scheme, season, inspector, farm))
+}
+
+pub spec fn missed(scheme: Scheme, season: Season, inspector: Text, member: Member) -> Bool {
+  member.farms.any(farm => missed_at(scheme, season, inspector, farm))
+}
+
+pub spec fn members_missed(scheme: Scheme, season: Season, inspector: Text) -> Int {
+  season.members.count(member => missed(scheme, season, inspector, member))
+}
+
+pub spec fn is_unreliable(scheme: Scheme, season: Season, inspector: Text) -> Bool {
+  members_missed(scheme, season, inspector) >= scheme.inspectors.unreliable_at_members
+}
