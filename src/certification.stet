@@ -126,6 +126,7 @@ pub fn assess(scheme: Scheme, season: Season) -> Report fails Problem {
   reviews = inspectors.review_all(scheme, season.inspectors, files.members)
   unreliable =
     Set<Text>.of(reviews.filter(review => review.is_unreliable).map(review => review.inspector))
+  prove lapses.are_the_unreliable(unreliable, scheme, season)
   findings = files.members.map(member => standing.examine(scheme, member, unreliable))
 
   // A fatal lapse is traced back to a farm's visits, and from those to the season's.

@@ -1,7 +1,8 @@
 // The rules of NOTES.md, stated of a season's records as they're supplied. `assess` is proved to
 // follow them. None of this runs, and it must call none of the code that it judges.
-import time
-import ./scheme { Scheme }
+import time { Date }
+import ./lapses { Visitor }
+import ./scheme { Criterion, Scheme }
 import ./season { Audit, Delivery, Farm, Inspection, Member, Season }
 
 // Leaf. Weights are in hundredths of a kilogram, and areas in ten-thousandths of a hectare.
@@ -81,5 +82,65 @@ pub spec fn members_missed(scheme: Scheme, season: Season, inspector: Text) -> I
 }
 
 pub spec fn is_unreliable(scheme: Scheme, season: Season, inspector: Text) -> Bool {
+  opaque
   members_missed(scheme, season, inspector) >= scheme.inspectors.unreliable_at_members
+}
+
+// Visits and lapses.
+
+pub spec fn is_audited(season: Season, farm: Farm) -> Bool {
+  season.audits.any(audit => audit.farm == farm.id)
+}
+
+pub spec fn is_inspected(season: Season, farm: Farm) -> Bool {
+  season.inspections.any(visit => visit.farm == farm.id)
+}
+
+pub spec fn is_verified(scheme: Scheme, season: Season, farm: Farm) -> Bool {
+  is_audited(season, farm)
+    or season.inspections.any(
+      visit => visit.farm == farm.id and not is_unreliable(scheme, season, visit.inspector)
+    )
+}
+
+pub spec fn is_audited_after(season: Season, farm: Farm, date: Date) -> Bool {
+  season.audits.any(audit => audit.farm == farm.id and audit.date > date)
+}
+
+pub spec fn is_verified_after(scheme: Scheme, season: Season, farm: Farm, date: Date) -> Bool {
+  is_audited_after(season, farm, date) or any visit in season.inspections {
+    visit.farm == farm.id
+      and visit.date > date
+      and not is_unreliable(scheme, season, visit.inspector)
+  }
+}
+
+// A later visit that finds the lapse again is a finding of its own.
+pub spec fn has_open_audit_finding(season: Season, farm: Farm, criterion: Criterion) -> Bool {
+  any audit in season.audits {
+    audit.farm == farm.id
+      and audit.lapses.has(criterion.id)
+      and (criterion.consequence is :fails_group or not is_audited_after(season, farm, audit.date))
+  }
+}
+
+pub spec fn has_open_inspection_finding(
+  scheme: Scheme,
+  season: Season,
+  farm: Farm,
+  criterion: Criterion,
+) -> Bool {
+  any visit in season.inspections {
+    visit.farm == farm.id
+      and visit.lapses.has(criterion.id)
+      and (criterion.consequence is :fails_group
+        or not is_verified_after(scheme, season, farm, visit.date))
+  }
+}
+
+// Whose finding of this lapse is open, if anyone's is.
+pub spec fn finder(scheme: Scheme, season: Season, farm: Farm, criterion: Criterion) -> Visitor? {
+  if has_open_audit_finding(season, farm, criterion) { return :auditor }
+  if has_open_inspection_finding(scheme, season, farm, criterion) { return :inspector }
+  none
 }

@@ -52,6 +52,10 @@ pub spec fn is_true_of_farm(
   farm: Farm,
 ) -> Bool {
   found.farm == farm
+    and found.is_inspected == rulebook.is_inspected(season, farm)
+    and found.is_audited == rulebook.is_audited(season, farm)
+    and found.is_verified == rulebook.is_verified(scheme, season, farm)
+    and lapses.are_true_of(found.open_lapses, scheme, season, farm)
     and found.delivered.units == rulebook.delivered(season.deliveries, farm.id)
     and found.plausible.units == rulebook.plausible(scheme, season, farm)
 }
@@ -81,7 +85,8 @@ pub fn examine(scheme: Scheme, member: Dossier, unreliable: Set<Text>) -> Findin
   claim result.id == member.id and result.name == member.name
   claim every season: Season {
     every record: Member {
-      if dossiers.is_dossier_of(member, record, season) {
+      if dossiers.is_dossier_of(member, record, season)
+          and lapses.are_the_unreliable(unreliable, scheme, season) {
         are_true_of(result.farms, scheme, season, record)
       }
     }
@@ -93,7 +98,8 @@ pub fn examine(scheme: Scheme, member: Dossier, unreliable: Set<Text>) -> Findin
 
 fn examine_farm(scheme: Scheme, dossier: FarmDossier, unreliable: Set<Text>) -> FarmFindings {
   claim every season: Season {
-    if dossiers.is_complete(dossier, season) {
+    if dossiers.is_complete(dossier, season)
+        and lapses.are_the_unreliable(unreliable, scheme, season) {
       is_true_of_farm(result, scheme, season, dossier.farm)
     }
   }
