@@ -9,7 +9,7 @@ import ./revisits { Revisit }
 import ./rulebook
 import ./sample { Sample }
 import ./scheme { Id, Scheme }
-import ./season { Member, Season }
+import ./season { Audit, Farm, Member, Season }
 import ./standing { FarmFindings, Findings, Standing }
 import ./verdict { Decision, Verdict }
 
@@ -42,8 +42,9 @@ spec fn is_earned(member: MemberReport, scheme: Scheme, group_verdict: Verdict) 
       and standing.are_capped(scheme, member.farms))
 }
 
-// The member is credited with their own farms' leaf, and gets all that their standing has earned.
-spec fn is_credited(
+// The member has the standing that the records show, is credited with their own farms' leaf, and
+// gets all that they've earned.
+spec fn is_true_of(
   report: MemberReport,
   scheme: Scheme,
   season: Season,
@@ -53,6 +54,7 @@ spec fn is_credited(
   may_certify = group_verdict is :keeps and report.standing is :good | :warned
   report.id == member.id
     and report.name == member.name
+    and report.standing == rulebook.standing_of(scheme, season, member)
     and standing.are_true_of(report.farms, scheme, season, member)
     and report.leaf.delivered.units
       == member.farms.sum(farm => rulebook.delivered(season.deliveries, farm.id))
@@ -62,6 +64,40 @@ spec fn is_credited(
       } else {
         0
       }
+}
+
+// Whatever the inspectors recorded, what the auditor found at the last visit to a farm is open. If
+// it's worse than a warning, the member is suspended and has no certified leaf.
+spec fn upholds_the_auditor(
+  report: MemberReport,
+  scheme: Scheme,
+  audits: [Audit],
+  member: Member,
+) -> Bool {
+  every i, farm in member.farms {
+    every audit in audits {
+      every criterion in scheme.criteria {
+        if audit.farm == farm.id
+            and audit.lapses.has(criterion.id)
+            and audits.all(other => other.farm != farm.id or other.date <= audit.date) {
+          i < report.farms.size
+            and report.farms[i].open_lapses.any(
+              lapse => lapse.criterion == criterion.id and lapse.found_by is :auditor
+            )
+            and (criterion.consequence is :warns
+              or (report.standing is :suspended and report.leaf.certified == 0))
+        }
+      }
+    }
+  }
+}
+
+// The auditor has been to the farm, or an inspector whom the report doesn't call unreliable.
+spec fn was_seen(farm: Farm, season: Season, reviews: [Review]) -> Bool {
+  season.audits.any(audit => audit.farm == farm.id) or any visit in season.inspections {
+    visit.farm == farm.id
+      and reviews.all(review => review.inspector != visit.inspector or not review.is_unreliable)
+  }
 }
 
 pub fn assess(scheme: Scheme, season: Season) -> Report fails Problem {
@@ -102,7 +138,22 @@ pub fn assess(scheme: Scheme, season: Season) -> Report fails Problem {
 
   claim if succeeds {
     result.members.size == season.members.size and every i, member in result.members {
-      is_credited(member, scheme, season, season.members[i], result.decision.verdict)
+      is_true_of(member, scheme, season, season.members[i], result.decision.verdict)
+    }
+  }
+
+  // The cooperative can't clear a lapse that the auditor found.
+  claim if succeeds {
+    every i, member in result.members {
+      upholds_the_auditor(member, scheme, season.audits, season.members[i])
+    }
+  }
+
+  // No leaf is certified for a member with a farm that nobody who can be trusted has seen.
+  claim if succeeds {
+    every i, member in result.members {
+      member.leaf.certified == 0
+        or season.members[i].farms.all(farm => was_seen(farm, season, result.inspectors))
     }
   }
 
@@ -148,9 +199,18 @@ pub fn assess(scheme: Scheme, season: Season) -> Report fails Problem {
   decision = verdict.decide(scheme.limits, verdict.count(findings, reviews), coverage.is_complete())
   members = findings.map(member => report_member(member, decision.verdict))
   prove every i, member in members {
-    is_credited(member, scheme, season, season.members[i], decision.verdict)
+    is_true_of(member, scheme, season, season.members[i], decision.verdict)
   } by {
     standing.leaf_is_own(findings[i].farms, scheme, season, season.members[i])
+  }
+
+  prove every i, member in members {
+    upholds_the_auditor(member, scheme, season.audits, season.members[i])
+      and (member.leaf.certified == 0
+        or season.members[i].farms.all(farm => was_seen(farm, season, reviews)))
+  } by {
+    auditor_is_upheld(member, scheme, season, season.members[i], decision.verdict)
+    verified_farms_were_seen(scheme, season, reviews, season.members[i])
   }
 
   Report {
@@ -174,5 +234,44 @@ fn report_member(member: Findings, group_verdict: Verdict) -> MemberReport {
     standing: member.standing,
     leaf: leaf.of_member(member, group_verdict),
     farms: member.farms,
+  }
+}
+
+proof fn auditor_is_upheld(
+  report: MemberReport,
+  scheme: Scheme,
+  season: Season,
+  member: Member,
+  group_verdict: Verdict,
+) {
+  require is_true_of(report, scheme, season, member, group_verdict)
+
+  claim upholds_the_auditor(report, scheme, season.audits, member)
+
+  prove every farm in member.farms {
+    every audit in season.audits {
+      every criterion in scheme.criteria {
+        if audit.farm == farm.id
+            and audit.lapses.has(criterion.id)
+            and season.audits.all(other => other.farm != farm.id or other.date <= audit.date) {
+          rulebook.finder(scheme, season, farm, criterion) is some(:auditor)
+        }
+      }
+    }
+  }
+}
+
+proof fn verified_farms_were_seen(
+  scheme: Scheme,
+  season: Season,
+  reviews: [Review],
+  member: Member,
+) {
+  require every review in reviews {
+    review.is_unreliable == rulebook.is_unreliable(scheme, season, review.inspector)
+  }
+
+  claim if rulebook.standing_of(scheme, season, member) is :good | :warned {
+    member.farms.all(farm => was_seen(farm, season, reviews))
   }
 }

@@ -1,9 +1,11 @@
 // The rules of NOTES.md, stated of a season's records as they're supplied. `assess` is proved to
 // follow them. None of this runs, and it must call none of the code that it judges.
 import time { Date }
+import ./harvest { Yield }
 import ./lapses { Visitor }
 import ./scheme { Criterion, Scheme }
 import ./season { Audit, Delivery, Farm, Inspection, Member, Season }
+import ./standing { Standing }
 
 // Leaf. Weights are in hundredths of a kilogram, and areas in ten-thousandths of a hectare.
 
@@ -17,6 +19,13 @@ pub spec fn ceiling(scheme: Scheme, farm: Farm) -> Int {
 
 pub spec fn plausible(scheme: Scheme, season: Season, farm: Farm) -> Int {
   min(delivered(season.deliveries, farm.id), ceiling(scheme, farm))
+}
+
+pub spec fn yield(scheme: Scheme, season: Season, farm: Farm) -> Yield {
+  weight = delivered(season.deliveries, farm.id)
+  if weight > ceiling(scheme, farm) { return :too_high }
+  if weight * 100 < farm.hectares.units * scheme.harvest.min_kg_per_hectare { return :too_low }
+  :plausible
 }
 
 // Misses.
@@ -143,4 +152,24 @@ pub spec fn finder(scheme: Scheme, season: Season, farm: Farm, criterion: Criter
   if has_open_audit_finding(season, farm, criterion) { return :auditor }
   if has_open_inspection_finding(scheme, season, farm, criterion) { return :inspector }
   none
+}
+
+// Standings.
+
+pub spec fn has_open_lapse(scheme: Scheme, season: Season, farm: Farm) -> Bool {
+  scheme.criteria.any(criterion => finder(scheme, season, farm, criterion) is not none)
+}
+
+pub spec fn has_serious_lapse(scheme: Scheme, season: Season, farm: Farm) -> Bool {
+  any criterion in scheme.criteria {
+    criterion.consequence is not :warns and finder(scheme, season, farm, criterion) is not none
+  }
+}
+
+pub spec fn standing_of(scheme: Scheme, season: Season, member: Member) -> Standing {
+  if member.farms.any(farm => has_serious_lapse(scheme, season, farm)) { return :suspended }
+  if member.farms.any(farm => not is_verified(scheme, season, farm)) { return :unverified }
+  if member.farms.any(farm => has_open_lapse(scheme, season, farm)) { return :warned }
+  if member.farms.any(farm => yield(scheme, season, farm) is not :plausible) { return :warned }
+  :good
 }

@@ -56,6 +56,7 @@ pub spec fn is_true_of_farm(
     and found.is_audited == rulebook.is_audited(season, farm)
     and found.is_verified == rulebook.is_verified(scheme, season, farm)
     and lapses.are_true_of(found.open_lapses, scheme, season, farm)
+    and found.yield == rulebook.yield(scheme, season, farm)
     and found.delivered.units == rulebook.delivered(season.deliveries, farm.id)
     and found.plausible.units == rulebook.plausible(scheme, season, farm)
 }
@@ -88,6 +89,7 @@ pub fn examine(scheme: Scheme, member: Dossier, unreliable: Set<Text>) -> Findin
       if dossiers.is_dossier_of(member, record, season)
           and lapses.are_the_unreliable(unreliable, scheme, season) {
         are_true_of(result.farms, scheme, season, record)
+          and result.standing == rulebook.standing_of(scheme, season, record)
       }
     }
   }
@@ -122,6 +124,15 @@ fn examine_farm(scheme: Scheme, dossier: FarmDossier, unreliable: Set<Text>) -> 
 // The worst farm decides, since a member can pass one farm's leaf off as another's.
 fn decide(farms: [FarmFindings]) -> Standing {
   claim result.may_sell_certified == are_in_order(farms)
+  claim every scheme: Scheme {
+    every season: Season {
+      every member: Member {
+        if are_true_of(farms, scheme, season, member) {
+          result == rulebook.standing_of(scheme, season, member)
+        }
+      }
+    }
+  }
 
   if farms.any(farm => farm.open_lapses.any(lapse => lapse.consequence is not :warns)) {
     :suspended
