@@ -11,7 +11,7 @@ import ./sample { Sample }
 import ./scheme { Id, Scheme }
 import ./season { Audit, Farm, Member, Season }
 import ./standing { FarmFindings, Findings, Standing }
-import ./verdict { Decision, Verdict }
+import ./verdict { Decision, Tally, Verdict }
 
 // Members and inspectors are in the season's order.
 pub data Report {
@@ -125,9 +125,18 @@ pub fn assess(scheme: Scheme, season: Season) -> Report fails Problem {
       == verdict.breaks_a_rule(scheme.limits, result.decision.tally, result.sample.is_complete())
   }
 
-  // A lapse is only fatal if a visit found it, and its criterion says that it fails the group.
-  claim if succeeds and result.decision.tally.fatal_lapse > 0 {
-    lapses.any_fatal(scheme, season.audits, season.inspections)
+  // The counts that those rules are applied to are the records' own.
+  claim if succeeds { rulebook.is_tally(result.decision.tally, scheme, season) }
+
+  // A lapse is fatal exactly if a visit found it, and its criterion says that it fails the group.
+  // The group then loses, whoever found it and whatever came afterward.
+  claim if succeeds {
+    (result.decision.tally.fatal_lapse > 0)
+      == lapses.any_fatal(scheme, season.audits, season.inspections)
+  }
+
+  claim if succeeds and lapses.any_fatal(scheme, season.audits, season.inspections) {
+    result.decision.verdict is :loses and result.leaf.certified == 0
   }
 
   // All the certified leaf is some member's, and that member had earned it.
@@ -159,11 +168,7 @@ pub fn assess(scheme: Scheme, season: Season) -> Report fails Problem {
 
   // An inspector is unreliable exactly when the records show as many members missed as the scheme
   // says.
-  claim if succeeds {
-    result.inspectors.size == season.inspectors.size and every i, review in result.inspectors {
-      inspectors.is_true_of(review, scheme, season, season.inspectors[i])
-    }
-  }
+  claim if succeeds { inspectors.are_all_true(result.inspectors, scheme, season) }
 
   // One member is never enough to make an inspector unreliable.
   claim if succeeds {
@@ -180,23 +185,10 @@ pub fn assess(scheme: Scheme, season: Season) -> Report fails Problem {
   prove lapses.are_the_unreliable(unreliable, scheme, season)
   findings = files.members.map(member => standing.examine(scheme, member, unreliable))
 
-  // A fatal lapse is traced back to a farm's visits, and from those to the season's.
-  prove every member in files.members {
-    every farm in member.farms {
-      if lapses.any_fatal(scheme, farm.audits, farm.inspections) {
-        lapses.any_fatal(scheme, season.audits, season.inspections)
-      }
-    }
-  }
-
-  prove every member in findings {
-    if standing.has_fatal_lapse(member) {
-      lapses.any_fatal(scheme, season.audits, season.inspections)
-    }
-  }
-
+  prove standing.are_all_true(findings, scheme, season)
   coverage = sample.measure(scheme, season.farms(), season.audits)
   decision = verdict.decide(scheme.limits, verdict.count(findings, reviews), coverage.is_complete())
+  proof fatal_lapse_is_counted(decision.tally, scheme, season)
   members = findings.map(member => report_member(member, decision.verdict))
   prove every i, member in members {
     is_true_of(member, scheme, season, season.members[i], decision.verdict)
@@ -213,6 +205,7 @@ pub fn assess(scheme: Scheme, season: Season) -> Report fails Problem {
     verified_farms_were_seen(scheme, season, reviews, season.members[i])
   }
 
+  prove decision.verdict is :keeps or members.sum(member => member.leaf.certified.units) == 0
   Report {
     decision,
     sample: coverage,
@@ -274,4 +267,14 @@ proof fn verified_farms_were_seen(
   claim if rulebook.standing_of(scheme, season, member) is :good | :warned {
     member.farms.all(farm => was_seen(farm, season, reviews))
   }
+}
+
+proof fn fatal_lapse_is_counted(tally: Tally, scheme: Scheme, season: Season) {
+  require consistency.is_consistent(scheme, season), rulebook.is_tally(tally, scheme, season)
+
+  claim (tally.fatal_lapse > 0) == lapses.any_fatal(scheme, season.audits, season.inspections)
+
+  prove lapses.any_fatal(scheme, season.audits, season.inspections) == season.members.any(
+    member => member.farms.any(farm => rulebook.has_fatal_lapse(scheme, season, farm))
+  )
 }

@@ -47,6 +47,11 @@ pub spec fn is_true_of(review: Review, scheme: Scheme, season: Season, inspector
     }
 }
 
+pub spec fn are_all_true(reviews: [Review], scheme: Scheme, season: Season) -> Bool {
+  reviews.size == season.inspectors.size
+    and every i, review in reviews { is_true_of(review, scheme, season, season.inspectors[i]) }
+}
+
 pub spec fn can_review(scheme: Scheme, season: Season, members: [Dossier]) -> Bool {
   dossiers.are_dossiers_of(members, season)
     and season.members.all_distinct(member => member.id)

@@ -6,6 +6,7 @@ import ./lapses { Visitor }
 import ./scheme { Criterion, Scheme }
 import ./season { Audit, Delivery, Farm, Inspection, Member, Season }
 import ./standing { Standing }
+import ./verdict { Tally }
 
 // Leaf. Weights are in hundredths of a kilogram, and areas in ten-thousandths of a hectare.
 
@@ -172,4 +173,36 @@ pub spec fn standing_of(scheme: Scheme, season: Season, member: Member) -> Stand
   if member.farms.any(farm => has_open_lapse(scheme, season, farm)) { return :warned }
   if member.farms.any(farm => yield(scheme, season, farm) is not :plausible) { return :warned }
   :good
+}
+
+// The group.
+
+pub spec fn has_fatal_lapse(scheme: Scheme, season: Season, farm: Farm) -> Bool {
+  any criterion in scheme.criteria {
+    criterion.consequence is :fails_group
+      and (season.audits.any(audit => audit.farm == farm.id and audit.lapses.has(criterion.id))
+        or season.inspections.any(
+          visit => visit.farm == farm.id and visit.lapses.has(criterion.id)
+        ))
+  }
+}
+
+pub spec fn was_missed(scheme: Scheme, season: Season, member: Member) -> Bool {
+  season.inspectors.any(inspector => missed(scheme, season, inspector, member))
+}
+
+pub spec fn is_tally(tally: Tally, scheme: Scheme, season: Season) -> Bool {
+  opaque
+  members = season.members
+  tally.members == members.size
+    and tally.audited == members.count(member => member.farms.any(farm => is_audited(season, farm)))
+    and tally.fatal_lapse
+      == members.count(member => member.farms.any(farm => has_fatal_lapse(scheme, season, farm)))
+    and tally.missed == members.count(member => was_missed(scheme, season, member))
+    and tally.uninspected
+      == members.count(member => member.farms.any(farm => not is_inspected(season, farm)))
+    and tally.overdelivering
+      == members.count(member => member.farms.any(farm => yield(scheme, season, farm) is :too_high))
+    and tally.unreliable_inspectors
+      == season.inspectors.count(inspector => is_unreliable(scheme, season, inspector))
 }

@@ -71,6 +71,18 @@ pub spec fn are_true_of(
     and every i, found in farms { is_true_of_farm(found, scheme, season, member.farms[i]) }
 }
 
+pub spec fn is_true_of(found: Findings, scheme: Scheme, season: Season, member: Member) -> Bool {
+  found.id == member.id
+    and found.name == member.name
+    and found.standing == rulebook.standing_of(scheme, season, member)
+    and are_true_of(found.farms, scheme, season, member)
+}
+
+pub spec fn are_all_true(members: [Findings], scheme: Scheme, season: Season) -> Bool {
+  members.size == season.members.size
+    and every i, found in members { is_true_of(found, scheme, season, season.members[i]) }
+}
+
 pub fn has_fatal_lapse(member: Findings) -> Bool {
   member.farms.any(farm => farm.open_lapses.any(lapse => lapse.consequence is :fails_group))
 }
@@ -83,13 +95,11 @@ pub fn examine(scheme: Scheme, member: Dossier, unreliable: Set<Text>) -> Findin
     any farm in member.farms { lapses.any_fatal(scheme, farm.audits, farm.inspections) }
   }
 
-  claim result.id == member.id and result.name == member.name
   claim every season: Season {
     every record: Member {
       if dossiers.is_dossier_of(member, record, season)
           and lapses.are_the_unreliable(unreliable, scheme, season) {
-        are_true_of(result.farms, scheme, season, record)
-          and result.standing == rulebook.standing_of(scheme, season, record)
+        is_true_of(result, scheme, season, record)
       }
     }
   }

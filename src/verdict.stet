@@ -1,7 +1,9 @@
 // Decides whether the group keeps its certificate.
 import json { Json }
 import ./inspectors { Review }
-import ./scheme { Limits, Percent }
+import ./rulebook
+import ./scheme { Id, Limits, Percent, Scheme }
+import ./season { Member, Season }
 import ./standing { Findings }
 
 // `undecided` means that nothing fails the group so far, but the auditor's sample is short.
@@ -26,7 +28,28 @@ pub data Tally {
 }
 
 pub fn count(members: [Findings], reviews: [Review]) -> Tally {
-  missed = Set.of(reviews.flat_map(review => review.misses.map(miss => miss.member)))
+  claim every scheme: Scheme {
+    every season: Season {
+      if standing.are_all_true(members, scheme, season)
+          and inspectors.are_all_true(reviews, scheme, season) {
+        rulebook.is_tally(result, scheme, season)
+      }
+    }
+  }
+
+  missed = missed_members(reviews)
+  prove every scheme: Scheme {
+    every season: Season {
+      every i, found in members {
+        if standing.are_all_true(members, scheme, season)
+            and inspectors.are_all_true(reviews, scheme, season) {
+          counts_as(found, scheme, season, season.members[i])
+            and missed.has(found.id) == rulebook.was_missed(scheme, season, season.members[i])
+        }
+      }
+    }
+  }
+
   Tally {
     members: members.size,
     audited: members.count(member => member.farms.any(farm => farm.is_audited)),
@@ -36,6 +59,26 @@ pub fn count(members: [Findings], reviews: [Review]) -> Tally {
     overdelivering: members.count(member => member.farms.any(farm => farm.yield is :too_high)),
     unreliable_inspectors: reviews.count(review => review.is_unreliable),
   }
+}
+
+fn missed_members(reviews: [Review]) -> Set<Id> {
+  claim every id: Id {
+    result.has(id) == reviews.any(review => review.misses.any(miss => miss.member == id))
+  }
+
+  Set.of(reviews.flat_map(review => review.misses.map(miss => miss.member)))
+}
+
+// The findings put the member in the same counts as the records do.
+spec fn counts_as(found: Findings, scheme: Scheme, season: Season, member: Member) -> Bool {
+  found.farms.any(farm => farm.is_audited)
+      == member.farms.any(farm => rulebook.is_audited(season, farm))
+    and found.farms.any(farm => farm.open_lapses.any(lapse => lapse.consequence is :fails_group))
+      == member.farms.any(farm => rulebook.has_fatal_lapse(scheme, season, farm))
+    and found.farms.any(farm => not farm.is_inspected)
+      == member.farms.any(farm => not rulebook.is_inspected(season, farm))
+    and found.farms.any(farm => farm.yield is :too_high)
+      == member.farms.any(farm => rulebook.yield(scheme, season, farm) is :too_high)
 }
 
 // Percentages are in hundredths, so 10,000 is everyone.
