@@ -8,7 +8,7 @@ import ./leaf { Leaf }
 import ./revisits { Revisit }
 import ./rulebook
 import ./sample { Sample }
-import ./scheme { Id, Scheme }
+import ./scheme { Id, Limits, Scheme }
 import ./season { Audit, Farm, Member, Season }
 import ./standing { FarmFindings, Findings, Standing }
 import ./verdict { Decision, Tally, Verdict }
@@ -100,6 +100,25 @@ spec fn was_seen(farm: Farm, season: Season, reviews: [Review]) -> Bool {
   }
 }
 
+// Those with a farm where the auditor found a lapse, no inspector went, or too much leaf came from.
+spec fn members_at_fault(scheme: Scheme, season: Season) -> Int {
+  season.members.count(member => is_at_fault(scheme, season, member))
+}
+
+spec fn is_at_fault(scheme: Scheme, season: Season, member: Member) -> Bool {
+  any farm in member.farms {
+    season.audits.any(audit => audit.farm == farm.id and not audit.lapses.is_empty())
+      or not rulebook.is_inspected(season, farm)
+      or rulebook.yield(scheme, season, farm) is :too_high
+  }
+}
+
+spec fn is_one_too_many(limits: Limits, tally: Tally) -> Bool {
+  (tally.missed == 1 and tally.audited * limits.missed_percent.units < 10_000)
+    or (tally.uninspected == 1 and tally.members * limits.uninspected_percent.units < 10_000)
+    or (tally.overdelivering == 1 and tally.members * limits.overdelivering_percent.units < 10_000)
+}
+
 pub fn assess(scheme: Scheme, season: Season) -> Report fails Problem {
   // Only records that don't fit together are refused.
   claim succeeds == consistency.is_consistent(scheme, season)
@@ -127,6 +146,15 @@ pub fn assess(scheme: Scheme, season: Season) -> Report fails Problem {
 
   // The counts that those rules are applied to are the records' own.
   claim if succeeds { rulebook.is_tally(result.decision.tally, scheme, season) }
+
+  // If just one member is at fault, and no lapse is fatal, the group only loses under a limit so
+  // strict that one member is over it.
+  claim if succeeds and result.decision.verdict is :loses {
+    lapses.any_fatal(scheme, season.audits, season.inspections)
+      or members_at_fault(scheme, season) > 1
+      or (members_at_fault(scheme, season) == 1
+        and is_one_too_many(scheme.limits, result.decision.tally))
+  }
 
   // A lapse is fatal exactly if a visit found it, and its criterion says that it fails the group.
   // The group then loses, whoever found it and whatever came afterward.
@@ -189,6 +217,7 @@ pub fn assess(scheme: Scheme, season: Season) -> Report fails Problem {
   coverage = sample.measure(scheme, season.farms(), season.audits)
   decision = verdict.decide(scheme.limits, verdict.count(findings, reviews), coverage.is_complete())
   proof fatal_lapse_is_counted(decision.tally, scheme, season)
+  proof only_faults_are_counted(decision.tally, scheme, season)
   members = findings.map(member => report_member(member, decision.verdict))
   prove every i, member in members {
     is_true_of(member, scheme, season, season.members[i], decision.verdict)
@@ -277,4 +306,25 @@ proof fn fatal_lapse_is_counted(tally: Tally, scheme: Scheme, season: Season) {
   prove lapses.any_fatal(scheme, season.audits, season.inspections) == season.members.any(
     member => member.farms.any(farm => rulebook.has_fatal_lapse(scheme, season, farm))
   )
+}
+
+proof fn only_faults_are_counted(tally: Tally, scheme: Scheme, season: Season) {
+  require rulebook.is_tally(tally, scheme, season)
+
+  spec at_fault = members_at_fault(scheme, season)
+
+  claim tally.missed <= at_fault
+    and tally.uninspected <= at_fault
+    and tally.overdelivering <= at_fault
+  claim tally.unreliable_inspectors == 0 or at_fault > 1
+
+  prove every member in season.members {
+    every inspector in season.inspectors {
+      if rulebook.missed(scheme, season, inspector, member) { is_at_fault(scheme, season, member) }
+    }
+  }
+
+  prove every inspector in season.inspectors {
+    rulebook.members_missed(scheme, season, inspector) <= at_fault
+  }
 }

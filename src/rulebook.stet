@@ -3,7 +3,7 @@
 import time { Date }
 import ./harvest { Yield }
 import ./lapses { Visitor }
-import ./scheme { Criterion, Scheme }
+import ./scheme { Criterion, Kind, Scheme }
 import ./season { Audit, Delivery, Farm, Inspection, Member, Season }
 import ./standing { Standing }
 import ./verdict { Tally }
@@ -176,6 +176,13 @@ pub spec fn standing_of(scheme: Scheme, season: Season, member: Member) -> Stand
 }
 
 // The group.
+
+pub spec fn is_of_kind(farm: Farm, kind: Kind) -> Bool {
+  match kind.from_hectares {
+    some(least) if farm.hectares.units >= least.units => true
+    else => farm.kinds.any(id => id == kind.id)
+  }
+}
 
 pub spec fn has_fatal_lapse(scheme: Scheme, season: Season, farm: Farm) -> Bool {
   any criterion in scheme.criteria {

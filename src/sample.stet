@@ -1,5 +1,6 @@
 // Checks that the auditor visited enough farms, and enough of each kind.
 import json { Json }
+import ./rulebook
 import ./scheme { Id, Kind, Quota, Scheme }
 import ./season { Audit, Farm }
 
@@ -19,6 +20,8 @@ pub fn Sample.is_complete(self) -> Bool {
 }
 
 pub fn is_of_kind(farm: Farm, kind: Kind) -> Bool {
+  claim result == rulebook.is_of_kind(farm, kind)
+
   farm.kinds.has(kind.id) or (kind.from_hectares is some(least) and farm.hectares >= least)
 }
 
@@ -41,7 +44,7 @@ pub spec fn is_enough(quota: Quota, farms: [Farm], audits: [Audit]) -> Bool {
 
 pub spec fn satisfies(scheme: Scheme, farms: [Farm], audits: [Audit]) -> Bool {
   is_enough(scheme.sample, farms, audits) and every kind in scheme.kinds {
-    is_enough(kind.sample, farms.filter(farm => is_of_kind(farm, kind)), audits)
+    is_enough(kind.sample, farms.filter(farm => rulebook.is_of_kind(farm, kind)), audits)
   }
 }
 
