@@ -30,6 +30,12 @@ test "the example's report is printed as JSON" with scenarios {
       == `{"delivered":34486.40,"certified":25060.80,"uncertified":9425.60}`
     expect report.at("members").item(2).at("standing").text() == "suspended"
     expect report.at("revisits").item(0).at("farm").text() == "F4"
+
+    // Nothing is left out or changed on the way.
+    expect json.decode_strict<certification.Report>(run.stdout) == certification.assess(
+      json.decode_strict<Scheme>(example_scheme),
+      json.decode_strict<Season>(example_season),
+    )
   })
 }
 

@@ -1,4 +1,4 @@
-import ./fixtures { audit, inspection, lenient_scheme, season_of }
+import ./fixtures { audit, farm, inspection, lenient_scheme, season_of }
 import ./scheme { Quota, Scheme }
 import ./season { Season }
 
@@ -31,6 +31,40 @@ test "a lost certificate's report marks the reason" {
   expect has_line(printed, "Members with a lapse that fails the group 1 FAILS THE GROUP")
   expect has_line(printed, "Audited members with a missed lapse 1 of 1")
   expect has_line(printed, "ann 1 1 isolated misses")
+}
+
+test "each count is printed on its own line" {
+  tally = Tally {
+    members: 70,
+    audited: 60,
+    fatal_lapse: 1,
+    missed: 2,
+    uninspected: 3,
+    overdelivering: 4,
+    unreliable_inspectors: 5,
+  }
+
+  printed =
+    decision_section(Decision { verdict: :loses, grounds: [:fatal_lapse, :uninspected], tally })
+  expect has_line(printed, "Members with a lapse that fails the group 1 FAILS THE GROUP")
+  expect has_line(printed, "Audited members with a missed lapse 2 of 60")
+  expect has_line(printed, "Members with an uninspected farm 3 of 70 FAILS THE GROUP")
+  expect has_line(printed, "Members with too large a harvest 4 of 70")
+  expect has_line(printed, "Unreliable inspectors 5")
+
+  overall = Coverage { farms: 9, required: 7, audited: 2 }
+  expect has_line(sample_section(Sample { overall, kinds: [] }), "All farms 9 7 2 5 short")
+}
+
+test "every lapse of every farm is printed" {
+  var season = season_of(1)
+  season.members[0].farms.push(farm("a2"))
+  season.inspections = [inspection("a", 1, "ann"), inspection("a2", 1, "ann", ["gloves"])]
+  season.audits = [audit("a", 2, ["records", "pesticide"])]
+  printed = text(certification.assess(lenient_scheme(), season))
+  expect has_line(printed, "ann a 2026-01-01 2026-01-02 pesticide, records")
+  expect has_line(printed, "A suspended 0.00 0.00 0.00 a: records; a: pesticide; a2: gloves")
+  expect has_line(printed, "a2 A inspector open lapse")
 }
 
 test "a name can't forge a line of the report" {

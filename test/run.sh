@@ -12,3 +12,11 @@ code=0
 [ "$code" = 1 ]
 [ ! -s out ]
 grep -q 'in the scheme' err
+
+# A report that can't be written isn't a success. Only some systems have a device that's always full.
+if [ -c /dev/full ]; then
+  code=0
+  "$PROGRAM" "$example/scheme.json" "$example/season.json" > /dev/full 2> err || code=$?
+  [ "$code" = 3 ]
+  grep -q 'the report is incomplete' err
+fi
