@@ -62,6 +62,7 @@ Farms to visit again:
 Input that's refused:
 - An unknown JSON field; a blank or repeated id; a visit that names an unlisted farm, inspector or
   criterion; and a farm that names an unlisted kind. Ids are compared exactly, including case.
+- A missing limit, or a missing list of deliveries, visits or lapses. An empty list is written `[]`.
 - A record dated outside the season. To add a later revisit, move the season's last day.
 - A group with no members, a member with no farm, an area of zero, and a negative weight.
 - A weight or a percentage with more than two decimal places, or an area with more than four.

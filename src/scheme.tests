@@ -7,6 +7,7 @@ test "a scheme with an impossible number is refused" {
 
   (good, bad, path) = each(
     (`"missed_percent":100.00`, `"missed_percent":100.01`, "limits.missed_percent"),
+    (`"missed_percent":100.00`, `"missed_percent":9.995`, "limits.missed_percent"),
     (`"unreliable_at_members":2`, `"unreliable_at_members":1`, "inspectors.unreliable_at_members"),
     (`"min_kg_per_hectare":0`, `"min_kg_per_hectare":1001`, "harvest"),
     (`"at_least":0`, `"at_least":-1`, "sample.at_least"),
@@ -18,4 +19,24 @@ test "a scheme with an impossible number is refused" {
   }
 
   panic("{bad} was accepted")
+}
+
+// A default for one of these would be a rule that nobody supplied.
+test "a scheme that leaves out a threshold is refused" {
+  field = each(
+    `,"consequence":"suspends"`,
+    `"at_least":0,`,
+    `,"max_kg_per_hectare":1000`,
+    `"unreliable_at_members":2`,
+    `"unreliable_inspectors":99,`,
+    `"missed_percent":100.00,`,
+    `"uninspected_percent":100.00,`,
+    `,"overdelivering_percent":100.00`,
+  )
+  _ = json.decode_strict<Scheme>(json.encode(lenient_scheme()).replace(field, "")) catch e {
+    expect e.text().ends_with("is needed")
+    return
+  }
+
+  panic("a scheme without {field} was accepted")
 }
