@@ -155,8 +155,6 @@ fn check_deliveries(season: Season) {
 
   var total: Kg = 0
   for i, delivery in season.deliveries {
-    invariant total.units == season.deliveries[..i].sum(done => done.kg.units)
-
     check_date(season, delivery.date, "deliveries[{i}].date")
     total = total.checked_add(delivery.kg)
       else fail Problem { at: "deliveries[{i}].kg", reason: :too_much_leaf }

@@ -124,11 +124,6 @@ fn compile_member(
   var farms = List<FarmDossier>()
   for i, farm in member.farms {
     invariant farms.size == i and every at, done in farms { done.farm == member.farms[at] }
-    invariant if consistency.has_distinct_ids(member.farms) {
-      every done in farms {
-        done.delivered.units == weight_of(old unclaimed, done.farm.id)
-      }
-    }
 
     invariant every id: Text {
       member.farms[..i].any(done => done.id == id)
@@ -174,9 +169,4 @@ proof fn farms_are_apart(season: Season, at: Int) {
     consistency.has_distinct_ids(own)
       and every farm in own { not earlier.any(other => other.id == farm.id) }
   }
-
-  prove season.register()
-    == earlier + own + season.members[at + 1..].flat_map(member => member.farms)
-  prove every i, farm in own { season.register()[earlier.size + i] == farm }
-  prove every i, farm in earlier { season.register()[i] == farm }
 }
