@@ -1,4 +1,6 @@
 // The library's entry point: `assess` takes a scheme and a season, and returns the whole report.
+part proofs/certification
+
 import json { Json }
 import ./consistency { Problem }
 import ./dossiers { Outsider }
@@ -173,6 +175,7 @@ pub fn assess(scheme: Scheme, season: Season) -> Report fails Problem {
       and every member in result.members { is_earned(member, scheme, result.decision.verdict) }
   }
 
+  // Each member's standing and leaf are what the records of their own farms show.
   claim if succeeds {
     result.members.size == season.members.size and every i, member in result.members {
       is_true_of(member, scheme, season, season.members[i], result.decision.verdict)
@@ -212,8 +215,8 @@ pub fn assess(scheme: Scheme, season: Season) -> Report fails Problem {
     Set<Text>.of(reviews.filter(review => review.is_unreliable).map(review => review.inspector))
   prove lapses.are_the_unreliable(unreliable, scheme, season)
   findings = files.members.map(member => standing.examine(scheme, member, unreliable))
-
   prove standing.are_all_true(findings, scheme, season)
+
   coverage = sample.measure(scheme, season.farms(), season.audits)
   decision = verdict.decide(scheme.limits, verdict.count(findings, reviews), coverage.is_complete())
   proof fatal_lapse_is_counted(decision.tally, scheme, season)
@@ -256,75 +259,5 @@ fn report_member(member: Findings, group_verdict: Verdict) -> MemberReport {
     standing: member.standing,
     leaf: leaf.of_member(member, group_verdict),
     farms: member.farms,
-  }
-}
-
-proof fn auditor_is_upheld(
-  report: MemberReport,
-  scheme: Scheme,
-  season: Season,
-  member: Member,
-  group_verdict: Verdict,
-) {
-  require is_true_of(report, scheme, season, member, group_verdict)
-
-  claim upholds_the_auditor(report, scheme, season.audits, member)
-
-  prove every farm in member.farms {
-    every audit in season.audits {
-      every criterion in scheme.criteria {
-        if audit.farm == farm.id
-            and audit.lapses.has(criterion.id)
-            and season.audits.all(other => other.farm != farm.id or other.date <= audit.date) {
-          rulebook.finder(scheme, season, farm, criterion) is some(:auditor)
-        }
-      }
-    }
-  }
-}
-
-proof fn verified_farms_were_seen(
-  scheme: Scheme,
-  season: Season,
-  reviews: [Review],
-  member: Member,
-) {
-  require every review in reviews {
-    review.is_unreliable == rulebook.is_unreliable(scheme, season, review.inspector)
-  }
-
-  claim if rulebook.standing_of(scheme, season, member) is :good | :warned {
-    member.farms.all(farm => was_seen(farm, season, reviews))
-  }
-}
-
-proof fn fatal_lapse_is_counted(tally: Tally, scheme: Scheme, season: Season) {
-  require consistency.is_consistent(scheme, season), rulebook.is_tally(tally, scheme, season)
-
-  claim (tally.fatal_lapse > 0) == lapses.any_fatal(scheme, season.audits, season.inspections)
-
-  prove lapses.any_fatal(scheme, season.audits, season.inspections) == season.members.any(
-    member => member.farms.any(farm => rulebook.has_fatal_lapse(scheme, season, farm))
-  )
-}
-
-proof fn only_faults_are_counted(tally: Tally, scheme: Scheme, season: Season) {
-  require rulebook.is_tally(tally, scheme, season)
-
-  spec at_fault = members_at_fault(scheme, season)
-
-  claim tally.missed <= at_fault
-    and tally.uninspected <= at_fault
-    and tally.overdelivering <= at_fault
-  claim tally.unreliable_inspectors == 0 or at_fault > 1
-
-  prove every member in season.members {
-    every inspector in season.inspectors {
-      if rulebook.missed(scheme, season, inspector, member) { is_at_fault(scheme, season, member) }
-    }
-  }
-
-  prove every inspector in season.inspectors {
-    rulebook.members_missed(scheme, season, inspector) <= at_fault
   }
 }

@@ -58,7 +58,8 @@ pub spec fn can_review(scheme: Scheme, season: Season, members: [Dossier]) -> Bo
     and scheme.criteria.all_distinct(criterion => criterion.id)
 }
 
-// Returns a review of each inspector, in order.
+// Returns a review of each inspector, in order. The dossiers are all that it sees, so its claims
+// say what holds for `every season` that they could have been compiled from.
 pub fn review_all(scheme: Scheme, inspectors: [Id], members: [Dossier]) -> List<Review> {
   claim every review in result {
     if review.is_unreliable { has_repeats(review) }
@@ -157,6 +158,9 @@ fn compare_farm(scheme: Scheme, member: Id, farm: FarmDossier) -> List<Compariso
 
   visits = distinct_visits(farm.inspections)
   comparisons = visits.filter_map(visit => compare(scheme, member, farm, visit))
+
+  // Each comparison comes from a visit, each checked visit that was kept has a comparison, and a
+  // visit that was dropped as a duplicate has a kept one that stands for it.
   prove every season: Season {
     if can_compare(scheme, season, farm) {
       every comparison in comparisons {
