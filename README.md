@@ -13,7 +13,8 @@ again. It's a Stet library, with a small command that drives it.
 
 The first prints [example/report.txt](example/report.txt). The command exits with 0 when it has
 printed a report, **whatever the verdict**, with 1 if it refuses the input, with 2 for a wrong option
-or a file that it can't read, and with 3 if the report couldn't be written.
+or a file that it can't read, and with 3 if the report couldn't be written (141 if the reader of a
+pipe has gone).
 
 ## The library
 
@@ -66,25 +67,41 @@ standings that fits any of their farms:
 
 ## What's proved, and what's tested
 
-These are proved of every report that `assess` returns:
+These are proved of every report that `assess` returns. They're stated of the scheme and the
+season's own records, mostly in the terms of [src/rulebook.stet](src/rulebook.stet), which calls
+none of the code that it judges.
 
-- Certified and uncertified leaf add up exactly to the kilograms in the deliveries. Each member's
-  figures add up too. That a delivery goes to the right member is only tested.
-- The sample counts farms and not visits, so a second visit adds nothing. The group never keeps its
-  certificate unless the overall quota and each kind's are met. Which kinds a farm has is only tested.
-- The group loses exactly when the report's counts break one of the scheme's rules, and a lapse
-  only counts as failing the group if a visit found one whose criterion says so. The rest of the
-  counting is only tested.
-- An inspector is only called unreliable with misses of at least two different members. Finding the
-  misses is only tested.
-- Leaf is only certified if the group keeps its certificate, and only for a member whose farms are
-  all reported as verified, with no open lapse worse than a warning. It's never more than those farms
-  could have grown. Which farms are verified, and which lapses are closed, is only tested.
+- **Leaf.** Certified and uncertified leaf add up exactly to the kilograms in the deliveries, and
+  each member's figures add up too. A member's delivered leaf is that of their own farms. If the
+  group keeps its certificate, a `good` or `warned` member has all of it certified, up to each
+  farm's ceiling. No other leaf is certified.
+- **The sample** counts farms and not visits, so a second visit adds nothing. It's complete exactly
+  when the overall quota and each kind's are met, and the group never keeps its certificate otherwise.
+- **The verdict.** Each count in the tally is the one that the records give, and the group loses
+  exactly when those counts break one of the scheme's rules. A `fails_group` lapse in any visit
+  loses the certificate. Without one, a group with just one member at fault only loses if that one
+  is over a percentage limit, and a group with none never does. A member is at fault who has a
+  lapse that the auditor found, an uninspected farm or too large a harvest.
+- **Inspectors.** The numbers of members compared and missed are those that the visits give. An
+  inspector is unreliable exactly at the scheme's `unreliable_at_members`, and never for one member.
+- **Standings.** Which farms are verified, which lapses are open, which harvests are implausible
+  and each member's standing all follow from the records, by the rules here and in NOTES.md.
+- **The auditor's findings.** Whatever the inspectors record, a lapse that the auditor found at the
+  last visit to a farm is open. If it's worse than a warning, the member is suspended and has no
+  certified leaf.
 
-It's also proved, of the step that works out a farm's open lapses, that they include all that the
-auditor found at the last visit, whatever the inspectors say.
+It's also proved that `assess` refuses exactly the records that don't fit together, such as those
+with a repeated or unlisted id, a date outside the season, or weights too large to add up.
 
-Whole reports are tested against a separate, plain model on generated seasons. The farms to visit
-again, the refusal of bad input, and the printed and JSON forms are only tested. Overflow is checked
-at run time, and weights too large to add up are refused. A group of 800 members takes about 20 ms,
-and one of 200,000 with four million deliveries about 6 s and 640 MB.
+The proofs begin at a `Scheme` and a `Season`, and end at the `Report`. They cover the calls that
+finish, and don't rule out a panic. Overflow is checked at run time. These are only tested:
+
+- The farms to visit again: who is sent, why, and that they'd complete the sample.
+- The list of grounds, the list of outsiders, the sample's figures other than the overall number
+  audited, and the farms, dates and lapses in an inspector's list of misses.
+- That the order of the records, or a visit that's recorded twice, changes nothing in the report.
+- Reading the JSON, the wording of a refusal, the printed and JSON reports, and the exit codes.
+
+Every field of the report is compared with a separate, plain model on small generated seasons.
+A group of 800 members takes about 20 ms, and one of 200,000 with four million deliveries about 6 s
+and 640 MB.
