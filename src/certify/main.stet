@@ -1,14 +1,14 @@
 // certify [--json] SCHEME SEASON
 //
 // Reads the two files, has the library assess them, and prints its report.
+import certification
 import cli
 import io
 import json { Json }
 import system
-import ./certification
+import certification/scheme { Scheme }
+import certification/season { Season }
 import ./printout
-import ./scheme { Scheme }
-import ./season { Season }
 
 // Decides whether a growers' group keeps its certificate.
 data Options {

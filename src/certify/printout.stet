@@ -1,13 +1,10 @@
 // Words a report for people to read.
+import certification {
+  Coverage, Decision, FarmFindings, Ground, Leaf, MemberReport, Report, Review, Revisit,
+  RevisitReason, Sample, Tally, Verdict,
+}
 import unicode
-import ./certification { MemberReport, Report }
-import ./inspectors { Review }
-import ./leaf { Leaf }
-import ./revisits { Reason, Revisit }
-import ./sample { Coverage, Sample }
-import ./season { Kg }
-import ./standing { FarmFindings }
-import ./verdict { Decision, Ground, Tally, Verdict }
+import certification/season { Kg }
 
 pub fn text(report: Report) -> Text {
   sections = [
@@ -121,7 +118,7 @@ fn leaf_cells(leaf: Leaf) -> List<Text> {
 
 fn kilograms(kg: Kg) -> Text { kg.text().with_commas() }
 
-table explanation(reason: Reason) -> Str {
+table explanation(reason: RevisitReason) -> Str {
   :sample                            => "would complete the sample"
   :auditor_lapse or :inspector_lapse => "open lapse"
   :never_inspected                   => "never inspected"

@@ -1,6 +1,6 @@
-import ./fixtures { audit, farm, inspection, lenient_scheme, season_of }
-import ./scheme { Quota, Scheme }
-import ./season { Season }
+import certification/scheme { Quota, Scheme }
+import certification/season { Season }
+import ../fixtures { audit, farm, inspection, lenient_scheme, season_of }
 
 // The example's whole report is compared in main.tests. These are the cases that it doesn't have.
 fn has_line(printed: Str, words: Str) -> Bool {

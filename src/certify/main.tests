@@ -1,9 +1,9 @@
 // These tests run the real main on a simulated machine.
 import server/scenarios { CommandResult, run_command, start_command, write_file }
 
-const example_scheme: Str = embed "../example/scheme.json"
-const example_season: Str = embed "../example/season.json"
-const example_report: Str = embed "../example/report.txt"
+const example_scheme: Str = embed "../../example/scheme.json"
+const example_season: Str = embed "../../example/season.json"
+const example_report: Str = embed "../../example/report.txt"
 
 fn with_example(scene: fn()) {
   files = [("scheme", example_scheme), ("season", example_season)]
