@@ -7,9 +7,9 @@ again. It's a Stet library, with a small command that drives it.
 
 ## The command
 
-    stet build
-    tmp/main example/scheme.json example/season.json
-    tmp/main --json example/scheme.json example/season.json
+    stet build src/certify/main.stet
+    tmp/certify example/scheme.json example/season.json
+    tmp/certify --json example/scheme.json example/season.json
 
 The first prints [example/report.txt](example/report.txt). The command exits with 0 when it has
 printed a report, **whatever the verdict**, with 1 if it refuses the input, with 2 for a wrong option
@@ -19,13 +19,14 @@ pipe has gone).
 ## The library
 
 `certification.assess` takes a scheme and a season, and returns a `Report`, or fails with a `Problem`
-that says which record is wrong. It reads no files. From a module in src/:
+that says which record is wrong. It reads no files. In your own project, run
+`stet add DIR growers/certification`, where DIR is this folder, and then write:
 
 ```stet
 import json
-import ./certification
-import ./scheme { Scheme }
-import ./season { Season }
+import growers/certification
+import growers/certification/scheme { Scheme }
+import growers/certification/season { Season }
 
 pub fn summary(scheme_json: Str, season_json: Str) -> Text {
   rules = json.decode_strict<Scheme>(scheme_json)

@@ -1,8 +1,8 @@
 // Refuses a scheme and records that don't fit together. A misspelled id or a mistyped year would
 // otherwise hide a lapse or shrink the sample, with nothing to show for it.
 import time { Date }
-import ./scheme { Id, Scheme }
-import ./season { Audit, Farm, Inspection, Kg, Season }
+import ../scheme { Id, Scheme }
+import ../season { Audit, Farm, Inspection, Kg, Season }
 
 // `at` says which record is wrong, as in "audits[3]".
 pub data Problem { at: Text, reason: Reason }

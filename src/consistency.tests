@@ -1,6 +1,6 @@
 import ./fixtures { audit, day, delivery, farm, inspection, lenient_scheme, season_of }
-import ./scheme { Kind, Quota }
-import ./season { Delivery, Member }
+import ../scheme { Kind, Quota }
+import ../season { Delivery, Member }
 
 fn complaint(season: Season, scheme: Scheme = lenient_scheme()) -> Text {
   check(scheme, season) catch problem { return problem.text() }

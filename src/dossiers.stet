@@ -2,8 +2,8 @@
 import json { Json }
 import ./consistency
 import ./rulebook
-import ./scheme { Id }
-import ./season { Audit, Delivery, Farm, Inspection, Kg, Member, Season }
+import ../scheme { Id }
+import ../season { Audit, Delivery, Farm, Inspection, Kg, Member, Season }
 
 pub data Dossiers { members: List<Dossier>, outsiders: List<Outsider> }
 pub data Dossier { id: Id, name: Text, farms: List<FarmDossier> }

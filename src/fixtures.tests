@@ -1,7 +1,7 @@
 // Short ways for tests to write schemes and records.
 import time { Date }
-import ./scheme { Criterion, Harvest, Hectares, Id, InspectorRules, Limits, Quota, Scheme }
-import ./season { Audit, Delivery, Farm, Inspection, Kg, Member, Season }
+import ../scheme { Criterion, Harvest, Hectares, Id, InspectorRules, Limits, Quota, Scheme }
+import ../season { Audit, Delivery, Farm, Inspection, Kg, Member, Season }
 
 // Only child labour can fail the group, and no sample is required, until a test says otherwise.
 pub fn lenient_scheme() -> Scheme {

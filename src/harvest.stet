@@ -1,6 +1,6 @@
 // Compares what a farm delivered with what its land could plausibly grow.
-import ./scheme { Harvest, Hectares }
-import ./season { Kg }
+import ../scheme { Harvest, Hectares }
+import ../season { Kg }
 
 // Too much suggests leaf from elsewhere. Too little suggests an overstated area, or sales
 // elsewhere.

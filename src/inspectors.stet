@@ -4,8 +4,8 @@ import json { Json }
 import time { Date }
 import ./dossiers { Dossier, FarmDossier }
 import ./rulebook
-import ./scheme { Id, Scheme }
-import ./season { Audit, Inspection, Member, Season }
+import ../scheme { Id, Scheme }
+import ../season { Audit, Inspection, Member, Season }
 
 pub data Review {
   inspector: Id,

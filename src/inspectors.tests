@@ -1,6 +1,6 @@
 import ./dossiers
 import ./fixtures { audit, day, farm, inspection, lenient_scheme, season_of }
-import ./season { Audit, Member, Season }
+import ../season { Audit, Member, Season }
 
 // Returns the reviews of ann and ben. A has a second farm, a2.
 fn reviews(

@@ -3,8 +3,8 @@ import json { Json }
 import time { Date }
 import ./dossiers { FarmDossier }
 import ./rulebook
-import ./scheme { Consequence, Criterion, Id, Scheme }
-import ./season { Audit, Farm, Inspection, Season }
+import ../scheme { Consequence, Criterion, Id, Scheme }
+import ../season { Audit, Farm, Inspection, Season }
 
 pub type Visitor = auditor | inspector
 pub data Lapse { criterion: Id, consequence: Consequence, found_by: Visitor }

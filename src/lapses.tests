@@ -1,5 +1,5 @@
 import ./fixtures { audit, farm, inspection, lenient_scheme }
-import ./season { Audit, Inspection }
+import ../season { Audit, Inspection }
 
 // Ann is reliable, and ben isn't.
 fn open(inspections: List<Inspection>, audits: List<Audit>) -> Text {

@@ -1,7 +1,7 @@
 // Splits the delivered leaf into what may be sold as certified and what may not.
 import json { Json }
 import ./dossiers { Outsider }
-import ./season { Kg }
+import ../season { Kg }
 import ./standing { Findings }
 import ./verdict { Verdict }
 

@@ -1,7 +1,7 @@
 // Compares `assess` with a slow, plain reading of the rules, on small generated cooperatives. The
 // model fills in the library's records, and calls none of its code.
 import time { Date }
-import ./certification { MemberReport }
+import ../certification { MemberReport }
 import ./dossiers { Outsider }
 import ./fixtures { audit, day, delivery, farm, inspection, lenient_scheme, season_of }
 import ./harvest { Yield }
@@ -10,8 +10,8 @@ import ./lapses { Lapse, Visitor }
 import ./leaf { Leaf }
 import ./revisits { Revisit }
 import ./sample { Coverage, KindCoverage, Sample }
-import ./scheme { Criterion, Hundredths, Id, Kind, Limits, Percent, Quota, Scheme }
-import ./season { Farm, Kg, Member, Season }
+import ../scheme { Criterion, Hundredths, Id, Kind, Limits, Percent, Quota, Scheme }
+import ../season { Farm, Kg, Member, Season }
 import ./standing { FarmFindings, Standing }
 import ./verdict { Decision, Ground, Tally, Verdict }
 

@@ -2,8 +2,8 @@
 import json { Json }
 import ./lapses { Visitor }
 import ./sample { Sample }
-import ./scheme { Id, Scheme }
-import ./season { Farm }
+import ../scheme { Id, Scheme }
+import ../season { Farm }
 import ./standing { FarmFindings, Findings }
 
 pub table Reason       | visitor: Visitor {

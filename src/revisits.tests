@@ -1,7 +1,7 @@
-import ./certification
+import ../certification
 import ./fixtures { audit, delivery, inspection, lenient_scheme, season_of }
-import ./scheme { Kind, Quota }
-import ./season { Season }
+import ../scheme { Kind, Quota }
+import ../season { Season }
 
 fn planned(scheme: Scheme, season: Season) -> List<Text> {
   certification.assess(scheme, season).revisits.map(revisit => {

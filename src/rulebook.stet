@@ -3,8 +3,8 @@
 import time { Date }
 import ./harvest { Yield }
 import ./lapses { Visitor }
-import ./scheme { Criterion, Kind, Scheme }
-import ./season { Audit, Delivery, Farm, Inspection, Member, Season }
+import ../scheme { Criterion, Kind, Scheme }
+import ../season { Audit, Delivery, Farm, Inspection, Member, Season }
 import ./standing { Standing }
 import ./verdict { Tally }
 

@@ -1,8 +1,8 @@
 // Checks that the auditor visited enough farms, and enough of each kind.
 import json { Json }
 import ./rulebook
-import ./scheme { Id, Kind, Quota, Scheme }
-import ./season { Audit, Farm }
+import ../scheme { Id, Kind, Quota, Scheme }
+import ../season { Audit, Farm }
 
 // `kinds` is in the scheme's order.
 pub data Sample { overall: Coverage, kinds: List<KindCoverage> }

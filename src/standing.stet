@@ -4,8 +4,8 @@ import ./dossiers { Dossier, FarmDossier }
 import ./harvest { Yield }
 import ./lapses { Lapse }
 import ./rulebook
-import ./scheme { Id, Scheme }
-import ./season { Farm, Kg, Member, Season }
+import ../scheme { Id, Scheme }
+import ../season { Farm, Kg, Member, Season }
 
 pub table Standing | may_sell_certified: Bool {
   good             | true

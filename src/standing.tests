@@ -1,5 +1,5 @@
 import ./fixtures { audit, farm, inspection, lenient_scheme }
-import ./season { Audit, Inspection }
+import ../season { Audit, Inspection }
 
 fn plot(inspections: List<Inspection>, audits: List<Audit> = [], delivered: Kg = 0) -> FarmDossier {
   FarmDossier { farm: farm("a"), delivered, inspections, audits }

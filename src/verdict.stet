@@ -2,8 +2,8 @@
 import json { Json }
 import ./inspectors { Review }
 import ./rulebook
-import ./scheme { Id, Limits, Percent, Scheme }
-import ./season { Member, Season }
+import ../scheme { Id, Limits, Percent, Scheme }
+import ../season { Member, Season }
 import ./standing { Findings }
 
 // `undecided` means that nothing fails the group so far, but the auditor's sample is short.

@@ -1,7 +1,10 @@
 #!/bin/sh
 # Assesses a cooperative far larger than a real one: 10,000 members who each deliver every week.
 set -eu
-example=$(dirname "$0")/../example
+example=$(cd "$(dirname "$0")/../example" && pwd)
+work=$(mktemp -d)
+trap 'rm -rf "$work"' EXIT
+cd "$work"
 
 # Each of 100 inspectors passes 100 farms. The auditor visits the first 100 farms twice, and finds a
 # lapse at two of them, both inspector I0's. That suspends two members, and leaves none unverified,

@@ -1,4 +1,7 @@
 // The certification scheme's rules. Every threshold that a decision uses is supplied here.
+
+pub module
+
 import json { Json }
 
 // Names a record. Ids are compared exactly as they're spelled.
@@ -59,6 +62,6 @@ pub data Limits {
 }
 
 // The id has to be one of the scheme's, as `consistency.check` makes sure of a season's lapses.
-pub fn Scheme.criterion(self, id: Str) -> read Criterion {
+internal fn Scheme.criterion(self, id: Str) -> read Criterion {
   @criteria.first_where(criterion => criterion.id == id) else panic("a lapse names a criterion")
 }

@@ -1,19 +1,46 @@
 // The library's entry point: `assess` takes a scheme and a season, and returns the whole report.
-part proofs/certification
+
+pub module
+
+part src/proofs/certification
 
 import json { Json }
-import ./consistency { Problem }
-import ./dossiers { Outsider }
-import ./inspectors { Review }
-import ./lapses
-import ./leaf { Leaf }
-import ./revisits { Revisit }
-import ./rulebook
-import ./sample { Sample }
 import ./scheme { Id, Limits, Scheme }
 import ./season { Audit, Farm, Member, Season }
-import ./standing { FarmFindings, Findings, Standing }
-import ./verdict { Decision, Tally, Verdict }
+import ./src/consistency
+import ./src/dossiers
+import ./src/harvest
+import ./src/inspectors
+import ./src/lapses
+import ./src/leaf
+import ./src/revisits
+import ./src/rulebook
+import ./src/sample
+import ./src/standing { Findings }
+import ./src/verdict
+
+// The modules in src/ are private, because they take it that the records have been checked. These
+// are their types that a caller meets in a Problem or a Report.
+pub type Problem = consistency.Problem
+pub type ProblemReason = consistency.Reason
+pub type Outsider = dossiers.Outsider
+pub type Yield = harvest.Yield
+pub type Comparison = inspectors.Comparison
+pub type Review = inspectors.Review
+pub type Lapse = lapses.Lapse
+pub type Visitor = lapses.Visitor
+pub type Leaf = leaf.Leaf
+pub type Revisit = revisits.Revisit
+pub type RevisitReason = revisits.Reason
+pub type Coverage = sample.Coverage
+pub type KindCoverage = sample.KindCoverage
+pub type Sample = sample.Sample
+pub type FarmFindings = standing.FarmFindings
+pub type Standing = standing.Standing
+pub type Decision = verdict.Decision
+pub type Ground = verdict.Ground
+pub type Tally = verdict.Tally
+pub type Verdict = verdict.Verdict
 
 // Members and inspectors are in the season's order.
 pub data Report {

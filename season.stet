@@ -1,4 +1,7 @@
 // One season of a cooperative's records, as they're supplied.
+
+pub module
+
 import json { Json }
 import time { Date }
 import ./scheme { Hectares, Hundredths, Id }

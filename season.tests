@@ -1,5 +1,5 @@
 import json
-import ./fixtures { audit, delivery, inspection, season_of }
+import ./src/fixtures { audit, delivery, inspection, season_of }
 
 test "a season with an impossible record is refused" {
   season = Season { ..season_of(1), deliveries: [delivery("a", 12.5)] }

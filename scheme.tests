@@ -1,5 +1,5 @@
 import json
-import ./fixtures { lenient_scheme }
+import ./src/fixtures { lenient_scheme }
 
 test "a scheme with an impossible number is refused" {
   written = json.encode(lenient_scheme())

@@ -1,4 +1,4 @@
-import ./fixtures { audit, delivery, farm, inspection, lenient_scheme, season_of }
+import ./src/fixtures { audit, delivery, farm, inspection, lenient_scheme, season_of }
 import ./scheme { Quota }
 
 // Ann has passed a, b and c, and ben has passed d. Each has delivered 100 kg.
