@@ -12,6 +12,29 @@ SPEC.md is a short brief, so these were decided here. The scheme's owner should 
   work and not the group's. No leaf is certified until it is complete.
 - **Is leaf from before a lapse certified?** No. A standing covers the whole season, so a suspended
   member has no certified leaf, and one whose lapse was closed has it all back.
+- **Should lapses that no inspector is blamed for count against the group?** They don't. If the
+  auditor finds a suspending lapse at all 10 farms of a sample, and they were only inspected
+  afterward or more than `compare_within_days` before, the report says "0 of 10" missed and the
+  group `keeps`. The alternatives are a limit on audited members with any lapse, or `undecided`
+  until enough inspections have been compared.
+- **Is an inspector whom the auditor never checked reliable?** Yes, so their visits verify farms and
+  close lapses. The alternative is a sample that has to cover each inspector.
+- **Should leaf from unregistered farms count against the group?** It doesn't, though it's never
+  certified. A group that `loses` for too many large harvests `keeps` if the excess is booked to
+  unlisted ids, and its members are `good`. The alternative is a limit on that leaf's share.
+- **Should there be a limit on unverified members?** There's none, so a group can keep its
+  certificate with 90 of 100 members seen only by an unreliable inspector. Their leaf is uncertified.
+- **May one member's warning fail the group through a percentage?** Yes. With `missed_percent` at 5
+  and a sample of 10, one missed `warns` lapse loses the certificate. The alternative is that a
+  percentage limit needs at least two members.
+- **Can more audits undo a loss?** Yes. At a limit of 60%, 7 of 10 missed `loses`, and after two more
+  clean farms, 7 of 12 `keeps`. The alternative is to judge the sample as it first became complete.
+- **May the cooperative know which farms the auditor will be sent to?** It can, since ties follow its
+  own register's order. It also says which farms are of a kind, and a kind that no farm lists needs
+  no sample. The alternative is a draw from a seed that the auditor supplies.
+- **Does the auditor's list have to be as short as possible?** It isn't. If four kinds each lack a
+  farm, and three farms are of kinds A and B, A and C, and C and D, all three are listed, though the
+  second isn't needed. The alternative is to drop each farm that the others make needless.
 
 ## Rules that must always hold
 1. A farm visited twice counts once toward the required sample.
