@@ -1,4 +1,5 @@
 // Short ways for tests to write schemes and records.
+import json
 import time { Date }
 import ../scheme { Criterion, Harvest, Hectares, Id, InspectorRules, Limits, Quota, Scheme }
 import ../season { Audit, Delivery, Farm, Inspection, Kg, Member, Season }
@@ -58,4 +59,35 @@ pub fn inspection(farm_id: Id, on: Int, inspector: Id, lapses: List<Id> = []) ->
 
 pub fn audit(farm_id: Id, on: Int, lapses: List<Id> = []) -> Audit {
   Audit { farm: farm_id, date: day(on), lapses }
+}
+
+const example_scheme_json: Str = embed "../example/scheme.json"
+
+pub fn example_scheme() -> Scheme {
+  json.decode_strict<Scheme>(example_scheme_json) catch _ { panic("the example is a scheme") }
+}
+
+pub const january_15 = 15
+pub const may_4 = 124
+pub const june_1 = 152
+pub const september_7 = 250
+pub const september_8 = 251
+pub const october_19 = 292
+
+// F1, F2 and so on.
+pub fn farm_ids(count: Int) -> List<Id> { List.filled_by(count, i => "F{i + 1}") }
+
+// Members M1, M2 and so on, with inspectors A, B and C. M1 has the half-hectare farm F1, and so on,
+// and each farm has delivered 2,000 kg.
+pub fn numbered_season(member_count: Int) -> Season {
+  ids = farm_ids(member_count)
+  Season {
+    ..season_of(0),
+    members: List.filled_by(member_count, i => Member {
+      id: "M{i + 1}",
+      farms: [farm(ids[i], 0.5)],
+    }),
+    inspectors: ["A", "B", "C"],
+    deliveries: ids.map(id => Delivery { farm: id, date: day(june_1), kg: 2000 }),
+  }
 }
