@@ -142,6 +142,25 @@ spec fn is_at_fault(scheme: Scheme, season: Season, member: Member) -> Bool {
   }
 }
 
+// On first coming to one of the member's farms, the auditor found a lapse that inspectors are meant
+// to catch, and that none had recorded there by that day.
+spec fn went_unnoticed(scheme: Scheme, season: Season, member: Member) -> Bool {
+  any farm in member.farms {
+    any audit in season.audits {
+      audit.farm == farm.id
+        and season.audits.all(other => other.farm != farm.id or other.date >= audit.date)
+        and any lapse in audit.lapses {
+          rulebook.can_be_missed(scheme, lapse)
+            and not season.inspections.any(
+              visit => visit.farm == farm.id
+                and visit.date <= audit.date
+                and visit.lapses.has(lapse)
+            )
+        }
+    }
+  }
+}
+
 spec fn is_one_too_many(limits: Limits, tally: Tally) -> Bool {
   (tally.missed == 1 and tally.audited * limits.missed_percent.units < 10_000)
     or (tally.uninspected == 1 and tally.members * limits.uninspected_percent.units < 10_000)
@@ -175,6 +194,13 @@ pub fn assess(scheme: Scheme, season: Season) -> Report fails Problem {
 
   // The counts that those rules are applied to are the records' own.
   claim if succeeds { rulebook.is_tally(result.decision.tally, scheme, season) }
+
+  // However the cooperative times its inspections, the lapses that it didn't notice count against
+  // it.
+  claim if succeeds {
+    result.decision.tally.missed
+      >= season.members.count(member => went_unnoticed(scheme, season, member))
+  }
 
   // If just one member is at fault, and no lapse is fatal, the group only loses under a limit so
   // strict that one member is over it.
@@ -274,6 +300,15 @@ pub fn assess(scheme: Scheme, season: Season) -> Report fails Problem {
     members,
     revisits: revisits.plan(scheme, findings, coverage),
   }
+}
+
+// `compare_within_days` can spare an inspector, but never changes how many members count toward
+// `missed_percent`. Nor does anything else in a scheme but its criteria.
+pub proof fn missed_count_ignores_time_limit(scheme: Scheme, other: Scheme, season: Season) {
+  require scheme.criteria == other.criteria
+  require consistency.is_consistent(scheme, season), consistency.is_consistent(other, season)
+
+  claim assess(scheme, season).decision.tally.missed == assess(other, season).decision.tally.missed
 }
 
 fn report_member(member: Findings, group_verdict: Verdict) -> MemberReport {

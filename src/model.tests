@@ -145,16 +145,22 @@ fn Model.is_sample_complete(self) -> Bool {
 // The days on which anything happens, in order.
 fn days() -> List<Date> { List.filled_by(4, i => day(i + 1)) }
 
-// Whether an inspection on the first day is compared with an audit on the second.
-fn Model.is_compared(self, farm: Farm, inspected: Date, audited: Date) -> Bool {
+// Whether an inspection on the first day would be compared with an audit on the second, if it were
+// recent enough.
+fn Model.is_next(self, farm: Farm, inspected: Date, audited: Date) -> Bool {
   audits = @season.audits.filter(visit => visit.farm == farm.id and visit.date >= inspected)
   inspections = @season.inspections.filter(visit => visit.farm == farm.id)
-  wait = audited.day_number() - inspected.day_number()
   audits.any(visit => visit.date == audited)
     and audits.all(visit => visit.date >= audited)
     and inspections.all(visit => visit.date <= inspected or visit.date >= audited)
-    and wait <= (@scheme.inspectors.compare_within_days else 999)
 }
+
+fn Model.is_compared(self, farm: Farm, inspected: Date, audited: Date) -> Bool {
+  wait = audited.day_number() - inspected.day_number()
+  @is_next(farm, inspected, audited) and wait <= (@scheme.inspectors.compare_within_days else 999)
+}
+
+const blamable: List<Id> = ["pesticide", "records"]
 
 fn Model.is_overlooked(self, farm: Farm, lapse: Id, inspected: Date, audited: Date) -> Bool {
   @season.audits.any(visit => {
@@ -166,7 +172,6 @@ fn Model.is_overlooked(self, farm: Farm, lapse: Id, inspected: Date, audited: Da
 }
 
 fn Model.comparisons(self, inspector: Id, member: Member) -> List<Comparison> {
-  blamable: List<Id> = ["pesticide", "records"]
   var comparisons = List<Comparison>()
   for farm in member.farms {
     own = @season.inspections.filter(
@@ -208,6 +213,23 @@ fn Model.review(self, inspector: Id) -> Review {
     is_unreliable: @is_unreliable(inspector),
     misses: @season.members.flat_map(member => @misses(inspector, member)),
   }
+}
+
+// The lapses of the farm's first audit, if no inspection is dated on or before it.
+fn Model.found_first(self, farm: Farm) -> List<Id> {
+  audits = @season.audits.filter(visit => visit.farm == farm.id)
+  first = audits.map(visit => visit.date).min() else return []
+  if @season.inspections.any(visit => visit.farm == farm.id and visit.date <= first) { return [] }
+  blamable.filter(lapse => audits.any(visit => visit.date == first and visit.lapses.has(lapse)))
+}
+
+fn Model.members_missed(self) -> Int {
+  var unlimited = copy self
+  unlimited.scheme.inspectors.compare_within_days = none
+  @season.members.count(member => {
+    @season.inspectors.any(inspector => unlimited.missed(inspector, member))
+      or member.farms.any(farm => @found_first(farm).size > 0)
+  })
 }
 
 fn Model.trusted_days(self, farm: Farm) -> List<Date> {
@@ -285,7 +307,7 @@ fn Model.tally(self) -> Tally {
     members: members.size,
     audited: members.count(member => member.farms.any(farm => @is_audited(farm))),
     fatal_lapse: members.count(member => is_fatal and @standing(member) == :suspended),
-    missed: members.count(member => @missed("ann", member) or @missed("ben", member)),
+    missed: @members_missed(),
     uninspected: members.count(member => not member.farms.all(farm => @is_inspected(farm))),
     overdelivering: members.count(member => member.farms.any(farm => @yield(farm) == :too_high)),
     unreliable_inspectors: @season.inspectors.count(inspector => @is_unreliable(inspector)),

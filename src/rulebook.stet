@@ -32,7 +32,7 @@ pub spec fn yield(scheme: Scheme, season: Season, farm: Farm) -> Yield {
 // Misses.
 
 // The audit is the first on or after the inspection's day, with no inspection between those days.
-pub spec fn is_compared(scheme: Scheme, season: Season, visit: Inspection, audit: Audit) -> Bool {
+pub spec fn is_next_audit(season: Season, visit: Inspection, audit: Audit) -> Bool {
   audit.farm == visit.farm
     and audit.date >= visit.date
     and not season.audits.any(
@@ -41,6 +41,10 @@ pub spec fn is_compared(scheme: Scheme, season: Season, visit: Inspection, audit
     and not season.inspections.any(
       other => other.farm == visit.farm and visit.date < other.date < audit.date
     )
+}
+
+pub spec fn is_compared(scheme: Scheme, season: Season, visit: Inspection, audit: Audit) -> Bool {
+  is_next_audit(season, visit, audit)
     and if scheme.inspectors.compare_within_days is some(limit) {
       time.days_between(visit.date, audit.date) <= limit
     } else {
@@ -48,9 +52,13 @@ pub spec fn is_compared(scheme: Scheme, season: Season, visit: Inspection, audit
     }
 }
 
+pub spec fn can_be_missed(scheme: Scheme, lapse: Text) -> Bool {
+  scheme.criteria.any(criterion => criterion.id == lapse and criterion.counts_as_miss)
+}
+
 // An inspector can be blamed for this lapse, and no inspection on that day listed it.
 pub spec fn is_overlooked(scheme: Scheme, season: Season, visit: Inspection, lapse: Text) -> Bool {
-  scheme.criteria.any(criterion => criterion.id == lapse and criterion.counts_as_miss)
+  can_be_missed(scheme, lapse)
     and not season.inspections.any(
       other => other.farm == visit.farm and other.date == visit.date and other.lapses.has(lapse)
     )
@@ -94,6 +102,37 @@ pub spec fn members_missed(scheme: Scheme, season: Season, inspector: Text) -> I
 pub spec fn is_unreliable(scheme: Scheme, season: Season, inspector: Text) -> Bool {
   opaque
   members_missed(scheme, season, inspector) >= scheme.inspectors.unreliable_at_members
+}
+
+// Lapses that nobody is blamed for.
+
+// An inspection overlooked the audit's lapse, but only `compare_within_days` keeps it from being a
+// miss.
+pub spec fn is_spared(scheme: Scheme, season: Season, audit: Audit, lapse: Text) -> Bool {
+  season.inspections.any(
+    visit => is_next_audit(season, visit, audit) and is_overlooked(scheme, season, visit, lapse)
+  )
+    and not season.inspections.any(
+      visit => is_compared(scheme, season, visit, audit)
+        and is_overlooked(scheme, season, visit, lapse)
+    )
+}
+
+// It's the farm's first audit, and no inspection is dated on or before its day.
+pub spec fn is_first_visit(season: Season, audit: Audit) -> Bool {
+  not season.audits.any(other => other.farm == audit.farm and other.date < audit.date)
+    and not season.inspections.any(visit => visit.farm == audit.farm and visit.date <= audit.date)
+}
+
+pub spec fn is_unblamed(scheme: Scheme, season: Season, audit: Audit, lapse: Text) -> Bool {
+  is_spared(scheme, season, audit, lapse)
+    or (is_first_visit(season, audit) and can_be_missed(scheme, lapse))
+}
+
+pub spec fn has_unblamed_lapse(scheme: Scheme, season: Season, farm: Farm) -> Bool {
+  any audit in season.audits {
+    audit.farm == farm.id and audit.lapses.any(lapse => is_unblamed(scheme, season, audit, lapse))
+  }
 }
 
 // Visits and lapses.
@@ -198,6 +237,11 @@ pub spec fn was_missed(scheme: Scheme, season: Season, member: Member) -> Bool {
   season.inspectors.any(inspector => missed(scheme, season, inspector, member))
 }
 
+pub spec fn counts_as_missed(scheme: Scheme, season: Season, member: Member) -> Bool {
+  was_missed(scheme, season, member)
+    or member.farms.any(farm => has_unblamed_lapse(scheme, season, farm))
+}
+
 pub spec fn is_tally(tally: Tally, scheme: Scheme, season: Season) -> Bool {
   opaque
   members = season.members
@@ -205,7 +249,7 @@ pub spec fn is_tally(tally: Tally, scheme: Scheme, season: Season) -> Bool {
     and tally.audited == members.count(member => member.farms.any(farm => is_audited(season, farm)))
     and tally.fatal_lapse
       == members.count(member => member.farms.any(farm => has_fatal_lapse(scheme, season, farm)))
-    and tally.missed == members.count(member => was_missed(scheme, season, member))
+    and tally.missed == members.count(member => counts_as_missed(scheme, season, member))
     and tally.uninspected
       == members.count(member => member.farms.any(farm => not is_inspected(season, farm)))
     and tally.overdelivering
