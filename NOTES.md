@@ -12,11 +12,6 @@ SPEC.md is a short brief, so these were decided here. The scheme's owner should 
   work and not the group's. No leaf is certified until it is complete.
 - **Is leaf from before a lapse certified?** No. A standing covers the whole season, so a suspended
   member has no certified leaf, and one whose lapse was closed has it all back.
-- **Should lapses that no inspector is blamed for count against the group?** They don't. If the
-  auditor finds a suspending lapse at all 10 farms of a sample, and they were only inspected
-  afterward or more than `compare_within_days` before, the report says "0 of 10" missed and the
-  group `keeps`. The alternatives are a limit on audited members with any lapse, or `undecided`
-  until enough inspections have been compared.
 - **Is an inspector whom the auditor never checked reliable?** Yes, so their visits verify farms and
   close lapses. The alternative is a sample that has to cover each inspector.
 - **Should leaf from unregistered farms count against the group?** It doesn't, though it's never
@@ -45,6 +40,8 @@ SPEC.md is a short brief, so these were decided here. The scheme's owner should 
    unverified, or beyond what a farm could have grown.
 6. An inspector is never called unreliable because of one member.
 7. The cooperative can't clear a lapse that the auditor found.
+8. `compare_within_days` can spare an inspector, but never changes how many members count toward
+   `missed_percent`.
 
 ## Other rules
 Visits:
@@ -60,7 +57,17 @@ Misses:
   between those days. One on the audit's own day doesn't replace an earlier one.
 - A miss is a lapse in that audit which the inspection didn't list, even one that only warns. It
   stays on the inspector's record after the lapse is closed.
-- A lapse on a farm that nobody inspected is nobody's miss. The farm counts as uninspected.
+
+Lapses that nobody is blamed for:
+- An audited member counts once toward `missed_percent` if any of their farms has a miss, a lapse
+  that would have been a miss but for `compare_within_days`, or a lapse at its first audit with no
+  inspection on or before that day. A lapse with `"counts_as_miss": false` never counts.
+- The last two are on no inspector's record. The report lists each such audit, in the register's
+  order and then by date, with the lapses that count and the old inspection's date, if any.
+- That list leaves out a lapse that's the miss of an inspector who came on the audit's own day.
+- If a farm's first inspection is on the day of its first audit, the lapses that both found don't
+  count.
+- A farm that nobody ever inspected also counts as uninspected.
 
 The sample and the limits:
 - A quota rounds up, and never asks for more farms than there are. One farm can stand for several kinds.

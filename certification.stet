@@ -17,6 +17,7 @@ import ./src/revisits
 import ./src/rulebook
 import ./src/sample
 import ./src/standing { Findings }
+import ./src/unblamed
 import ./src/verdict
 
 // The modules in src/ are private, because they take it that the records have been checked. These
@@ -37,6 +38,7 @@ pub type KindCoverage = sample.KindCoverage
 pub type Sample = sample.Sample
 pub type FarmFindings = standing.FarmFindings
 pub type Standing = standing.Standing
+pub type UnblamedAudit = unblamed.UnblamedAudit
 pub type Decision = verdict.Decision
 pub type Ground = verdict.Ground
 pub type Tally = verdict.Tally
@@ -47,6 +49,7 @@ pub data Report {
   decision: Decision,
   sample: Sample,
   inspectors: List<Review>,
+  unblamed_audits: List<UnblamedAudit> = [],  // The default lets an older JSON report be read.
   leaf: Leaf,
   outsiders: List<Outsider>,
   members: List<MemberReport>,
@@ -271,7 +274,9 @@ pub fn assess(scheme: Scheme, season: Season) -> Report fails Problem {
   prove standing.are_all_true(findings, scheme, season)
 
   coverage = sample.measure(scheme, season.farms(), season.audits)
-  decision = verdict.decide(scheme.limits, verdict.count(findings, reviews), coverage.is_complete())
+  unblamed_audits = unblamed.find_all(scheme, files.members)
+  tally = verdict.count(findings, reviews, unblamed_audits)
+  decision = verdict.decide(scheme.limits, tally, coverage.is_complete())
   proof fatal_lapse_is_counted(decision.tally, scheme, season)
   proof only_faults_are_counted(decision.tally, scheme, season)
   members = findings.map(member => report_member(member, decision.verdict))
@@ -295,6 +300,7 @@ pub fn assess(scheme: Scheme, season: Season) -> Report fails Problem {
     decision,
     sample: coverage,
     inspectors: reviews,
+    unblamed_audits,
     leaf: leaf.of_group(members.map(member => member.leaf), files.outsiders),
     outsiders: files.outsiders,
     members,

@@ -48,7 +48,8 @@ pub type Repeats = Int where it >= 2, "must be at least 2, since one miss isn't 
 pub data InspectorRules {
   // An inspector who missed lapses of this many different members is unreliable.
   unreliable_at_members: Repeats,
-  // A lapse that the auditor finds more than this long after an inspection isn't a miss.
+  // A lapse that the auditor finds more than this long after an inspection isn't the inspector's
+  // miss. It still counts toward `missed_percent`.
   compare_within_days: Size? = none,
 }
 

@@ -128,7 +128,7 @@ fn compare_member(scheme: Scheme, member: Dossier) -> List<Comparison> {
 }
 
 // `criterion` finds the right one only if no id is repeated.
-spec fn can_compare(scheme: Scheme, season: Season, farm: FarmDossier) -> Bool {
+pub spec fn can_compare(scheme: Scheme, season: Season, farm: FarmDossier) -> Bool {
   dossiers.is_filed(farm, season) and scheme.criteria.all_distinct(criterion => criterion.id)
 }
 
@@ -289,7 +289,8 @@ fn compare(scheme: Scheme, member: Id, farm: FarmDossier, inspection: Inspection
   }
 
   inspected = inspection.date
-  audited = try comparable_audit_date(scheme, farm, inspection)
+  audited = try next_audit_date(farm, inspection)
+  if not is_recent(scheme, inspected, audited) { return none }
   Comparison {
     member,
     farm: farm.farm.id,
@@ -300,7 +301,7 @@ fn compare(scheme: Scheme, member: Id, farm: FarmDossier, inspection: Inspection
   }
 }
 
-fn missed_lapses(
+pub fn missed_lapses(
   scheme: Scheme,
   farm: FarmDossier,
   inspection: Inspection,
@@ -322,7 +323,7 @@ fn missed_lapses(
 }
 
 // Lists each lapse once.
-fn found_on(audits: [Audit], date: Date) -> List<Id> {
+pub fn found_on(audits: [Audit], date: Date) -> List<Id> {
   claim every lapse in result {
     audits.any(audit => audit.date == date and audit.lapses.has(lapse))
   }
@@ -336,7 +337,7 @@ fn found_on(audits: [Audit], date: Date) -> List<Id> {
   Set.of(audits.filter(audit => audit.date == date).flat_map(audit => audit.lapses)).keys()
 }
 
-fn is_missed(scheme: Scheme, farm: FarmDossier, inspection: Inspection, lapse: Id) -> Bool {
+pub fn is_missed(scheme: Scheme, farm: FarmDossier, inspection: Inspection, lapse: Id) -> Bool {
   claim every season: Season {
     if can_compare(scheme, season, farm) and inspection.farm == farm.farm.id {
       result == rulebook.is_overlooked(scheme, season, inspection, lapse)
@@ -348,26 +349,27 @@ fn is_missed(scheme: Scheme, farm: FarmDossier, inspection: Inspection, lapse: I
 }
 
 // Only the first audit after an inspection can test it, since what a later one adds is new.
-fn comparable_audit_date(scheme: Scheme, farm: FarmDossier, inspection: Inspection) -> Date? {
+pub fn next_audit_date(farm: FarmDossier, inspection: Inspection) -> Date? {
   claim if result is some(date) { farm.audits.any(audit => audit.date == date) }
   claim every season: Season {
     if dossiers.is_filed(farm, season) and inspection.farm == farm.farm.id {
       every audit in farm.audits {
-        (result == audit.date) == rulebook.is_compared(scheme, season, inspection, audit)
+        (result == audit.date) == rulebook.is_next_audit(season, inspection, audit)
       }
     }
   }
 
-  rules = scheme.inspectors
   inspected = inspection.date
   audited = try farm.audits.map(audit => audit.date).filter(date => date >= inspected).min()
 
   // An inspection on the audit's own day doesn't replace an earlier one. Otherwise an inspector who
   // walked the farm with the auditor could copy the findings, and cover up a miss.
   if farm.inspections.any(other => inspected < other.date < audited) { return none }
-  if rules.compare_within_days is some(limit) and time.days_between(inspected, audited) > limit {
-    return none
-  }
-
   audited
+}
+
+// Whether an inspector still answers for what the audit found.
+pub fn is_recent(scheme: Scheme, inspected: Date, audited: Date) -> Bool {
+  limit = scheme.inspectors.compare_within_days else return true
+  time.days_between(inspected, audited) <= limit
 }

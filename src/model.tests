@@ -13,6 +13,7 @@ import ./sample { Coverage, KindCoverage, Sample }
 import ../scheme { Criterion, Hundredths, Id, Kind, Limits, Percent, Quota, Scheme }
 import ../season { Farm, Kg, Member, Season }
 import ./standing { FarmFindings, Standing }
+import ./unblamed { UnblamedAudit }
 import ./verdict { Decision, Ground, Tally, Verdict }
 
 // There are few farms and days, so that visits often meet.
@@ -223,12 +224,52 @@ fn Model.found_first(self, farm: Farm) -> List<Id> {
   blamable.filter(lapse => audits.any(visit => visit.date == first and visit.lapses.has(lapse)))
 }
 
-fn Model.members_missed(self) -> Int {
+fn Model.without_time_limit(self) -> Model {
   var unlimited = copy self
   unlimited.scheme.inspectors.compare_within_days = none
+  unlimited
+}
+
+fn Model.all_misses(self, member: Member) -> List<Comparison> {
+  @season.inspectors.flat_map(inspector => @misses(inspector, member))
+}
+
+fn Model.unblamed_audits(self, member: Member) -> List<UnblamedAudit> {
+  (misses, would_be_misses) = (@all_misses(member), @without_time_limit().all_misses(member))
+  var listed = List<UnblamedAudit>()
+  for farm in member.farms {
+    first = @season.audits.filter(visit => visit.farm == farm.id).map(visit => visit.date).min()
+    for audited in days() {
+      var entry = UnblamedAudit {
+        member: member.id,
+        farm: farm.id,
+        inspected: none,
+        audited,
+        lapses: [],
+      }
+
+      if first == audited { entry.lapses = @found_first(farm) }
+      blamed = misses
+        .filter(miss => miss.farm == farm.id and miss.audited == audited)
+        .flat_map(miss => miss.missed)
+      for miss in would_be_misses.filter(miss => miss.farm == farm.id and miss.audited == audited) {
+        for lapse in miss.missed.filter(lapse => not blamed.has(lapse)) {
+          entry.inspected = miss.inspected
+          entry.lapses.push_unique(lapse)
+        }
+      }
+
+      if entry.lapses.size > 0 { listed.push(entry) }
+    }
+  }
+
+  listed
+}
+
+fn Model.members_missed(self) -> Int {
+  unlimited = @without_time_limit()
   @season.members.count(member => {
-    @season.inspectors.any(inspector => unlimited.missed(inspector, member))
-      or member.farms.any(farm => @found_first(farm).size > 0)
+    unlimited.all_misses(member).size > 0 or member.farms.any(farm => @found_first(farm).size > 0)
   })
 }
 
@@ -444,6 +485,8 @@ test "a report agrees with the model" (rules: Rules, events: List<Event>) {
   expect report.sample == model.sample()
   expect report.sample.is_complete() == model.is_sample_complete()
   expect report.inspectors == model.season.inspectors.map(inspector => model.review(inspector))
+  expect report.unblamed_audits
+    == model.season.members.flat_map(member => model.unblamed_audits(member))
   expect report.members == members
   expect report.outsiders == model.outsiders()
   expect report.leaf == leaf_of(

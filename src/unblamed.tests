@@ -1,10 +1,9 @@
 import ../certification { Report }
 import ./fixtures {
-  audit, example_scheme, farm_ids, inspection, january_15, numbered_season, october_19, september_7,
-  september_8,
+  audit, day, example_scheme, farm_ids, inspection, january_15, numbered_season, october_19,
+  september_7, september_8,
 }
-import ../scheme { Id }
-import ../season { Season }
+import ../season { Audit }
 
 // A passes all 100 farms on one day. On 7 September the auditor visits ten, and finds the lapse at
 // the first few.
@@ -18,6 +17,10 @@ fn audited_group(inspected: Int, failed: Int, lapse: Id = "banned-pesticide") ->
 
 fn assessed(season: Season) -> Report { certification.assess(example_scheme(), season) }
 
+fn at_f1(inspected: Date?, lapses: List<Id>) -> UnblamedAudit {
+  UnblamedAudit { member: "M1", farm: "F1", inspected, audited: day(september_7), lapses }
+}
+
 fn outcome(season: Season) -> Text {
   report = assessed(season)
   tally = report.decision.tally
@@ -25,11 +28,14 @@ fn outcome(season: Season) -> Text {
 }
 
 test "a group whose whole sample failed loses, however early or late it inspected" {
-  season = audited_group(each(january_15, september_8), 10)
+  (inspected, old_date) = each((january_15, some(day(january_15))), (september_8, none))
+  season = audited_group(inspected, 10)
   expect outcome(season) == "10 of 10, loses, 0.00 kg"
   report = assessed(season)
   expect report.decision.grounds == [:missed]
   expect report.inspectors[0].members_compared == 0 and not report.inspectors[0].is_unreliable
+  expect report.unblamed_audits.map(entry => entry.farm) == farm_ids(10)
+  expect report.unblamed_audits.all(entry => entry.inspected == old_date)
 }
 
 test "lapses that nobody is blamed for are held to the limit, once the sample is complete" {
@@ -62,4 +68,33 @@ test "a member counts once, for a lapse that was nobody's miss and then an inspe
   var season = audited_group(september_8, 1)
   season.audits.push(audit("F1", october_19, ["banned-pesticide"]))
   expect outcome(season) == "1 of 10, keeps, 198000.00 kg"
+  report = assessed(season)
+  expect report.unblamed_audits == [at_f1(none, ["banned-pesticide"])]
+  expect report.inspectors[0].misses.map(miss => miss.audited) == [day(october_19)]
+}
+
+test "an inspection is too old to blame on the day after the limit" {
+  (age, blamed, unblamed) = each((180, 1, 0), (181, 0, 1))
+  report = assessed(audited_group(september_7 - age, 1))
+  expect report.decision.tally.missed == 1
+  expect report.inspectors[0].misses.size == blamed and report.unblamed_audits.size == unblamed
+}
+
+test "a day's audits of a farm that was never inspected are listed as one" {
+  audits: List<Audit> = [
+    audit("F1", october_19, ["child-labour"]),
+    audit("F1", september_7, ["spray-records", "protective-gear"]),
+    audit("F1", september_7, ["river-buffer", "spray-records"]),
+  ]
+  expect assessed(Season { ..numbered_season(1), audits }).unblamed_audits
+    == [at_f1(none, ["river-buffer", "spray-records"])]
+}
+
+test "an inspection on the audit's day takes the blame for what it missed, and hides nothing" {
+  var season = audited_group(january_15, 1)
+  season.audits[0].lapses.push("river-buffer")
+  season.inspections.push(inspection("F1", september_7, "B", ["river-buffer"]))
+  report = assessed(season)
+  expect report.inspectors[1].misses.map(miss => miss.missed) == [["banned-pesticide"]]
+  expect report.unblamed_audits == [at_f1(day(january_15), ["river-buffer"])]
 }

@@ -5,6 +5,7 @@ import ./rulebook
 import ../scheme { Id, Limits, Percent, Scheme }
 import ../season { Member, Season }
 import ./standing { Findings }
+import ./unblamed { UnblamedAudit }
 
 // `undecided` means that nothing fails the group so far, but the auditor's sample is short.
 pub type Verdict = keeps | undecided | loses
@@ -21,30 +22,32 @@ pub data Tally {
   members: Size,
   audited: Size,
   fatal_lapse: Size,  // Those with a lapse whose consequence is `fails_group`.
-  missed: Size,
+  missed: Size,       // Those with an inspector's miss, or a lapse that nobody is blamed for.
   uninspected: Size,
   overdelivering: Size,
   unreliable_inspectors: Size,
 }
 
-pub fn count(members: [Findings], reviews: [Review]) -> Tally {
+pub fn count(members: [Findings], reviews: [Review], audits: [UnblamedAudit]) -> Tally {
   claim every scheme: Scheme {
     every season: Season {
       if standing.are_all_true(members, scheme, season)
-          and inspectors.are_all_true(reviews, scheme, season) {
+          and inspectors.are_all_true(reviews, scheme, season)
+          and unblamed.are_all_true(audits, scheme, season) {
         rulebook.is_tally(result, scheme, season)
       }
     }
   }
 
-  missed = missed_members(reviews)
+  missed = missed_members(reviews, audits)
   prove every scheme: Scheme {
     every season: Season {
       every i, found in members {
         if standing.are_all_true(members, scheme, season)
-            and inspectors.are_all_true(reviews, scheme, season) {
+            and inspectors.are_all_true(reviews, scheme, season)
+            and unblamed.are_all_true(audits, scheme, season) {
           counts_as(found, scheme, season, season.members[i])
-            and missed.has(found.id) == rulebook.was_missed(scheme, season, season.members[i])
+            and missed.has(found.id) == rulebook.counts_as_missed(scheme, season, season.members[i])
         }
       }
     }
@@ -61,12 +64,15 @@ pub fn count(members: [Findings], reviews: [Review]) -> Tally {
   }
 }
 
-fn missed_members(reviews: [Review]) -> Set<Id> {
+fn missed_members(reviews: [Review], audits: [UnblamedAudit]) -> Set<Id> {
   claim every id: Id {
-    result.has(id) == reviews.any(review => review.misses.any(miss => miss.member == id))
+    result.has(id)
+      == (reviews.any(review => review.misses.any(miss => miss.member == id))
+        or audits.any(audit => audit.member == id))
   }
 
-  Set.of(reviews.flat_map(review => review.misses.map(miss => miss.member)))
+  blamed = reviews.flat_map(review => review.misses.map(miss => miss.member))
+  Set.of(blamed + audits.map(audit => audit.member))
 }
 
 // The findings put the member in the same counts as the records do.
