@@ -48,7 +48,7 @@ farm didn't meet. [The scheme](example/scheme.json) supplies every threshold:
 | `sample` | How many farms the auditor has to visit: the largest of `at_least`, a `percent` of the farms and, if `square_root` is true, their square root. |
 | `kinds` | The kinds of farm that need a `sample` of their own. A farm is of a kind if it lists it, or has at least `from_hectares`. |
 | `harvest` | The most, and optionally the least, green leaf that a hectare plausibly gives in the season. |
-| `inspectors` | An inspector who misses lapses of `unreliable_at_members` different members is unreliable. An inspection isn't compared with an audit more than `compare_within_days` later, if that's given. |
+| `inspectors` | An inspector who misses lapses of `unreliable_at_members` different members is unreliable. An inspection isn't compared with an audit more than `compare_within_days` later, if that's given. That spares the inspector, but not the group. |
 | `limits` | The most that the group may have of unreliable inspectors, of audited members with a missed lapse, of members with an uninspected farm, and of members with too large a harvest. |
 
 ## What comes out
@@ -63,6 +63,11 @@ standings that fits any of their farms:
 | `unverified` | Neither the auditor nor a reliable inspector has visited. | Uncertified |
 | `warned` | A lapse that `warns` is open, or the harvest is implausible. | Certified up to each farm's ceiling |
 | `good` | None of those. | Certified |
+
+A lapse that the inspections didn't catch counts toward `missed_percent` even if no inspector is
+blamed for it, because the farm was inspected too long before its audit, or not by the day of its
+first one. The report lists those audits under "Nobody blamed at", or as `unblamed_audits` in JSON,
+where `inspected` is left out if there was no earlier inspection.
 
 [NOTES.md](NOTES.md) has the finer rules, and the questions that the brief left open.
 

@@ -39,6 +39,44 @@ test "the example's report is printed as JSON" with scenarios {
   })
 }
 
+test "both reports list the audits that nobody is blamed for" with scenarios {
+  with_example(() => {
+    // F4 is now inspected too early, and F5 too late.
+    write_file(
+      "mistimed",
+      example_season
+        .replace(`"F4", "date": "2026-05-11"`, `"F4", "date": "2026-01-15"`)
+        .replace(`"F5", "date": "2026-05-11"`, `"F5", "date": "2026-12-01"`)
+        .replace(`"2026-09-08", "lapses": [`, `"2026-09-08", "lapses": ["banned-pesticide", `),
+    )
+    printed = run_command("scheme mistimed").stdout
+    expect printed.contains("Audited members with a missed lapse        2 of 4\n")
+    expect printed.contains("""
+      Nobody blamed at  Inspected             Audited     Lapses
+      F4                2026-01-15            2026-09-08  banned-pesticide, river-buffer
+      F5                not before the audit  2026-09-08  banned-pesticide, spray-records
+
+      """)
+
+    listed = json.parse(run_command("--json scheme mistimed").stdout).at("unblamed_audits")
+    expect listed.json().words().list().join("")
+      == `[{"member":"M3","farm":"F4","inspected":"2026-01-15","audited":"2026-09-08",`
+        + `"lapses":["banned-pesticide","river-buffer"]},`
+        + `{"member":"M4","farm":"F5","audited":"2026-09-08",`
+        + `"lapses":["banned-pesticide","spray-records"]}]`
+  })
+}
+
+test "a JSON report that has no list of unblamed audits can still be read" with scenarios {
+  with_example(() => {
+    current = run_command("--json scheme season").stdout
+    older = current.replace(`"unblamed_audits": [],`, "")
+    expect older != current
+    expect json.decode_strict<certification.Report>(older)
+      == json.decode_strict<certification.Report>(current)
+  })
+}
+
 test "bad input is refused, with its place" with scenarios {
   with_example(() => {
     write_file("bad", example_scheme.replace("square_root", "squareroot"))

@@ -1,7 +1,7 @@
 // Words a report for people to read.
 import certification {
   Coverage, Decision, FarmFindings, Ground, Leaf, MemberReport, Report, Review, Revisit,
-  RevisitReason, Sample, Tally, Verdict,
+  RevisitReason, Sample, Tally, UnblamedAudit, Verdict,
 }
 import unicode
 import certification/season { Kg }
@@ -12,6 +12,7 @@ pub fn text(report: Report) -> Text {
     sample_section(report.sample),
     inspectors_section(report.inspectors),
     misses_section(report.inspectors),
+    unblamed_section(report.unblamed_audits),
     members_section(report),
     revisits_section(report.revisits),
   ]
@@ -78,6 +79,15 @@ fn misses_section(reviews: [Review]) -> Text {
   })
 
   section(["Missed by", "Farm", "Inspected", "Audited", "Lapses"], rows)
+}
+
+fn unblamed_section(audits: [UnblamedAudit]) -> Text {
+  rows = audits.map(audit => {
+    inspected = audit.inspected.map(date => "{date}") else "not before the audit"
+    row([audit.farm, inspected, "{audit.audited}", audit.lapses.join(", ")])
+  })
+
+  section(["Nobody blamed at", "Inspected", "Audited", "Lapses"], rows)
 }
 
 fn members_section(report: Report) -> Text {
