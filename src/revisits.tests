@@ -1,5 +1,8 @@
 import ../certification
-import ./fixtures { audit, delivery, inspection, lenient_scheme, season_of }
+import ./fixtures {
+  audit, delivery, example_scheme, farm_ids, inspection, lenient_scheme, may_4, numbered_season,
+  october_19, season_of, september_7,
+}
 import ../scheme { Kind, Quota }
 import ../season { Season }
 
@@ -86,4 +89,64 @@ test "any one doubt puts a farm ahead of those before it in the register" {
   }
 
   expect sampled(scheme, season) == ["d"]
+}
+
+// The members are registered by area, and each inspector has passed the farms of one area.
+fn by_area(inspectors: List<Id>, area_size: Int) -> Season {
+  var season = Season { ..numbered_season(inspectors.size * area_size), inspectors }
+  for i, id in farm_ids(season.members.size) {
+    season.inspections.push(inspection(id, may_4, inspectors[i / area_size]))
+  }
+
+  season
+}
+
+fn three_areas() -> Season { by_area(["A", "B", "C"], 3) }
+
+test "the suggested farms check every inspector" {
+  expect sampled(example_scheme(), three_areas()) == ["F1", "F4", "F7"]
+
+  season = by_area(List.filled_by(10, i => "I{i}"), 60)
+  picks = sampled(example_scheme(), season)
+  checked = season.inspections.filter(visit => picks.has(visit.farm))
+  expect season.inspectors.map(id => checked.count(visit => visit.inspector == id))
+    == [3, 3, 3, 3, 3, 2, 2, 2, 2, 2]
+}
+
+test "an audited farm is one check of its inspector, however many visits it had" {
+  var season = three_areas()
+  season.audits = [audit("F1", september_7), audit("F1", october_19)]
+  expect sampled(example_scheme(), season) == ["F4", "F7"]
+
+  // With each inspector checked once, the register decides.
+  season.audits += [audit("F4", september_7), audit("F7", september_7)]
+  expect sampled(Scheme { ..example_scheme(), sample: Quota { at_least: 4 } }, season) == ["F2"]
+}
+
+test "a farm's inspector is whoever came last, and then the first in the season's list" {
+  june_10 = 161
+  var season = three_areas()
+  season.inspections += [inspection("F1", june_10, "C"), inspection("F1", june_10, "B")]
+  expect sampled(example_scheme(), season) == ["F1", "F2", "F7"]
+
+  season.inspectors = ["C", "B", "A"]
+  expect sampled(example_scheme(), season) == ["F1", "F2", "F4"]
+}
+
+test "farms in doubt come before an unchecked inspector's" {
+  var season = three_areas()
+  for edit visit in season.inspections[1..3] { visit.lapses = ["spray-records"] }
+  expect sampled(example_scheme(), season) == ["F2", "F3", "F4"]
+}
+
+test "the farms of a kind are shared among the inspectors too" {
+  var season = three_areas()
+  for i in [0, 1, 3, 4] { season.members[i].farms[0].kinds = ["riverside"] }
+  expect sampled(example_scheme(), season) == ["F1", "F4", "F7"]
+}
+
+test "the farms that were never inspected count as one more inspector's" {
+  var season = three_areas()
+  season.inspections = [inspection("F9", may_4, "A", ["spray-records"])]
+  expect sampled(example_scheme(), season) == ["F1", "F2", "F9"]
 }
