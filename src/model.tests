@@ -112,7 +112,7 @@ fn Model.is_inspected(self, farm: Farm) -> Bool {
 fn Model.farms(self) -> List<Farm> { @season.members.flat_map(member => member.farms) }
 
 fn is_of_kind(farm: Farm, kind: Id) -> Bool {
-  farm.id == "b" or farm.id == if kind == "new" { "a2" } else { "a" }
+  if kind == "new" { farm.kinds == ["new"] } else { farm.hectares == 1 }
 }
 
 fn meets(quota: Quota, visited: Int, farms: Int) -> Bool {
@@ -421,6 +421,17 @@ fn Model.gaps(self, farm: Farm) -> Int {
   @sample().kinds.count(kind => is_of_kind(farm, kind.kind) and is_short(kind.coverage))
 }
 
+fn Model.inspector_of(self, farm: Farm) -> Id? {
+  visits = @season.inspections.filter(visit => visit.farm == farm.id)
+  last = visits.filter(visit => visits.all(other => other.date <= visit.date))
+  @season.inspectors.first_where(id => last.any(visit => visit.inspector == id))
+}
+
+// How many audited farms have the same inspector as this one.
+fn Model.checks(self, farm: Farm) -> Int {
+  @farms().count(other => @is_audited(other) and @inspector_of(other) == @inspector_of(farm))
+}
+
 // Has the auditor visit one farm at a time, until the sample is complete.
 fn Model.to_sample(self) -> List<Id> {
   var later = copy self, picks = List<Id>()
@@ -428,9 +439,9 @@ fn Model.to_sample(self) -> List<Id> {
     unaudited = @farms().filter(farm => not later.is_audited(farm))
     needed = unaudited.filter(farm => later.gaps(farm) > 0)
     best = if needed.is_empty() {
-      unaudited.min_by(farm => @is_trusted(farm))
+      unaudited.min_by(farm => (@is_trusted(farm), later.checks(farm)))
     } else {
-      needed.min_by(farm => (-@gaps(farm), @is_trusted(farm)))
+      needed.min_by(farm => (-@gaps(farm), @is_trusted(farm), later.checks(farm)))
     }
 
     pick = best?.id else panic("auditing every farm completes a sample")
@@ -518,4 +529,53 @@ test "a visit that's recorded twice changes nothing" (rules: Rules, events: List
   once = certification.assess(scheme_with(rules), season_with(events))
   again = events.filter(event => event is not :delivered(_, _))
   expect certification.assess(scheme_with(rules), season_with(events + again)) == once
+}
+
+// The events have too few farms for many to tie for a place in the sample, so this draws a longer
+// register.
+data Holding {
+  is_new: Bool,
+  is_large: Bool,
+  inspected: (Day, Inspector),
+  inspected_again: (Day, Inspector)?,
+  condition: Condition,
+}
+
+type Condition = passed | audited | lapsed | uninspected
+type Register = List<Holding> where 1 <= it.size <= 10
+type SampleSize = Int where 0 <= it <= 10
+
+fn season_from(register: Register) -> Season {
+  var season = Season { ..season_of(register.size), inspectors: ["ben", "ann"] }
+  for i, holding in register {
+    id = season.members[i].farms[0].id
+    season.members[i].farms = [
+      farm(id, if holding.is_large { 1 } else { 0.5 }, if holding.is_new { ["new"] } else { [] }),
+    ]
+    if holding.condition is :uninspected { continue }
+    if holding.condition is :audited { season.audits.push(audit(id, 2)) }
+    lapses: List<Id> = if holding.condition is :lapsed { ["records"] } else { [] }
+    season.inspections.push(inspection(id, holding.inspected.0, holding.inspected.1.name, lapses))
+    if holding.inspected_again is some((on, who)) {
+      season.inspections.push(inspection(id, on, who.name))
+    }
+  }
+
+  season
+}
+
+test "the farms suggested from a longer register are the model's, and complete the sample" (
+  rules: Rules,
+  register: Register,
+  at_least: SampleSize,
+) {
+  var model = Model { scheme: scheme_with(rules), season: season_from(register) }
+  model.scheme.sample.at_least = at_least
+  revisits = certification.assess(model.scheme, model.season).revisits
+  expect revisits == model.revisits()
+  for pick in revisits.filter(visit => visit.reasons.has(:sample)) {
+    model.season.audits.push(audit(pick.farm, 9))
+  }
+
+  expect model.is_sample_complete()
 }

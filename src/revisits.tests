@@ -150,3 +150,34 @@ test "the farms that were never inspected count as one more inspector's" {
   season.inspections = [inspection("F9", may_4, "A", ["spray-records"])]
   expect sampled(example_scheme(), season) == ["F1", "F2", "F9"]
 }
+
+type Inspector = a | b | c
+type Areas = List<Inspector> where 1 <= it.size <= 16
+
+test "of farms that are alike, no inspector gets two more checks than one who has a farm left" (
+  areas: Areas,
+  size: u8,
+  is_by_kind: Bool,
+) {
+  var scheme = lenient_scheme(), season = numbered_season(areas.size)
+  quota = Quota { at_least: Int(size) % areas.size + 1 }
+  if is_by_kind {
+    scheme.kinds = [Kind { id: "any", from_hectares: 0.1, sample: quota }]
+  } else {
+    scheme.sample = quota
+  }
+
+  scheme.harvest.max_kg_per_hectare = 4000
+  for i, id in farm_ids(areas.size) {
+    season.inspections.push(inspection(id, may_4, areas[i].name.upper_ascii()))
+  }
+
+  picks = sampled(scheme, season)
+  checks = season.inspections.filter(visit => picks.has(visit.farm)).map(visit => visit.inspector)
+  expect picks.size == quota.at_least
+  for left in season.inspections.filter(visit => not picks.has(visit.farm)) {
+    for inspector in season.inspectors {
+      expect checks.count(id => id == inspector) <= checks.count(id => id == left.inspector) + 1
+    }
+  }
+}
