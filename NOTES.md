@@ -12,8 +12,6 @@ SPEC.md is a short brief, so these were decided here. The scheme's owner should 
   work and not the group's. No leaf is certified until it is complete.
 - **Is leaf from before a lapse certified?** No. A standing covers the whole season, so a suspended
   member has no certified leaf, and one whose lapse was closed has it all back.
-- **Is an inspector whom the auditor never checked reliable?** Yes, so their visits verify farms and
-  close lapses. The alternative is a sample that has to cover each inspector.
 - **Should leaf from unregistered farms count against the group?** It doesn't, though it's never
   certified. A group that `loses` for too many large harvests `keeps` if the excess is booked to
   unlisted ids, and its members are `good`. The alternative is a limit on that leaf's share.
@@ -42,6 +40,7 @@ SPEC.md is a short brief, so these were decided here. The scheme's owner should 
 7. The cooperative can't clear a lapse that the auditor found.
 8. `compare_within_days` can spare an inspector, but never changes how many members count toward
    `missed_percent`.
+9. Auditing the suggested farms always completes the sample.
 
 ## Other rules
 Visits:
@@ -49,6 +48,7 @@ Visits:
 - A lapse is closed by a visit on a later day that doesn't find it. Only the auditor closes the
   auditor's findings. An inspector's are closed by the auditor, or by any reliable inspector.
 - An unreliable inspector's findings still count against a member, but their visits verify no farm.
+- An inspector whom the auditor never checked is reliable.
 - One side's visits to a farm on the same day are read together. The order of the visits and
   deliveries never matters.
 
@@ -83,8 +83,13 @@ Leaf:
 
 Farms to visit again:
 - The auditor is sent to the auditor's open lapses, and to enough new farms to complete the sample.
-  Those that fill several kinds come first, then those in doubt, then the register's order. The list
-  isn't random, and isn't always the shortest.
+- Those farms are picked one at a time, first for the kinds that are short and then for the overall
+  quota. For the kinds, a farm comes first if it's of more of those that were short to begin with.
+  After that, either way, it's a farm in doubt, then the one whose inspector has the fewest farms
+  audited or already picked, and then the first in the register.
+- For this, a farm's inspector is whoever inspected it last, or of several on that day, the first in
+  the season's list. Farms that were never inspected count together as one more inspector's.
+- The list is shown in the register's order. It isn't random, and isn't always the shortest.
 - A farm is in doubt if it's unverified, or has an open lapse or an implausible harvest.
 - An inspector is sent to an inspector's open lapses, to implausible harvests, and to farms that
   were never inspected or only seen by an unreliable inspector.

@@ -14,6 +14,7 @@ import ./src/inspectors
 import ./src/lapses
 import ./src/leaf
 import ./src/revisits
+import ./src/rota { Rota }
 import ./src/rulebook
 import ./src/sample
 import ./src/standing { Findings }
@@ -304,7 +305,7 @@ pub fn assess(scheme: Scheme, season: Season) -> Report fails Problem {
     leaf: leaf.of_group(members.map(member => member.leaf), files.outsiders),
     outsiders: files.outsiders,
     members,
-    revisits: revisits.plan(scheme, findings, coverage),
+    revisits: revisits.plan(scheme, findings, coverage, Rota(season.inspectors, files.members)),
   }
 }
 

@@ -1,6 +1,7 @@
 // Lists the farms to visit again, who should go, and why.
 import json { Json }
 import ./lapses { Visitor }
+import ./rota { Candidate, Rota }
 import ./sample { Sample }
 import ../scheme { Id, Scheme }
 import ../season { Farm }
@@ -21,8 +22,13 @@ pub data Revisit { farm: Id, member: Id, by: Visitor, reasons: List<Reason> }
 pub Revisit is Json
 
 // The auditor's visits come first, each side's in the register's order. A farm may need both.
-pub fn plan(scheme: Scheme, members: [Findings], coverage: Sample) -> List<Revisit> {
-  to_sample = complete_sample(scheme, members.flat_map(member => member.farms), coverage)
+pub fn plan(
+  scheme: Scheme,
+  members: [Findings],
+  coverage: Sample,
+  take rota: Rota,
+) -> List<Revisit> {
+  to_sample = complete_sample(scheme, members.flat_map(member => member.farms), coverage, rota)
   var revisits = List<Revisit>()
   for by in Visitor.all {
     for member in members {
@@ -51,26 +57,40 @@ fn applies(reason: Reason, farm: FarmFindings, to_sample: Set<Text>) -> Bool {
 }
 
 // Picks unaudited farms that would complete the sample. It prefers those that fill several gaps,
-// and then those that are in doubt. That makes a short list, though not always the shortest.
-fn complete_sample(scheme: Scheme, farms: [FarmFindings], coverage: Sample) -> Set<Text> {
+// and then those that are in doubt, and the rota breaks the ties. That makes a short list, though
+// not always the shortest.
+fn complete_sample(
+  scheme: Scheme,
+  farms: [FarmFindings],
+  coverage: Sample,
+  take rota: Rota,
+) -> Set<Text> {
   var gaps = coverage.kinds.map(kind => Int(kind.coverage.shortfall()))
-  candidates = farms
-    .filter(farm => not farm.is_audited)
-    .sorted_by(farm => (-gaps_filled(scheme, gaps, farm.farm).size, not is_in_doubt(farm)))
+  var for_kinds = List<Candidate>()
+  for at, farm in farms {
+    filled = gaps_filled(scheme, gaps, farm.farm)
+    if farm.is_audited or filled.is_empty() { continue }
+    for_kinds.push(Candidate { farm: at, rank: (-filled.size, not is_in_doubt(farm)) })
+  }
 
   var picked = Set<Text>()
-  for candidate in candidates {
-    filled = gaps_filled(scheme, gaps, candidate.farm)
+  rota.offer(for_kinds, at => {
+    filled = gaps_filled(scheme, gaps, farms[at].farm)
     for kind in filled { gaps[kind] -= 1 }
-    if not filled.is_empty() { picked.add(candidate.farm.id) }
-  }
+    not filled.is_empty() and picked.add(farms[at].farm.id)
+  })
+
+  wanted = coverage.overall.shortfall()
+  if picked.size >= wanted { return picked }
 
   // With every kind covered, all that matters is which farms are in doubt.
-  for farm in farms.filter(farm => not farm.is_audited).sorted_by(farm => not is_in_doubt(farm)) {
-    if picked.size >= coverage.overall.shortfall() { break }
-    picked.add(farm.farm.id)
+  var others = List<Candidate>()
+  for at, farm in farms {
+    if farm.is_audited or picked.has(farm.farm.id) { continue }
+    others.push(Candidate { farm: at, rank: (0, not is_in_doubt(farm)) })
   }
 
+  rota.offer(others, at => picked.size < wanted and picked.add(farms[at].farm.id))
   picked
 }
 
