@@ -91,6 +91,35 @@ test "bad input is refused, with its place" with scenarios {
   })
 }
 
+test "the report shows how an unlisted id differs from the one that it looks like" with scenarios {
+  with_example(() => {
+    (id, shown) = each(("F1\u{200e}", "F1<U+200E>"), (" F1", "<U+0020>F1"), ("F 1", "F 1"))
+    write_file(
+      "pasted",
+      example_season.replace(`"F1", "date": "2026-10-31"`, "\"{id}\", \"date\": \"2026-10-31\""),
+    )
+    lines = run_command("scheme pasted").stdout.lines().map(line => line.words().list().join(" "))
+    expect lines.has("- 1,985.00 0.00 1,985.00 {shown}: not in the register")
+    expect lines.has("Total 34,486.40 23,075.80 11,410.60")
+
+    report = json.parse(run_command("--json scheme pasted").stdout)
+    expect report.at("outsiders").item(0).at("farm").text() == id
+  })
+}
+
+test "a refusal shows how an unlisted id differs from the one that it looks like" with scenarios {
+  with_example(() => {
+    write_file(
+      "pasted",
+      example_season.replace(
+        `"F1", "date": "2026-09-07"`,
+        "\"F1\u{200b}\", \"date\": \"2026-09-07\"",
+      ),
+    )
+    expect run_command("scheme pasted") == refusal(`audits[0].farm: "F1<U+200B>" isn't listed`)
+  })
+}
+
 test "a missing file or operand exits with 2" with scenarios {
   with_example(() => {
     expect run_command("scheme x")
