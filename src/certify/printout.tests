@@ -1,6 +1,6 @@
-import certification/scheme { Quota, Scheme }
+import certification/scheme { Id, Quota, Scheme }
 import certification/season { Season }
-import ../fixtures { audit, farm, inspection, lenient_scheme, season_of }
+import ../fixtures { audit, delivery, farm, inspection, lenient_scheme, season_of }
 
 // The example's whole report is compared in main.tests. These are the cases that it doesn't have.
 fn has_line(printed: Str, words: Str) -> Bool {
@@ -73,4 +73,62 @@ test "a name can't forge a line of the report" {
   printed = text(certification.assess(lenient_scheme(), season))
   expect not has_line(printed, "forged") and not printed.contains("\u{1b}")
   expect printed.ends_with("\nNo farm needs another visit.\n")
+}
+
+type Place =
+  | delivery_farm
+  | audit_farm
+  | audit_lapse
+  | inspection_farm
+  | inspection_lapse
+  | inspector
+  | kind
+
+// How the report or the refusal writes the id, when it's put in this place and isn't listed.
+fn as_shown(id: Id, place: Place) -> Text {
+  var season = season_of(1)
+  match place {
+    :delivery_farm => season.deliveries = [delivery(id, 1)]
+    :audit_farm => season.audits = [audit(id, 1)]
+    :audit_lapse => season.audits = [audit("a", 1, [id])]
+    :inspection_farm => season.inspections = [inspection(id, 1, "ann")]
+    :inspection_lapse => season.inspections = [inspection("a", 1, "ann", [id])]
+    :inspector => season.inspections = [inspection("a", 1, id)]
+    :kind => season.members[0].farms[0].kinds = [id]
+  }
+
+  report = certification.assess(lenient_scheme(), season) catch problem {
+    return between(problem.text(), `: "`, `" isn't listed`)
+  }
+
+  row = text(report).lines().first_where(line => line.starts_with("- ")) else panic("it has a row")
+  between(row, "0.00         1.00  ", ": not in the register")
+}
+
+fn between(line: Str, start: Str, end: Str) -> Text {
+  line.cut_text(start).1?.strip_suffix(end) else panic("the line names an id")
+}
+
+// The id that a reader would take this to be.
+fn read_back(shown: Str) -> Text {
+  (plain, rest) = shown.cut_text("<U+")
+  (digits, after) = (rest else return plain).cut('>')
+  code = digits.parse_digits(16) else panic("a code point is in hexadecimal")
+  char = Char.of(u32(code)) else panic("a code point is a character's")
+  "{plain}{char}{read_back(after else "")}"
+}
+
+// A space is drawn as none, so that it's common. Two characters are too few to spell "<U+", which
+// is printable and so is left as it is.
+type Stray = List<Char?> where it.size <= 2
+
+test "any unlisted id is written so that all of it can be seen" (
+  before: Stray,
+  after: Stray,
+  place: Place,
+) {
+  id: Id = (before + ['F'] + after).map(char => "{char else ' '}").join("")
+  shown = as_shown(id, place)
+  expect shown.bytes.all(byte => byte is ' '..='~') and shown.trim() == shown
+  expect read_back(shown) == id
 }
