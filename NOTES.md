@@ -101,3 +101,8 @@ Input that's refused:
 - A record dated outside the season. To add a later revisit, move the season's last day.
 - A group with no members, a member with no farm, an area of zero, and a negative weight.
 - A weight or a percentage with more than two decimal places, or an area with more than four.
+
+Ids that aren't listed:
+- The printed report and a refusal write each character outside printable ASCII, and each space at
+  the id's start or end, as its code point, in capitals with at least four digits: `F1<U+200E>`.
+- The JSON report and a `Problem`'s reason keep the id as it was given.

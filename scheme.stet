@@ -7,6 +7,21 @@ import json { Json }
 // Names a record. Ids are compared exactly as they're spelled.
 pub type Id = Text where not it.is_blank(), "can't be blank"
 
+// Writes an id that isn't listed so that a reader can see how it differs from one that is. Each
+// character outside printable ASCII, and each space at either end, becomes its code point.
+pub fn spell_out(id: Str) -> Text {
+  start = id.size - id.trim_start_chars(" ").size
+  end = id.trim_end_chars(" ").size
+  var spelled = "", at = 0
+  for char in id.chars {
+    is_visible = char is ' '..='~' and start <= at < end
+    spelled.add(if is_visible { "{char}" } else { "<U+{Int(char).hex(4).upper_ascii()}>" })
+    at += char.utf8_size()
+  }
+
+  spelled
+}
+
 pub type Hundredths = Decimal(2)
 pub type Percent = Hundredths where 0 <= it <= 100
 pub type Area = Decimal(4)

@@ -40,3 +40,10 @@ test "a scheme that leaves out a threshold is refused" {
 
   panic("a scheme without {field} was accepted")
 }
+
+test "an id is spelled out only where it can't be seen" {
+  expect spell_out(`F 1 <"~\>`) == `F 1 <"~\>`
+  expect spell_out("  F 1  ") == "<U+0020><U+0020>F 1<U+0020><U+0020>"
+  expect spell_out("\tF\u{a0}\u{e9} \u{7f}") == "<U+0009>F<U+00A0><U+00E9> <U+007F>"
+  expect spell_out("F\u{1f343} ") == "F<U+1F343><U+0020>"
+}

@@ -1,7 +1,7 @@
 // Refuses a scheme and records that don't fit together. A misspelled id or a mistyped year would
 // otherwise hide a lapse or shrink the sample, with nothing to show for it.
 import time { Date }
-import ../scheme { Id, Scheme }
+import ../scheme { Id, Scheme, spell_out }
 import ../season { Audit, Farm, Inspection, Kg, Season }
 
 // `at` says which record is wrong, as in "audits[3]".
@@ -19,7 +19,7 @@ Problem is Shown {
     match @reason {
       :no_members => "{@at}: the group has no members"
       :repeated_id(id) => "{@at}: \"{id}\" is listed twice"
-      :unknown_id(id) => "{@at}: \"{id}\" isn't listed"
+      :unknown_id(id) => "{@at}: \"{spell_out(id)}\" isn't listed"
       :outside_season(date) => "{@at}: {date} is outside the season"
       :too_much_leaf => "{@at}: the kilograms are too many to add up"
     }

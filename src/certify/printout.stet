@@ -4,6 +4,7 @@ import certification {
   RevisitReason, Sample, Tally, UnblamedAudit, Verdict,
 }
 import unicode
+import certification/scheme { spell_out }
 import certification/season { Kg }
 
 pub fn text(report: Report) -> Text {
@@ -94,7 +95,8 @@ fn members_section(report: Report) -> Text {
   var rows = report.members.map(member => member_row(member))
   for outsider in report.outsiders {
     kg = kilograms(outsider.delivered)
-    rows.push(row(["-", "", "", kg, kilograms(0), kg, "{outsider.farm}: not in the register"]))
+    note = "{spell_out(outsider.farm)}: not in the register"
+    rows.push(row(["-", "", "", kg, kilograms(0), kg, note]))
   }
 
   rows.push(row(["Total", "", ""]) + leaf_cells(report.leaf))
