@@ -81,14 +81,14 @@ fn find_on(scheme: Scheme, member: Id, farm: FarmDossier, audited: Date) -> Unbl
     }
   }
 
-  previous = farm.inspections.filter(visit => visit.date < audited).max_by(visit => visit.date)
-  lapses = match previous {
+  inspected = farm.inspections.map(visit => visit.date).filter(date => date < audited).max()
+  lapses = match farm.inspections.first_where(visit => visit.date == inspected) {
     some(inspection) => spared_lapses(scheme, farm, inspection, audited)
     none => first_visit_lapses(scheme, farm, audited)
   }
 
   if lapses.is_empty() { return none }
-  UnblamedAudit { member, farm: farm.farm.id, inspected: previous?.date, audited, lapses }
+  UnblamedAudit { member, farm: farm.farm.id, inspected, audited, lapses }
 }
 
 // The lapses that would have been misses, had the inspection been recent enough. One that's the
@@ -100,8 +100,8 @@ fn spared_lapses(
   inspection: Inspection,
   audited: Date,
 ) -> List<Id> {
-  if inspectors.next_audit_date(farm, inspection) != audited { return [] }
   if inspectors.is_recent(scheme, inspection.date, audited) { return [] }
+  if inspectors.next_audit_date(farm, inspection) != audited { return [] }
   lapses = inspectors.missed_lapses(scheme, farm, inspection, audited)
   same_day = farm.inspections.first_where(visit => visit.date == audited) else return lapses
   lapses.filter(lapse => not inspectors.is_missed(scheme, farm, same_day, lapse))
