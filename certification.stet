@@ -280,6 +280,7 @@ pub fn assess(scheme: Scheme, season: Season) -> Report fails Problem {
   decision = verdict.decide(scheme.limits, tally, coverage.is_complete())
   proof fatal_lapse_is_counted(decision.tally, scheme, season)
   proof only_faults_are_counted(decision.tally, scheme, season)
+  proof unnoticed_lapses_are_counted(decision.tally, scheme, season)
   members = findings.map(member => report_member(member, decision.verdict))
   prove every i, member in members {
     is_true_of(member, scheme, season, season.members[i], decision.verdict)
@@ -313,9 +314,12 @@ pub fn assess(scheme: Scheme, season: Season) -> Report fails Problem {
 // `missed_percent`. Nor does anything else in a scheme but its criteria.
 pub proof fn missed_count_ignores_time_limit(scheme: Scheme, other: Scheme, season: Season) {
   require scheme.criteria == other.criteria
-  require consistency.is_consistent(scheme, season), consistency.is_consistent(other, season)
 
-  claim assess(scheme, season).decision.tally.missed == assess(other, season).decision.tally.missed
+  claim if assess(scheme, season) succeeds and assess(other, season) succeeds {
+    assess(scheme, season).decision.tally.missed == assess(other, season).decision.tally.missed
+  }
+
+  if consistency.is_consistent(scheme, season) { same_members_count(scheme, other, season) }
 }
 
 fn report_member(member: Findings, group_verdict: Verdict) -> MemberReport {

@@ -316,6 +316,16 @@ pub fn missed_lapses(
     }
   }
 
+  claim every season: Season {
+    every lapse: Id {
+      if can_compare(scheme, season, farm) and inspection.farm == farm.farm.id {
+        result.has(lapse)
+          == (farm.audits.any(audit => audit.date == audited and audit.lapses.has(lapse))
+            and rulebook.is_overlooked(scheme, season, inspection, lapse))
+      }
+    }
+  }
+
   found = found_on(farm.audits, audited)
   missed = found.filter(lapse => is_missed(scheme, farm, inspection, lapse))
   prove (not missed.is_empty()) == found.any(lapse => is_missed(scheme, farm, inspection, lapse))

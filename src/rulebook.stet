@@ -125,11 +125,13 @@ pub spec fn is_first_visit(season: Season, audit: Audit) -> Bool {
 }
 
 pub spec fn is_unblamed(scheme: Scheme, season: Season, audit: Audit, lapse: Text) -> Bool {
+  opaque
   is_spared(scheme, season, audit, lapse)
     or (is_first_visit(season, audit) and can_be_missed(scheme, lapse))
 }
 
 pub spec fn has_unblamed_lapse(scheme: Scheme, season: Season, farm: Farm) -> Bool {
+  opaque
   any audit in season.audits {
     audit.farm == farm.id and audit.lapses.any(lapse => is_unblamed(scheme, season, audit, lapse))
   }

@@ -6,7 +6,7 @@ import ./dossiers { Dossier, FarmDossier }
 import ./inspectors
 import ./rulebook
 import ../scheme { Id, Scheme }
-import ../season { Inspection, Member, Season }
+import ../season { Audit, Inspection, Member, Season }
 
 pub data UnblamedAudit {
   member: Id,
@@ -53,7 +53,16 @@ fn find_for_member(scheme: Scheme, member: Dossier) -> List<UnblamedAudit> {
     }
   }
 
-  member.farms.flat_map(farm => find_for_farm(scheme, member.id, farm))
+  audits = member.farms.flat_map(farm => find_for_farm(scheme, member.id, farm))
+  prove audits.any(audit => audit.member == member.id) == (not audits.is_empty())
+  prove every season: Season {
+    if member.farms.all(farm => inspectors.can_compare(scheme, season, farm)) {
+      (not audits.is_empty())
+        == member.farms.any(farm => rulebook.has_unblamed_lapse(scheme, season, farm.farm))
+    }
+  }
+
+  audits
 }
 
 fn find_for_farm(scheme: Scheme, member: Id, farm: FarmDossier) -> List<UnblamedAudit> {
@@ -66,7 +75,67 @@ fn find_for_farm(scheme: Scheme, member: Id, farm: FarmDossier) -> List<Unblamed
 
   var dates = farm.audits.map(audit => audit.date).sorted()
   dates.dedup()
-  dates.filter_map(audited => find_on(scheme, member, farm, audited))
+  prove every audit in farm.audits { dates.has(audit.date) }
+  prove every season: Season {
+    every audit in season.audits {
+      if inspectors.can_compare(scheme, season, farm)
+          and audit.farm == farm.farm.id
+          and audit.lapses.any(lapse => rulebook.is_unblamed(scheme, season, audit, lapse)) {
+        farm.audits.has(audit)
+          and dates.has(audit.date)
+          and is_due(scheme, season, farm, audit.date)
+      }
+    }
+  }
+
+  audits = dates.filter_map(audited => find_on(scheme, member, farm, audited))
+  prove every season: Season {
+    if inspectors.can_compare(scheme, season, farm) {
+      (not audits.is_empty()) == dates.any(date => is_due(scheme, season, farm, date))
+    }
+  }
+
+  prove every season: Season {
+    if inspectors.can_compare(scheme, season, farm) {
+      dates.any(date => is_due(scheme, season, farm, date))
+        == rulebook.has_unblamed_lapse(scheme, season, farm.farm)
+    }
+  }
+
+  audits
+}
+
+// The records show an unblamed lapse in the farm's audits on this day.
+spec fn is_due(scheme: Scheme, season: Season, farm: FarmDossier, audited: Date) -> Bool {
+  opaque
+  any audit in farm.audits {
+    audit.date == audited
+      and audit.lapses.any(lapse => rulebook.is_unblamed(scheme, season, audit, lapse))
+  }
+}
+
+// The list has those lapses, and no others.
+spec fn are_found_on(
+  lapses: [Id],
+  scheme: Scheme,
+  season: Season,
+  farm: FarmDossier,
+  audited: Date,
+) -> Bool {
+  every lapse in lapses {
+    any audit in farm.audits {
+      audit.date == audited
+        and audit.lapses.has(lapse)
+        and rulebook.is_unblamed(scheme, season, audit, lapse)
+    }
+  }
+    and every audit in farm.audits {
+      every lapse in audit.lapses {
+        if audit.date == audited and rulebook.is_unblamed(scheme, season, audit, lapse) {
+          lapses.has(lapse)
+        }
+      }
+    }
 }
 
 // Reads the farm's audits on that day together.
@@ -74,10 +143,7 @@ fn find_on(scheme: Scheme, member: Id, farm: FarmDossier, audited: Date) -> Unbl
   claim if result is some(audit) { audit.member == member }
   claim every season: Season {
     if inspectors.can_compare(scheme, season, farm) {
-      (result is not none) == any audit in farm.audits {
-        audit.date == audited
-          and audit.lapses.any(lapse => rulebook.is_unblamed(scheme, season, audit, lapse))
-      }
+      (result is not none) == is_due(scheme, season, farm, audited)
     }
   }
 
@@ -87,8 +153,30 @@ fn find_on(scheme: Scheme, member: Id, farm: FarmDossier, audited: Date) -> Unbl
     none => first_visit_lapses(scheme, farm, audited)
   }
 
+  prove every season: Season {
+    if inspectors.can_compare(scheme, season, farm) {
+      are_found_on(lapses, scheme, season, farm, audited)
+    }
+  }
+
   if lapses.is_empty() { return none }
+  prove every season: Season {
+    if inspectors.can_compare(scheme, season, farm) {
+      any audit in farm.audits {
+        audit.date == audited
+          and audit.lapses.has(lapses[0])
+          and rulebook.is_unblamed(scheme, season, audit, lapses[0])
+      }
+    }
+  }
+
   UnblamedAudit { member, farm: farm.farm.id, inspected, audited, lapses }
+}
+
+spec fn is_last_before(farm: FarmDossier, inspection: Inspection, audited: Date) -> Bool {
+  farm.inspections.has(inspection)
+    and inspection.date < audited
+    and not farm.inspections.any(other => inspection.date < other.date < audited)
 }
 
 // The lapses that would have been misses, had the inspection been recent enough. One that's the
@@ -100,18 +188,85 @@ fn spared_lapses(
   inspection: Inspection,
   audited: Date,
 ) -> List<Id> {
+  claim every season: Season {
+    if inspectors.can_compare(scheme, season, farm) and is_last_before(farm, inspection, audited) {
+      are_found_on(result, scheme, season, farm, audited)
+    }
+  }
+
+  prove every season: Season {
+    every audit in farm.audits {
+      every lapse in audit.lapses {
+        if inspectors.can_compare(scheme, season, farm)
+            and is_last_before(farm, inspection, audited)
+            and audit.date == audited {
+          rulebook.is_unblamed(scheme, season, audit, lapse)
+            == (rulebook.is_next_audit(season, inspection, audit)
+              and not rulebook.is_compared(scheme, season, inspection, audit)
+              and rulebook.is_overlooked(scheme, season, inspection, lapse)
+              and not farm.inspections.any(
+                visit => visit.date == audited
+                  and rulebook.is_overlooked(scheme, season, visit, lapse)
+              ))
+        }
+      }
+    }
+  }
+
   if inspectors.is_recent(scheme, inspection.date, audited) { return [] }
   if inspectors.next_audit_date(farm, inspection) != audited { return [] }
   lapses = inspectors.missed_lapses(scheme, farm, inspection, audited)
   same_day = farm.inspections.first_where(visit => visit.date == audited) else return lapses
+  prove every season: Season {
+    every lapse in lapses {
+      if inspectors.can_compare(scheme, season, farm) {
+        inspectors.is_missed(scheme, farm, same_day, lapse) == farm.inspections.any(
+          visit => visit.date == audited and rulebook.is_overlooked(scheme, season, visit, lapse)
+        )
+      }
+    }
+  }
+
   lapses.filter(lapse => not inspectors.is_missed(scheme, farm, same_day, lapse))
 }
 
 // The lapses that the auditor found on getting to the farm before anyone else.
 fn first_visit_lapses(scheme: Scheme, farm: FarmDossier, audited: Date) -> List<Id> {
+  claim every season: Season {
+    if inspectors.can_compare(scheme, season, farm)
+        and farm.inspections.all(visit => visit.date >= audited) {
+      are_found_on(result, scheme, season, farm, audited)
+    }
+  }
+
+  prove every season: Season {
+    every audit in farm.audits {
+      every lapse in audit.lapses {
+        if inspectors.can_compare(scheme, season, farm)
+            and farm.inspections.all(visit => visit.date >= audited)
+            and audit.date == audited {
+          rulebook.is_unblamed(scheme, season, audit, lapse)
+            == (rulebook.is_first_visit(season, audit) and rulebook.can_be_missed(scheme, lapse))
+        }
+      }
+    }
+  }
+
   if farm.audits.any(audit => audit.date < audited) { return [] }
   if farm.inspections.any(visit => visit.date <= audited) { return [] }
-  inspectors.found_on(farm.audits, audited)
-    .filter(lapse => scheme.criterion(lapse).counts_as_miss)
-    .sorted()
+  missable_on(scheme, farm.audits, audited)
+}
+
+// The lapses of that day's audits that can count as a miss.
+fn missable_on(scheme: Scheme, audits: [Audit], date: Date) -> List<Id> {
+  claim every lapse: Id {
+    result.has(lapse)
+      == (audits.any(audit => audit.date == date and audit.lapses.has(lapse))
+        and rulebook.can_be_missed(scheme, lapse))
+  }
+
+  found = inspectors.found_on(audits, date)
+  missable =
+    scheme.criteria.filter(criterion => criterion.counts_as_miss and found.has(criterion.id))
+  missable.map(criterion => criterion.id).sorted()
 }

@@ -39,6 +39,16 @@ pub fn count(members: [Findings], reviews: [Review], audits: [UnblamedAudit]) ->
     }
   }
 
+  prove every scheme: Scheme {
+    every season: Season {
+      every i, found in members {
+        if standing.are_all_true(members, scheme, season) {
+          counts_as(found, scheme, season, season.members[i])
+        }
+      }
+    }
+  }
+
   missed = missed_members(reviews, audits)
   prove every scheme: Scheme {
     every season: Season {
@@ -46,8 +56,7 @@ pub fn count(members: [Findings], reviews: [Review], audits: [UnblamedAudit]) ->
         if standing.are_all_true(members, scheme, season)
             and inspectors.are_all_true(reviews, scheme, season)
             and unblamed.are_all_true(audits, scheme, season) {
-          counts_as(found, scheme, season, season.members[i])
-            and missed.has(found.id) == rulebook.counts_as_missed(scheme, season, season.members[i])
+          missed.has(found.id) == rulebook.counts_as_missed(scheme, season, season.members[i])
         }
       }
     }
