@@ -66,6 +66,10 @@ proof fn only_faults_are_counted(tally: Tally, scheme: Scheme, season: Season) {
     }
   }
 
+  prove every member in season.members {
+    if rulebook.counts_as_missed(scheme, season, member) { is_at_fault(scheme, season, member) }
+  }
+
   prove every inspector in season.inspectors {
     rulebook.members_missed(scheme, season, inspector) <= at_fault
   }
