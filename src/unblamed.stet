@@ -55,13 +55,6 @@ fn find_for_member(scheme: Scheme, member: Dossier) -> List<UnblamedAudit> {
 
   audits = member.farms.flat_map(farm => find_for_farm(scheme, member.id, farm))
   prove audits.any(audit => audit.member == member.id) == (not audits.is_empty())
-  prove every season: Season {
-    if member.farms.all(farm => inspectors.can_compare(scheme, season, farm)) {
-      (not audits.is_empty())
-        == member.farms.any(farm => rulebook.has_unblamed_lapse(scheme, season, farm.farm))
-    }
-  }
-
   audits
 }
 
@@ -75,7 +68,6 @@ fn find_for_farm(scheme: Scheme, member: Id, farm: FarmDossier) -> List<Unblamed
 
   var dates = farm.audits.map(audit => audit.date).sorted()
   dates.dedup()
-  prove every audit in farm.audits { dates.has(audit.date) }
   prove every season: Season {
     every audit in season.audits {
       if inspectors.can_compare(scheme, season, farm)
@@ -83,7 +75,7 @@ fn find_for_farm(scheme: Scheme, member: Id, farm: FarmDossier) -> List<Unblamed
           and audit.lapses.any(lapse => rulebook.is_unblamed(scheme, season, audit, lapse)) {
         farm.audits.has(audit)
           and dates.has(audit.date)
-          and is_due(scheme, season, farm, audit.date)
+          and has_unblamed_on(scheme, season, farm, audit.date)
       }
     }
   }
@@ -91,13 +83,7 @@ fn find_for_farm(scheme: Scheme, member: Id, farm: FarmDossier) -> List<Unblamed
   audits = dates.filter_map(audited => find_on(scheme, member, farm, audited))
   prove every season: Season {
     if inspectors.can_compare(scheme, season, farm) {
-      (not audits.is_empty()) == dates.any(date => is_due(scheme, season, farm, date))
-    }
-  }
-
-  prove every season: Season {
-    if inspectors.can_compare(scheme, season, farm) {
-      dates.any(date => is_due(scheme, season, farm, date))
+      dates.any(date => has_unblamed_on(scheme, season, farm, date))
         == rulebook.has_unblamed_lapse(scheme, season, farm.farm)
     }
   }
@@ -106,7 +92,7 @@ fn find_for_farm(scheme: Scheme, member: Id, farm: FarmDossier) -> List<Unblamed
 }
 
 // The records show an unblamed lapse in the farm's audits on this day.
-spec fn is_due(scheme: Scheme, season: Season, farm: FarmDossier, audited: Date) -> Bool {
+spec fn has_unblamed_on(scheme: Scheme, season: Season, farm: FarmDossier, audited: Date) -> Bool {
   opaque
   any audit in farm.audits {
     audit.date == audited
@@ -143,7 +129,7 @@ fn find_on(scheme: Scheme, member: Id, farm: FarmDossier, audited: Date) -> Unbl
   claim if result is some(audit) { audit.member == member }
   claim every season: Season {
     if inspectors.can_compare(scheme, season, farm) {
-      (result is not none) == is_due(scheme, season, farm, audited)
+      (result is not none) == has_unblamed_on(scheme, season, farm, audited)
     }
   }
 
@@ -160,6 +146,8 @@ fn find_on(scheme: Scheme, member: Id, farm: FarmDossier, audited: Date) -> Unbl
   }
 
   if lapses.is_empty() { return none }
+
+  // The first lapse shows that there is one.
   prove every season: Season {
     if inspectors.can_compare(scheme, season, farm) {
       any audit in farm.audits {
@@ -194,6 +182,8 @@ fn spared_lapses(
     }
   }
 
+  // Only the last inspection before the audit's day, and those on that day, can be compared with
+  // it.
   prove every season: Season {
     every audit in farm.audits {
       every lapse in audit.lapses {

@@ -61,12 +61,6 @@ proof fn only_faults_are_counted(tally: Tally, scheme: Scheme, season: Season) {
   claim tally.unreliable_inspectors == 0 or at_fault > 1
 
   prove every member in season.members {
-    every inspector in season.inspectors {
-      if rulebook.missed(scheme, season, inspector, member) { is_at_fault(scheme, season, member) }
-    }
-  }
-
-  prove every member in season.members {
     if rulebook.counts_as_missed(scheme, season, member) { is_at_fault(scheme, season, member) }
   }
 
@@ -90,32 +84,11 @@ spec fn has_slip(scheme: Scheme, season: Season, farm: Farm) -> Bool {
   }
 }
 
-proof fn farm_counts_if_slipped(scheme: Scheme, season: Season, farm: Farm) {
-  require season.inspections.all(visit => season.inspectors.has(visit.inspector))
-
-  claim has_slip(scheme, season, farm)
-    == (season.inspectors.any(inspector => rulebook.missed_at(scheme, season, inspector, farm))
-      or rulebook.has_unblamed_lapse(scheme, season, farm))
-
-  prove season.inspectors.any(inspector => rulebook.missed_at(scheme, season, inspector, farm))
-    == season.inspections.any(
-      visit => visit.farm == farm.id and rulebook.is_miss(scheme, season, visit)
-    )
-}
-
 proof fn counts_if_slipped(scheme: Scheme, season: Season, member: Member) {
   require season.inspections.all(visit => season.inspectors.has(visit.inspector))
 
   claim rulebook.counts_as_missed(scheme, season, member)
     == member.farms.any(farm => has_slip(scheme, season, farm))
-
-  prove every farm in member.farms {
-    has_slip(scheme, season, farm)
-      == (season.inspectors.any(inspector => rulebook.missed_at(scheme, season, inspector, farm))
-        or rulebook.has_unblamed_lapse(scheme, season, farm))
-  } by {
-    farm_counts_if_slipped(scheme, season, farm)
-  }
 }
 
 proof fn same_members_count(scheme: Scheme, other: Scheme, season: Season) {
