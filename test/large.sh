@@ -40,3 +40,14 @@ grep -qx 'Total 20,805,200.00 20,801,038.96 4,161.04' out
 
 "$PROGRAM" --json "$example/scheme.json" season.json > out
 [ "$(grep -c '"standing": "good"' out)" = 9998 ]
+
+# With a shorter time limit, nobody is blamed for the two lapses, and they still count. A sample of
+# 80% needs 7,900 more farms, which is 80 each for inspectors I1 to I79, and 79 each for the rest.
+sed 's/"compare_within_days": 180/"compare_within_days": 30/; s/"square_root": true/"percent": 80/' \
+  "$example/scheme.json" > scheme.json
+"$PROGRAM" scheme.json season.json > report
+tr -s ' ' < report > out
+grep -qx 'Audited members with a missed lapse 2 of 100' out
+[ "$(grep -cx 'F[01] 2026-05-01 2026-09-01 river-buffer' out)" = 2 ]
+awk '/would complete the sample/ { picks[int(substr($1, 2) / 100)]++ }
+END { for (i = 1; i < 100; i++) if (picks[i] != (i < 80 ? 80 : 79)) exit 1 }' out
