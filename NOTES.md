@@ -1,34 +1,5 @@
 # Notes
 
-## Open questions
-SPEC.md is a short brief, so these were decided here. The scheme's owner should confirm them.
-
-- **Is the group failed by a lapse that it caught itself?** Yes, if the criterion says
-  `fails_group`, and even if a later visit finds it put right. A scheme that wants to reward
-  self-policing should use `suspends`.
-- **What does an implausible harvest cost?** Only the leaf above the farm's ceiling is uncertified.
-  The member is warned, and the farm is visited again.
-- **What does a short sample cost?** The verdict is `undecided`, since the sample is the auditor's
-  work and not the group's. No leaf is certified until it is complete.
-- **Is leaf from before a lapse certified?** No. A standing covers the whole season, so a suspended
-  member has no certified leaf, and one whose lapse was closed has it all back.
-- **Should leaf from unregistered farms count against the group?** It doesn't, though it's never
-  certified. A group that `loses` for too many large harvests `keeps` if the excess is booked to
-  unlisted ids, and its members are `good`. The alternative is a limit on that leaf's share.
-- **Should there be a limit on unverified members?** There's none, so a group can keep its
-  certificate with 90 of 100 members seen only by an unreliable inspector. Their leaf is uncertified.
-- **May one member's warning fail the group through a percentage?** Yes. With `missed_percent` at 5
-  and a sample of 10, one missed `warns` lapse loses the certificate. The alternative is that a
-  percentage limit needs at least two members.
-- **Can more audits undo a loss?** Yes. At a limit of 60%, 7 of 10 missed `loses`, and after two more
-  clean farms, 7 of 12 `keeps`. The alternative is to judge the sample as it first became complete.
-- **May the cooperative know which farms the auditor will be sent to?** It can, since ties follow its
-  own register's order. It also says which farms are of a kind, and a kind that no farm lists needs
-  no sample. The alternative is a draw from a seed that the auditor supplies.
-- **Does the auditor's list have to be as short as possible?** It isn't. If four kinds each lack a
-  farm, and three farms are of kinds A and B, A and C, and C and D, all three are listed, though the
-  second isn't needed. The alternative is to drop each farm that the others make needless.
-
 ## Rules that must always hold
 1. A farm visited twice counts once toward the required sample.
 2. One member's lapse fails the group only when the supplied rules say so.
@@ -47,6 +18,8 @@ Visits:
 - A visit checks every criterion, so one that it doesn't list was met.
 - A lapse is closed by a visit on a later day that doesn't find it. Only the auditor closes the
   auditor's findings. An inspector's are closed by the auditor, or by any reliable inspector.
+- A `fails_group` lapse is never closed. It fails the group even if the group's own inspector found
+  it, and a later visit finds it put right.
 - An unreliable inspector's findings still count against a member, but their visits verify no farm.
 - An inspector whom the auditor never checked is reliable.
 - One side's visits to a farm on the same day are read together. The order of the visits and
@@ -71,13 +44,19 @@ Lapses that nobody is blamed for:
 
 The sample and the limits:
 - A quota rounds up, and never asks for more farms than there are. One farm can stand for several kinds.
+- The cooperative's register says which farms list a kind. A kind that has no farms needs no sample.
 - Being exactly on a limit, or on a harvest's minimum or maximum, is allowed.
 - The limit on missed lapses only applies once the sample is complete. The others apply at once.
-- One member can put a small group or sample over a percentage limit. That is the scheme saying so.
+- The limit on missed lapses is judged on all the audits, so more clean ones can undo a loss.
+- One member can put a small group or sample over a percentage limit, even by a lapse that only
+  warns. That is the scheme saying so.
+- There's no limit on unverified members.
 - A farm that only an unreliable inspector visited still counts as inspected for the group's limit.
 
 Leaf:
 - Each farm has its own ceiling, which rounds down to 0.01 kg. A member's farms don't share one.
+- A standing covers the whole season. A suspended member has no certified leaf, even from before the
+  lapse, and one whose lapse was closed has it all back.
 - Leaf from a farm that isn't in the register is accepted, listed, and never certified.
 - Two identical deliveries are two deliveries.
 

@@ -69,7 +69,14 @@ blamed for it, because the farm was inspected too long before its audit, or not 
 first one. The report lists those audits under "Nobody blamed at", or as `unblamed_audits` in JSON,
 where `inspected` is left out if there was no earlier inspection.
 
-[NOTES.md](NOTES.md) has the finer rules, and the questions that the brief left open.
+[NOTES.md](NOTES.md) has the finer rules.
+
+## Two limits to know of
+
+- **Leaf from unregistered farms never counts against the group.** It's listed and never certified,
+  but a group that books its excess leaf to unlisted ids isn't over the limit on large harvests.
+- **The cooperative can foresee the suggested farms.** They're shared among the inspectors, but they
+  follow from its own records, with nothing random. So an auditor should choose some of their own.
 
 ## What's proved, and what's tested
 
@@ -88,6 +95,9 @@ none of the code that it judges.
   loses the certificate. Without one, a group with just one member at fault only loses if that one
   is over a percentage limit, and a group with none never does. A member is at fault who has a
   lapse that the auditor found, an uninspected farm or too large a harvest.
+- **Missed lapses.** `compare_within_days` never changes how many members count toward
+  `missed_percent`. A member always counts if a farm's first audit found a lapse that no inspection
+  had recorded there by that day, unless its criterion says `"counts_as_miss": false`.
 - **Inspectors.** The numbers of members compared and missed are those that the visits give. An
   inspector is unreliable exactly at the scheme's `unreliable_at_members`, and never for one member.
 - **Standings.** Which farms are verified, which lapses are open, which harvests are implausible
@@ -102,11 +112,14 @@ with a repeated or unlisted id, a date outside the season, or weights too large 
 The proofs begin at a `Scheme` and a `Season`, and end at the `Report`. They cover the calls that
 finish, and don't rule out a panic. Overflow is checked at run time. These are only tested:
 
-- The farms to visit again: who is sent, why, and that they'd complete the sample.
+- The farms to visit again: who is sent, why, how they're shared among the inspectors, and that
+  they'd complete the sample.
 - The list of grounds, the list of outsiders, the sample's figures other than the overall number
-  audited, and the farms, dates and lapses in an inspector's list of misses.
+  audited, and the farms, dates and lapses in an inspector's list of misses or in the list of
+  audits that nobody is blamed for.
 - That the order of the records, or a visit that's recorded twice, changes nothing in the report.
-- Reading the JSON, the wording of a refusal, the printed and JSON reports, and the exit codes.
+- Reading the JSON, the wording of a refusal, how an unlisted id is written, the printed and JSON
+  reports, and the exit codes.
 
 Every field of the report is compared with a separate, plain model on small generated seasons.
 A group of 800 members takes about 20 ms, and one of 200,000 with four million deliveries about 6 s
