@@ -5,13 +5,16 @@
 2. One member's lapse fails the group only when the supplied rules say so.
 3. Certified and uncertified leaf add up exactly to the kilograms delivered.
 4. The group never keeps its certificate on a sample that leaves out a required kind of farm.
-5. No leaf is certified for a group without its certificate, for a member who is suspended or
-   unverified, or beyond what a farm could have grown.
+5. No leaf is certified for a group without its certificate, for a member with an unverified farm,
+   from a day on which its member was suspended, or beyond what a farm could have grown.
 6. An inspector is never called unreliable because of one member.
-7. The cooperative can't clear a lapse that the auditor found.
+7. The cooperative can't clear a lapse that the auditor found, and no inspection can shorten a span
+   that comes from the auditor's finding.
 8. `compare_within_days` can spare an inspector, but never changes how many members count toward
    `missed_percent`.
 9. Auditing the suggested farms always completes the sample.
+10. The ledger's three weights add up exactly to the report's, for each member and for the group.
+11. `dated_leaf` never changes the verdict, a standing or the farms to visit again.
 
 ## Other rules
 Visits:
@@ -53,12 +56,34 @@ The sample and the limits:
 - There's no limit on unverified members.
 - A farm that only an unreliable inspector visited still counts as inspected for the group's limit.
 
+Spans of suspension, with `dated_leaf`:
+- Each finding of a lapse that's worse than a warning, whoever made it, suspends the member on all
+  their farms for a span of days, both ends included.
+- It starts `look_back_days` before the finding, but after any earlier day on which the auditor found
+  that farm free of that lapse. A clean audit on the finding's own day doesn't limit it.
+- It ends `wait_days` after the first visit that closes the finding, or else at the season's end.
+- Spans are cut to the season, so a wait doesn't carry over into the next one.
+- A member's spans that overlap, or have no day between them, are joined. They're listed in the
+  register's order and then by date, whatever the verdict, with their lapses in the scheme's order.
+- The JSON report has `suspensions`, even if it's empty, exactly when the scheme has `dated_leaf`.
+
 Leaf:
 - Each farm has its own ceiling, which rounds down to 0.01 kg. A member's farms don't share one.
-- A standing covers the whole season. A suspended member has no certified leaf, even from before the
-  lapse, and one whose lapse was closed has it all back.
+- A farm's deliveries use up its ceiling in date order, certified or not, so the excess is its latest
+  leaf.
+- With `dated_leaf`, a member is suspended on the days of their spans and no others, whatever their
+  standing.
+- Without it, a standing covers the whole season. A suspended member has no certified leaf, even from
+  before the lapse, and one whose lapse was closed has it all back.
 - Leaf from a farm that isn't in the register is accepted, listed, and never certified.
 - Two identical deliveries are two deliveries.
+
+The ledger:
+- There's a row for each farm and day with any delivery, even of 0 kg, by date and then in the
+  register's order. A day's unregistered farms come last, in the report's order, with no member.
+- The reason is empty if nothing in the row is uncertified. Otherwise it's the first that fits of
+  `unregistered`, `group`, `suspended`, `unverified` and `ceiling`.
+- Ids are as given, and quoted only if they have a comma, a double quote or a line break.
 
 Farms to visit again:
 - The auditor is sent to the auditor's open lapses, and to enough new farms to complete the sample.
@@ -80,8 +105,10 @@ Input that's refused:
 - A record dated outside the season. To add a later revisit, move the season's last day.
 - A group with no members, a member with no farm, an area of zero, and a negative weight.
 - A weight or a percentage with more than two decimal places, or an area with more than four.
+- A negative number of days, a `dated_leaf` with no `look_back_days`, and a `wait_days` above 0 unless
+  the scheme has `dated_leaf` and the criterion `suspends`.
 
 Ids that aren't listed:
 - The printed report and a refusal write each character outside printable ASCII, and each space at
   the id's start or end, as its code point, in capitals with at least four digits: `F1<U+200E>`.
-- The JSON report and a `Problem`'s reason keep the id as it was given.
+- The JSON report, the ledger and a `Problem`'s reason keep the id as it was given.
