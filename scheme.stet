@@ -26,6 +26,7 @@ pub type Hundredths = Decimal(2)
 pub type Percent = Hundredths where 0 <= it <= 100
 pub type Area = Decimal(4)
 pub type Hectares = Area where it > 0
+pub type Days = Int where it >= 0
 
 pub data Scheme {
   criteria: List<Criterion>,
@@ -34,6 +35,7 @@ pub data Scheme {
   harvest: Harvest,
   inspectors: InspectorRules,
   limits: Limits,
+  dated_leaf: DatedLeaf? = none,  // Without it, a member's standing covers the whole season's leaf.
 }
 
 pub Scheme is Json
@@ -43,6 +45,7 @@ pub data Criterion {
   consequence: Consequence,
   // False for what can change from one day to the next, which an inspector can't be blamed for.
   counts_as_miss: Bool = true,
+  wait_days: Days = 0,  // How long a dated suspension goes on after the lapse is closed.
 }
 
 // What a lapse costs. A lapse that fails the group also suspends the member.
@@ -76,6 +79,9 @@ pub data Limits {
   uninspected_percent: Percent,     // of all members, those with a farm that no inspector visited
   overdelivering_percent: Percent,  // of all members, those with a farm above its ceiling
 }
+
+// A lapse suspends its member for a span of days, which starts this long before it was found.
+pub data DatedLeaf { look_back_days: Days }
 
 // The id has to be one of the scheme's, as `consistency.check` makes sure of a season's lapses.
 internal fn Scheme.criterion(self, id: Str) -> read Criterion {

@@ -13,6 +13,8 @@ pub type Reason =
   | unknown_id(Text)
   | outside_season(Date)
   | too_much_leaf
+  | wait_without_dated_leaf
+  | wait_without_suspension
 
 Problem is Shown {
   fn text(self) -> Text {
@@ -22,6 +24,8 @@ Problem is Shown {
       :unknown_id(id) => "{@at}: \"{spell_out(id)}\" isn't listed"
       :outside_season(date) => "{@at}: {date} is outside the season"
       :too_much_leaf => "{@at}: the kilograms are too many to add up"
+      :wait_without_dated_leaf => "{@at}: a wait needs the scheme to have dated_leaf"
+      :wait_without_suspension => "{@at}: only a criterion that suspends can have a wait"
     }
   }
 }
@@ -35,6 +39,7 @@ pub spec fn has_distinct_ids(farms: [Farm]) -> Bool {
 
 pub spec fn is_consistent(scheme: Scheme, season: Season) -> Bool {
   scheme.criteria.all_distinct(criterion => criterion.id)
+    and are_waits_sound(scheme)
     and scheme.kinds.all_distinct(kind => kind.id)
     and season.inspectors.all_distinct(id => id)
     and is_register_sound(season)
@@ -44,6 +49,13 @@ pub spec fn is_consistent(scheme: Scheme, season: Season) -> Bool {
     and season.inspections.all(visit => is_inspection_sound(scheme, season, visit))
     and season.audits.all(visit => is_audit_sound(scheme, season, visit))
     and are_deliveries_sound(season)
+}
+
+spec fn are_waits_sound(scheme: Scheme) -> Bool {
+  every criterion in scheme.criteria {
+    criterion.wait_days == 0
+      or (scheme.dated_leaf is not none and criterion.consequence is :suspends)
+  }
 }
 
 spec fn is_register_sound(season: Season) -> Bool {
@@ -77,6 +89,7 @@ pub fn check(scheme: Scheme, season: Season) fails Problem {
   claim succeeds == is_consistent(scheme, season)
 
   criteria = distinct(scheme.criteria.map(criterion => criterion.id), "criteria")
+  check_waits(scheme)
   kinds = distinct(scheme.kinds.map(kind => kind.id), "kinds")
   inspectors = distinct(season.inspectors, "inspectors")
   farms = check_register(season, kinds)
@@ -103,6 +116,20 @@ pub fn check(scheme: Scheme, season: Season) fails Problem {
   }
 
   check_deliveries(season)
+}
+
+// A wait that had no effect would certify leaf that the scheme's author meant to hold back.
+fn check_waits(scheme: Scheme) {
+  claim succeeds == are_waits_sound(scheme)
+
+  for i, criterion in scheme.criteria {
+    if criterion.wait_days == 0 { continue }
+    at = "criteria[{i}].wait_days"
+    if scheme.dated_leaf is none { fail Problem { at, reason: :wait_without_dated_leaf } }
+    if criterion.consequence is not :suspends {
+      fail Problem { at, reason: :wait_without_suspension }
+    }
+  }
 }
 
 // Returns the farms' ids.

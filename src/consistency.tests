@@ -1,5 +1,5 @@
 import ./fixtures { audit, day, delivery, farm, inspection, lenient_scheme, season_of }
-import ../scheme { Kind, Quota }
+import ../scheme { DatedLeaf, Kind, Quota }
 import ../season { Delivery, Member }
 
 fn complaint(season: Season, scheme: Scheme = lenient_scheme()) -> Text {
@@ -73,4 +73,18 @@ test "weights that would overflow are refused" {
   expect complaint(Season { ..season_of(1), deliveries: [huge] }) == "none"
   expect complaint(Season { ..season_of(1), deliveries: [huge, huge] })
     == "deliveries[1].kg: the kilograms are too many to add up"
+}
+
+test "a wait needs dated leaf, and a criterion that suspends" {
+  var scheme = lenient_scheme()
+  scheme.criteria[2].wait_days = 1
+  expect complaint(season_of(1), scheme)
+    == "criteria[2].wait_days: a wait needs the scheme to have dated_leaf"
+
+  scheme.dated_leaf = DatedLeaf { look_back_days: 0 }
+  expect complaint(season_of(1), scheme) == "none"
+
+  scheme.criteria[2].consequence = each(:warns, :fails_group)
+  expect complaint(season_of(1), scheme)
+    == "criteria[2].wait_days: only a criterion that suspends can have a wait"
 }

@@ -91,6 +91,45 @@ test "bad input is refused, with its place" with scenarios {
   })
 }
 
+// The example's scheme with this `dated_leaf`, and a wait on one criterion.
+fn scheme_with(dated_leaf: Str, criterion: Str = "banned-pesticide", wait: Str = "14") -> Text {
+  example_scheme
+    .replace(`"limits":`, "\"dated_leaf\": {dated_leaf}, \"limits\":")
+    .replace("\"{criterion}\",", "\"{criterion}\", \"wait_days\": {wait},")
+}
+
+const month_back: Str = `{"look_back_days": 30}`
+
+test "a wrong wait or look-back is refused, by its field's name" with scenarios {
+  with_example(() => {
+    (scheme, message) = each(
+      (
+        example_scheme.replace(`"banned-pesticide",`, `"banned-pesticide", "wait_days": 14,`),
+        "criteria[3].wait_days: a wait needs the scheme to have dated_leaf",
+      ),
+      (
+        scheme_with(month_back, "spray-records"),
+        "criteria[0].wait_days: only a criterion that suspends can have a wait",
+      ),
+      (
+        scheme_with(month_back, wait: "-1"),
+        `in the scheme: "criteria[3].wait_days": must be at least 0`,
+      ),
+      (
+        scheme_with(`{"look_back_days": -1}`),
+        `in the scheme: "dated_leaf.look_back_days": must be at least 0`,
+      ),
+      (
+        scheme_with(`{"look_back_days": 1.5}`),
+        `in the scheme: "dated_leaf.look_back_days": must be a whole number`,
+      ),
+      (scheme_with(`{}`), `in the scheme: "dated_leaf.look_back_days": is needed`),
+    )
+    write_file("bad", scheme)
+    expect run_command("bad season") == refusal(message)
+  })
+}
+
 test "the report shows how an unlisted id differs from the one that it looks like" with scenarios {
   with_example(() => {
     (id, shown) = each(("F1\u{200e}", "F1<U+200E>"), (" F1", "<U+0020>F1"), ("F 1", "F 1"))
