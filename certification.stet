@@ -18,6 +18,7 @@ import ./src/rota { Rota }
 import ./src/rulebook
 import ./src/sample
 import ./src/standing { Findings }
+import ./src/suspensions
 import ./src/unblamed
 import ./src/verdict
 
@@ -39,6 +40,7 @@ pub type KindCoverage = sample.KindCoverage
 pub type Sample = sample.Sample
 pub type FarmFindings = standing.FarmFindings
 pub type Standing = standing.Standing
+pub type Suspension = suspensions.Suspension
 pub type UnblamedAudit = unblamed.UnblamedAudit
 pub type Decision = verdict.Decision
 pub type Ground = verdict.Ground
@@ -54,6 +56,7 @@ pub data Report {
   leaf: Leaf,
   outsiders: List<Outsider>,
   members: List<MemberReport>,
+  suspensions: List<Suspension>? = none,  // It's none unless the scheme has `dated_leaf`.
   revisits: List<Revisit>,
 }
 
@@ -281,6 +284,7 @@ pub fn assess(scheme: Scheme, season: Season) -> Report fails Problem {
   proof fatal_lapse_is_counted(decision.tally, scheme, season)
   proof only_faults_are_counted(decision.tally, scheme, season)
   proof unnoticed_lapses_are_counted(decision.tally, scheme, season)
+  spans = suspensions.find_all(scheme, season, files.members, unreliable)
   members = findings.map(member => report_member(member, decision.verdict))
   prove every i, member in members {
     is_true_of(member, scheme, season, season.members[i], decision.verdict)
@@ -306,6 +310,7 @@ pub fn assess(scheme: Scheme, season: Season) -> Report fails Problem {
     leaf: leaf.of_group(members.map(member => member.leaf), files.outsiders),
     outsiders: files.outsiders,
     members,
+    suspensions: spans,
     revisits: revisits.plan(scheme, findings, coverage, Rota(season.inspectors, files.members)),
   }
 }

@@ -1,7 +1,9 @@
 // Short ways for tests to write schemes and records.
 import json
 import time { Date }
-import ../scheme { Criterion, Harvest, Hectares, Id, InspectorRules, Limits, Quota, Scheme }
+import ../scheme {
+  Criterion, DatedLeaf, Days, Harvest, Hectares, Id, InspectorRules, Limits, Quota, Scheme,
+}
 import ../season { Audit, Delivery, Farm, Inspection, Kg, Member, Season }
 
 // Only child labour can fail the group, and no sample is required, until a test says otherwise.
@@ -23,6 +25,13 @@ pub fn lenient_scheme() -> Scheme {
       overdelivering_percent: 100,
     },
   }
+}
+
+// The same with `dated_leaf`, and a wait on pesticide.
+pub fn dated_scheme(look_back_days: Days, wait_days: Days) -> Scheme {
+  var scheme = Scheme { ..lenient_scheme(), dated_leaf: DatedLeaf { look_back_days } }
+  scheme.criteria[2].wait_days = wait_days
+  scheme
 }
 
 // Day 1 is the season's first.
