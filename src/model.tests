@@ -1,7 +1,7 @@
 // Compares `assess` with a slow, plain reading of the rules, on small generated cooperatives. The
 // model fills in the library's records, and calls none of its code.
 import time { Date }
-import ../certification { MemberReport }
+import ../certification { MemberReport, Suspension }
 import ./dossiers { Outsider }
 import ./fixtures { audit, day, delivery, farm, inspection, lenient_scheme, season_of }
 import ./harvest { Yield }
@@ -10,7 +10,7 @@ import ./lapses { Lapse, Visitor }
 import ./leaf { Leaf }
 import ./revisits { Revisit }
 import ./sample { Coverage, KindCoverage, Sample }
-import ../scheme { Criterion, Hundredths, Id, Kind, Limits, Percent, Quota, Scheme }
+import ../scheme { Criterion, DatedLeaf, Hundredths, Id, Kind, Limits, Percent, Quota, Scheme }
 import ../season { Farm, Kg, Member, Season }
 import ./standing { FarmFindings, Standing }
 import ./unblamed { UnblamedAudit }
@@ -101,7 +101,7 @@ fn season_with(events: [Event]) -> Season {
   season
 }
 
-data Model { scheme: Scheme, season: Season }
+data Model { scheme: Scheme, season: Season, busy_days: Size = 4 }
 
 fn Model.is_audited(self, farm: Farm) -> Bool { @season.audits.any(visit => visit.farm == farm.id) }
 
@@ -144,7 +144,7 @@ fn Model.is_sample_complete(self) -> Bool {
 }
 
 // The days on which anything happens, in order.
-fn days() -> List<Date> { List.filled_by(4, i => day(i + 1)) }
+fn Model.days(self) -> List<Date> { List.filled_by(@busy_days, i => day(i + 1)) }
 
 // Whether an inspection on the first day would be compared with an audit on the second, if it were
 // recent enough.
@@ -178,8 +178,8 @@ fn Model.comparisons(self, inspector: Id, member: Member) -> List<Comparison> {
     own = @season.inspections.filter(
       visit => visit.farm == farm.id and visit.inspector == inspector
     )
-    for inspected in days().filter(date => own.any(visit => visit.date == date)) {
-      audited = days().first_where(date => @is_compared(farm, inspected, date)) else continue
+    for inspected in @days().filter(date => own.any(visit => visit.date == date)) {
+      audited = @days().first_where(date => @is_compared(farm, inspected, date)) else continue
       missed = blamable.filter(lapse => @is_overlooked(farm, lapse, inspected, audited))
       comparisons.push(Comparison {
         member: member.id,
@@ -239,7 +239,7 @@ fn Model.unblamed_audits(self, member: Member) -> List<UnblamedAudit> {
   var listed = List<UnblamedAudit>()
   for farm in member.farms {
     first = @season.audits.filter(visit => visit.farm == farm.id).map(visit => visit.date).min()
-    for audited in days() {
+    for audited in @days() {
       var entry = UnblamedAudit {
         member: member.id,
         farm: farm.id,
@@ -336,7 +336,11 @@ fn Model.findings(self, farm: Farm) -> FarmFindings {
 }
 
 fn Model.standing(self, member: Member) -> Standing {
-  if member.farms.any(farm => @is_open(farm, @scheme.criteria[2])) { return :suspended }
+  serious = @scheme.criteria.filter(criterion => criterion.consequence != :warns)
+  if member.farms.any(farm => serious.any(criterion => @is_open(farm, criterion))) {
+    return :suspended
+  }
+
   if member.farms.any(farm => @trusted_days(farm).is_empty()) { return :unverified }
   if member.farms.all(farm => @is_in_order(farm)) { :good } else { :warned }
 }
@@ -347,7 +351,9 @@ fn Model.tally(self) -> Tally {
   Tally {
     members: members.size,
     audited: members.count(member => member.farms.any(farm => @is_audited(farm))),
-    fatal_lapse: members.count(member => is_fatal and @standing(member) == :suspended),
+    fatal_lapse: members.count(member => {
+      is_fatal and member.farms.any(farm => @is_open(farm, @scheme.criteria[2]))
+    }),
     missed: @members_missed(),
     uninspected: members.count(member => not member.farms.all(farm => @is_inspected(farm))),
     overdelivering: members.count(member => member.farms.any(farm => @yield(farm) == :too_high)),
@@ -387,6 +393,69 @@ fn Model.decision(self) -> Decision {
   }
 
   Decision { verdict, grounds, tally }
+}
+
+// Whether that side's visits to the farm on that day found the lapse. It's none if they made none.
+fn Model.found(self, by: Visitor, farm: Farm, criterion: Criterion, date: Date) -> Bool? {
+  lists = match by {
+    :auditor => @season.audits
+      .filter(visit => visit.farm == farm.id and visit.date == date)
+      .map(visit => visit.lapses)
+    :inspector => @season.inspections
+      .filter(visit => visit.farm == farm.id and visit.date == date)
+      .map(visit => visit.lapses)
+  }
+
+  if lists.is_empty() { none } else { lists.any(lapses => lapses.has(criterion.id)) }
+}
+
+fn Model.closes(self, finder: Visitor, farm: Farm, criterion: Criterion, date: Date) -> Bool {
+  if criterion.consequence == :fails_group { return false }
+  if @found(:auditor, farm, criterion, date) == false { return true }
+  finder == :inspector
+    and @found(:inspector, farm, criterion, date) == false
+    and @season.inspections.any(visit => {
+      visit.farm == farm.id and visit.date == date and not @is_unreliable(visit.inspector)
+    })
+}
+
+// Walks back from each finding and then forward, a day at a time.
+fn Model.suspended_days(self, farm: Farm, criterion: Criterion) -> List<Date> {
+  look_back = @scheme.dated_leaf?.look_back_days else return []
+  if criterion.consequence == :warns { return [] }
+  calendar = @season.from.through(@season.to)
+  var suspended = List<Date>()
+  for at, date in calendar {
+    for finder in Visitor.all.filter(by => @found(by, farm, criterion, date) == true) {
+      for earlier in calendar[..at].last_items(look_back).reversed() {
+        if @found(:auditor, farm, criterion, earlier) == false { break }
+        suspended.push(earlier)
+      }
+
+      suspended.push(date)
+      later = calendar[at + 1..]
+      closed = later.find_where(next => @closes(finder, farm, criterion, next)) else later.size
+      suspended.extend(later.first_items(closed + 1 + criterion.wait_days))
+    }
+  }
+
+  suspended
+}
+
+fn Model.suspensions(self, member: Member) -> List<Suspension> {
+  by_lapse = @scheme.criteria.map(criterion => {
+    (criterion.id, member.farms.flat_map(farm => @suspended_days(farm, criterion)))
+  })
+
+  runs = @season.from.through(@season.to)
+    .split_where(date => not by_lapse.any(((_, dates)) => dates.has(date)))
+    .map(run => copy run)
+  runs.filter(run => run.size > 0).map(run => Suspension {
+    member: member.id,
+    from: run[0],
+    to: run[run.size - 1],
+    lapses: by_lapse.filter(((_, dates)) => dates.any(date => run.has(date))).map(((id, _)) => id),
+  })
 }
 
 fn leaf_of(delivered: Int, certified: Int) -> Leaf {
@@ -487,8 +556,7 @@ fn Model.revisits(self) -> List<Revisit> {
   (by_auditor + by_inspector).filter(visit => visit.reasons.size > 0)
 }
 
-test "a report agrees with the model" (rules: Rules, events: List<Event>) {
-  model = Model { scheme: scheme_with(rules), season: season_with(events) }
+fn expect_same_report(model: Model) {
   report = certification.assess(model.scheme, model.season)
   decision = model.decision()
   members = model.season.members.map(member => model.member_report(member, decision.verdict))
@@ -505,6 +573,13 @@ test "a report agrees with the model" (rules: Rules, events: List<Event>) {
     members.sum(member => member.leaf.certified.units),
   )
   expect report.revisits == model.revisits()
+  expect report.suspensions == model.scheme.dated_leaf.map(
+    _ => model.season.members.flat_map(member => model.suspensions(member))
+  )
+}
+
+test "a report agrees with the model" (rules: Rules, events: List<Event>) {
+  expect_same_report(Model { scheme: scheme_with(rules), season: season_with(events) })
 }
 
 test "auditing the suggested farms completes the sample" (rules: Rules, events: List<Event>) {
@@ -578,4 +653,85 @@ test "the farms suggested from a longer register are the model's, and complete t
   }
 
   expect model.is_sample_complete()
+}
+
+// Spans need more days than the events have, so these tests move each event within a season of 12.
+type Shift = Int where 0 <= it <= 11
+type Moved = List<(Event, Shift)> where it.size <= 30
+
+data Dating {
+  look_back: Quarters,
+  pesticide_wait: Few,
+  records_wait: Few?,  // With one, that lapse suspends too.
+  is_lenient: Bool,    // Otherwise few groups would keep their certificate.
+}
+
+fn moved(date: Date, shift: Shift) -> Date { day((date.day - 1 + shift) % 12 + 1) }
+
+fn short_season(events: Moved) -> Season {
+  var season = Season { ..season_with([]), to: day(12) }
+  for (event, shift) in events {
+    var records = season_with([event])
+    for edit visit in records.inspections { visit.date = moved(visit.date, shift) }
+    for edit visit in records.audits { visit.date = moved(visit.date, shift) }
+    for edit load in records.deliveries { load.date = moved(load.date, shift) }
+    season.inspections += records.inspections
+    season.audits += records.audits
+    season.deliveries += records.deliveries
+  }
+
+  season
+}
+
+fn dated_with(rules: Rules, dating: Dating) -> Scheme {
+  var scheme = scheme_with(rules)
+  if dating.is_lenient {
+    scheme = Scheme { ..lenient_scheme(), kinds: scheme.kinds }
+    for edit kind in scheme.kinds { kind.sample = Quota { at_least: 0 } }
+  }
+
+  scheme.dated_leaf = DatedLeaf { look_back_days: dating.look_back }
+  if scheme.criteria[2].consequence == :suspends {
+    scheme.criteria[2].wait_days = dating.pesticide_wait
+  }
+
+  if dating.records_wait is some(wait_days) {
+    scheme.criteria[0] = Criterion { id: "records", consequence: :suspends, wait_days }
+  }
+
+  scheme
+}
+
+fn undated(scheme: Scheme) -> Scheme {
+  criteria = scheme.criteria.map(criterion => Criterion { ..criterion, wait_days: 0 })
+  Scheme { ..scheme, criteria, dated_leaf: none }
+}
+
+test "a dated report agrees with the model" (rules: Rules, dating: Dating, events: Moved) {
+  season = short_season(events)
+  expect_same_report(Model { scheme: dated_with(rules, dating), season, busy_days: 12 })
+}
+
+test "dated leaf changes no verdict, standing or farm to visit again" (
+  rules: Rules,
+  dating: Dating,
+  events: Moved,
+) {
+  (scheme, season) = (dated_with(rules, dating), short_season(events))
+  dated = certification.assess(scheme, season)
+  plain = certification.assess(undated(scheme), season)
+  expect dated.decision == plain.decision and dated.revisits == plain.revisits
+  expect dated.members.map(member => member.standing)
+    == plain.members.map(member => member.standing)
+}
+
+test "no inspection shortens the auditor's spans" (rules: Rules, dating: Dating, events: Moved) {
+  (scheme, season) = (dated_with(rules, dating), short_season(events))
+  spans = certification.assess(scheme, season).suspensions else panic("it has dated leaf")
+  audited = certification.assess(scheme, Season { ..season, inspections: [] })
+  for own in audited.suspensions else panic("it has dated leaf") {
+    expect spans.any(
+      span => span.member == own.member and span.from <= own.from and own.to <= span.to
+    )
+  }
 }
