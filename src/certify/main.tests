@@ -130,6 +130,37 @@ test "a wrong wait or look-back is refused, by its field's name" with scenarios 
   })
 }
 
+test "both reports list the spans, if the scheme has dated leaf" with scenarios {
+  with_example(() => {
+    expect not run_command("--json scheme season").stdout.contains("suspensions")
+
+    write_file("dated", scheme_with(month_back))
+    write_file(
+      "two",
+      example_season.replace(
+        `08", "lapses": ["river`,
+        `08", "lapses": ["banned-pesticide", "river`,
+      ),
+    )
+    expect run_command("dated two").stdout.contains("""
+
+      Suspended  From        To          Lapses
+      M3         2026-08-09  2026-12-31  river-buffer, banned-pesticide
+      M7         2026-04-18  2026-07-20  river-buffer
+
+      """)
+    listed = json.parse(run_command("--json dated two").stdout).at("suspensions")
+    expect listed.json().words().list().join("")
+      == `[{"member":"M3","from":"2026-08-09","to":"2026-12-31",`
+        + `"lapses":["river-buffer","banned-pesticide"]},`
+        + `{"member":"M7","from":"2026-04-18","to":"2026-07-20","lapses":["river-buffer"]}]`
+
+    write_file("clean", example_season.replace(`"river-buffer"`, ""))
+    expect not run_command("dated clean").stdout.contains("Suspended")
+    expect run_command("--json dated clean").stdout.contains(`"suspensions": []`)
+  })
+}
+
 test "the report shows how an unlisted id differs from the one that it looks like" with scenarios {
   with_example(() => {
     (id, shown) = each(("F1\u{200e}", "F1<U+200E>"), (" F1", "<U+0020>F1"), ("F 1", "F 1"))

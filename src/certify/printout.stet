@@ -1,7 +1,7 @@
 // Words a report for people to read.
 import certification {
   Coverage, Decision, FarmFindings, Ground, Leaf, MemberReport, Report, Review, Revisit,
-  RevisitReason, Sample, Tally, UnblamedAudit, Verdict,
+  RevisitReason, Sample, Suspension, Tally, UnblamedAudit, Verdict,
 }
 import unicode
 import certification/scheme { spell_out }
@@ -15,6 +15,7 @@ pub fn text(report: Report) -> Text {
     misses_section(report.inspectors),
     unblamed_section(report.unblamed_audits),
     members_section(report),
+    suspensions_section(report.suspensions else []),
     revisits_section(report.revisits),
   ]
   sections.filter(section => not section.is_empty()).join("\n")
@@ -129,6 +130,11 @@ fn leaf_cells(leaf: Leaf) -> List<Text> {
 }
 
 fn kilograms(kg: Kg) -> Text { kg.text().with_commas() }
+
+fn suspensions_section(spans: [Suspension]) -> Text {
+  rows = spans.map(span => row([span.member, "{span.from}", "{span.to}", span.lapses.join(", ")]))
+  section(["Suspended", "From", "To", "Lapses"], rows)
+}
 
 table explanation(reason: RevisitReason) -> Str {
   :sample                            => "would complete the sample"
