@@ -1,4 +1,5 @@
 // The library's entry point: `assess` takes a scheme and a season, and returns the whole report.
+// `ledger_rows` takes the same, and returns the report's leaf by farm and day.
 
 pub module
 
@@ -13,6 +14,7 @@ import ./src/harvest
 import ./src/inspectors
 import ./src/lapses
 import ./src/leaf
+import ./src/ledger
 import ./src/revisits
 import ./src/rota { Rota }
 import ./src/rulebook
@@ -23,7 +25,7 @@ import ./src/unblamed
 import ./src/verdict
 
 // The modules in src/ are private, because they take it that the records have been checked. These
-// are their types that a caller meets in a Problem or a Report.
+// are their types that a caller meets in a Problem, a Report or the ledger.
 pub type Problem = consistency.Problem
 pub type ProblemReason = consistency.Reason
 pub type Outsider = dossiers.Outsider
@@ -33,6 +35,8 @@ pub type Review = inspectors.Review
 pub type Lapse = lapses.Lapse
 pub type Visitor = lapses.Visitor
 pub type Leaf = leaf.Leaf
+pub type LedgerRow = ledger.Row
+pub type LedgerReason = ledger.Reason
 pub type Revisit = revisits.Revisit
 pub type RevisitReason = revisits.Reason
 pub type Coverage = sample.Coverage
@@ -313,6 +317,12 @@ pub fn assess(scheme: Scheme, season: Season) -> Report fails Problem {
     suspensions: spans,
     revisits: revisits.plan(scheme, findings, coverage, Rota(season.inspectors, files.members)),
   }
+}
+
+// Returns a row for each farm and day with any delivery, by date and then in the register's order.
+// A day's unregistered farms come last.
+pub fn ledger_rows(scheme: Scheme, season: Season) -> List<LedgerRow> fails Problem {
+  ledger.compile(assess(scheme, season), season.deliveries)
 }
 
 // `compare_within_days` can spare an inspector, but never changes how many members count toward

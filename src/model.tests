@@ -1,7 +1,7 @@
 // Compares `assess` with a slow, plain reading of the rules, on small generated cooperatives. The
 // model fills in the library's records, and calls none of its code.
 import time { Date }
-import ../certification { MemberReport, Suspension }
+import ../certification { LedgerReason, LedgerRow, MemberReport, Suspension }
 import ./dossiers { Outsider }
 import ./fixtures { audit, day, delivery, farm, inspection, lenient_scheme, season_of }
 import ./harvest { Yield }
@@ -466,6 +466,47 @@ fn leaf_of(delivered: Int, certified: Int) -> Leaf {
   }
 }
 
+// Why the farm's leaf of that day would be uncertified, if any of it were.
+fn Model.reason(self, member: Member, verdict: Verdict) -> LedgerReason {
+  if verdict != :keeps { return :group }
+  if @standing(member) == :suspended { return :suspended }
+  if member.farms.any(farm => @trusted_days(farm).is_empty()) { :unverified } else { :ceiling }
+}
+
+fn Model.member_row(self, member: Member, farm: Farm, date: Date, verdict: Verdict) -> LedgerRow? {
+  loads = @season.deliveries.filter(load => load.farm == farm.id)
+  if not loads.any(load => load.date == date) { return none }
+  weight = loads.filter(load => load.date == date).sum(load => load.kg.units)
+  so_far = loads.filter(load => load.date <= date).sum(load => load.kg.units)
+  excess = (so_far - ceiling(farm)).clamp(0, weight)
+  reason = @reason(member, verdict)
+  certified = if reason == :ceiling { weight - excess } else { 0 }
+  LedgerRow {
+    date,
+    member: member.id,
+    farm: farm.id,
+    leaf: leaf_of(weight, certified),
+    reason: if certified == weight { none } else { reason },
+  }
+}
+
+fn Model.ledger(self, verdict: Verdict) -> List<LedgerRow> {
+  var rows = List<LedgerRow>()
+  for date in @days() {
+    for member in @season.members {
+      rows += member.farms.filter_map(farm => @member_row(member, farm, date, verdict))
+    }
+
+    loads = @season.deliveries.filter(load => load.farm == "outsider" and load.date == date)
+    if loads.is_empty() { continue }
+    weight = loads.sum(load => load.kg.units)
+    reason: LedgerReason? = if weight > 0 { :unregistered } else { none }
+    rows.push(LedgerRow { date, member: none, farm: "outsider", leaf: leaf_of(weight, 0), reason })
+  }
+
+  rows
+}
+
 fn Model.member_report(self, member: Member, verdict: Verdict) -> MemberReport {
   standing = @standing(member)
   may_sell = verdict == :keeps and (standing == :good or standing == :warned)
@@ -573,6 +614,7 @@ fn expect_same_report(model: Model) {
     members.sum(member => member.leaf.certified.units),
   )
   expect report.revisits == model.revisits()
+  expect certification.ledger_rows(model.scheme, model.season) == model.ledger(decision.verdict)
   expect report.suspensions == model.scheme.dated_leaf.map(
     _ => model.season.members.flat_map(member => model.suspensions(member))
   )
@@ -733,5 +775,24 @@ test "no inspection shortens the auditor's spans" (rules: Rules, dating: Dating,
     expect spans.any(
       span => span.member == own.member and span.from <= own.from and own.to <= span.to
     )
+  }
+}
+
+fn total(rows: [LedgerRow]) -> Leaf {
+  Leaf {
+    delivered: rows.sum(row => row.leaf.delivered),
+    certified: rows.sum(row => row.leaf.certified),
+    uncertified: rows.sum(row => row.leaf.uncertified),
+  }
+}
+
+test "the ledger adds up to the report" (rules: Rules, dating: Dating, events: Moved) {
+  dated = dated_with(rules, dating)
+  (scheme, season) = (each(dated, undated(dated)), short_season(events))
+  report = certification.assess(scheme, season)
+  rows = certification.ledger_rows(scheme, season)
+  expect total(rows) == report.leaf
+  for member in report.members {
+    expect total(rows.filter(row => row.member == member.id)) == member.leaf
   }
 }
