@@ -14,7 +14,7 @@ import ./src/harvest
 import ./src/inspectors
 import ./src/lapses
 import ./src/leaf
-import ./src/ledger
+import ./src/ledger { Book }
 import ./src/revisits
 import ./src/rota { Rota }
 import ./src/rulebook
@@ -289,7 +289,8 @@ pub fn assess(scheme: Scheme, season: Season) -> Report fails Problem {
   proof only_faults_are_counted(decision.tally, scheme, season)
   proof unnoticed_lapses_are_counted(decision.tally, scheme, season)
   spans = suspensions.find_all(scheme, season, files.members, unreliable)
-  members = findings.map(member => report_member(member, decision.verdict))
+  book = if spans is none { none } else { Book(decision.verdict, spans, season.deliveries) }
+  members = findings.map(member => report_member(member, decision.verdict, book))
   prove every i, member in members {
     is_true_of(member, scheme, season, season.members[i], decision.verdict)
   } by {
@@ -337,7 +338,7 @@ pub proof fn missed_count_ignores_time_limit(scheme: Scheme, other: Scheme, seas
   if consistency.is_consistent(scheme, season) { same_members_count(scheme, other, season) }
 }
 
-fn report_member(member: Findings, group_verdict: Verdict) -> MemberReport {
+fn report_member(member: Findings, group_verdict: Verdict, book: Book?) -> MemberReport {
   claim leaf.adds_up(result.leaf)
   claim result.leaf.delivered.units == member.farms.sum(farm => farm.delivered.units)
 
@@ -345,7 +346,7 @@ fn report_member(member: Findings, group_verdict: Verdict) -> MemberReport {
     id: member.id,
     name: member.name,
     standing: member.standing,
-    leaf: leaf.of_member(member, group_verdict),
+    leaf: leaf.of_member(member, group_verdict, book),
     farms: member.farms,
   }
 }

@@ -1,6 +1,7 @@
 // Splits the delivered leaf into what may be sold as certified and what may not.
 import json { Json }
 import ./dossiers { Outsider }
+import ./ledger { Book }
 import ../season { Kg }
 import ./standing { Findings }
 import ./verdict { Verdict }
@@ -13,19 +14,28 @@ pub spec fn adds_up(leaf: Leaf) -> Bool {
   leaf.certified.units + leaf.uncertified.units == leaf.delivered.units
 }
 
-pub fn of_member(member: Findings, verdict: Verdict) -> Leaf {
+// `book` is given if leaf is certified by the day of its delivery.
+pub fn of_member(member: Findings, verdict: Verdict, book: Book?) -> Leaf {
   claim adds_up(result)
   claim result.delivered.units == member.farms.sum(farm => farm.delivered.units)
-  claim result.certified.units
-    == if verdict is :keeps and member.standing is :good | :warned {
-      member.farms.sum(farm => farm.plausible.units)
-    } else {
-      0
-    }
+  claim if book is none {
+    result.certified.units
+      == if verdict is :keeps and member.standing is :good | :warned {
+        member.farms.sum(farm => farm.plausible.units)
+      } else {
+        0
+      }
+  }
 
   delivered = member.farms.sum(farm => farm.delivered)
-  may_certify = verdict is :keeps and member.standing.may_sell_certified
-  certified = if may_certify { member.farms.sum(farm => farm.plausible) } else { 0 }
+  certified: Kg = if book is some(by_day) {
+    by_day.rows_of(member.id, member.standing, member.farms).sum(row => row.leaf.certified)
+  } else if verdict is :keeps and member.standing.may_sell_certified {
+    member.farms.sum(farm => farm.plausible)
+  } else {
+    0
+  }
+
   Leaf { delivered, certified, uncertified: delivered - certified }
 }
 

@@ -6,6 +6,7 @@ import ./leaf { Leaf }
 import ../scheme { Id }
 import ../season { Delivery, Kg }
 import ./standing { FarmFindings, Standing }
+import ./suspensions { Suspension }
 import ./verdict { Verdict }
 
 // All that one farm delivered on one day.
@@ -21,11 +22,23 @@ pub data Row {
 pub type Reason = unregistered | group | suspended | unverified | ceiling
 
 // What a member's rows depend on, besides what was found on their farms.
-pub data Book { verdict: Verdict, daybook: Daybook }
+pub type Book {
+  verdict: Verdict,
+  spans: Map<Id, List<Suspension>>?,  // By member. It's none without `dated_leaf`.
+  daybook: Daybook,
+}
+
+pub fn Book.new(verdict: Verdict, spans: List<Suspension>?, deliveries: [Delivery]) -> Book {
+  Book {
+    verdict,
+    spans: spans.map(all => all.group_by(span => span.member)),
+    daybook: Daybook(deliveries),
+  }
+}
 
 // By date, and then in the report's order of members and outsiders.
 pub fn compile(report: Report, deliveries: [Delivery]) -> List<Row> {
-  book = Book { verdict: report.decision.verdict, daybook: Daybook(deliveries) }
+  book = Book(report.decision.verdict, report.suspensions, deliveries)
   var rows =
     report.members.flat_map(member => book.rows_of(member.id, member.standing, member.farms))
   rows += report.outsiders.flat_map(outsider => book.outsider_rows(outsider.farm))
@@ -39,6 +52,7 @@ pub fn Book.rows_of(self, member: Id, standing: Standing, farms: [FarmFindings])
     member,
     verdict: @verdict,
     standing,
+    spans: @spans.map(by_member => by_member.get(member) else []),
     is_verified: farms.all(farm => farm.is_verified),
   }
 
@@ -50,12 +64,25 @@ fn Book.outsider_rows(self, farm: Text) -> List<Row> {
 }
 
 // The terms on which one member sells.
-data Terms { member: Id, verdict: Verdict, standing: Standing, is_verified: Bool }
+data Terms {
+  member: Id,
+  verdict: Verdict,
+  standing: Standing,
+  spans: List<Suspension>?,
+  is_verified: Bool,
+}
 
-// Why none of the member's leaf is certified, if that's so.
-fn Terms.bar(self) -> Reason? {
+fn Terms.is_suspended_on(self, date: Date) -> Bool {
+  match @spans {
+    some(spans) => spans.any(span => span.from <= date <= span.to)
+    none => @standing is :suspended
+  }
+}
+
+// Why none of the member's leaf of that day is certified, if that's so.
+fn Terms.bar(self, date: Date) -> Reason? {
   if @verdict is not :keeps { return :group }
-  if @standing is :suspended { return :suspended }
+  if @is_suspended_on(date) { return :suspended }
   if @is_verified { none } else { :unverified }
 }
 
@@ -65,7 +92,7 @@ fn farm_rows(terms: Terms, farm: FarmFindings, days: [Load]) -> List<Row> {
   for load in days {
     plausible = min(load.kg, room)
     room -= plausible
-    rows.push(match terms.bar() {
+    rows.push(match terms.bar(load.date) {
       some(reason) => row_of(terms.member, farm.farm.id, load, 0, reason)
       none => row_of(terms.member, farm.farm.id, load, plausible, :ceiling)
     })

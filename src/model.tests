@@ -466,10 +466,17 @@ fn leaf_of(delivered: Int, certified: Int) -> Leaf {
   }
 }
 
-// Why the farm's leaf of that day would be uncertified, if any of it were.
-fn Model.reason(self, member: Member, verdict: Verdict) -> LedgerReason {
+fn Model.is_suspended_on(self, member: Member, date: Date) -> Bool {
+  if @scheme.dated_leaf is none { return @standing(member) == :suspended }
+  member.farms.any(
+    farm => @scheme.criteria.any(criterion => @suspended_days(farm, criterion).has(date))
+  )
+}
+
+// Why the member's leaf of that day would be uncertified, if any of it were.
+fn Model.reason(self, member: Member, date: Date, verdict: Verdict) -> LedgerReason {
   if verdict != :keeps { return :group }
-  if @standing(member) == :suspended { return :suspended }
+  if @is_suspended_on(member, date) { return :suspended }
   if member.farms.any(farm => @trusted_days(farm).is_empty()) { :unverified } else { :ceiling }
 }
 
@@ -479,7 +486,7 @@ fn Model.member_row(self, member: Member, farm: Farm, date: Date, verdict: Verdi
   weight = loads.filter(load => load.date == date).sum(load => load.kg.units)
   so_far = loads.filter(load => load.date <= date).sum(load => load.kg.units)
   excess = (so_far - ceiling(farm)).clamp(0, weight)
-  reason = @reason(member, verdict)
+  reason = @reason(member, date, verdict)
   certified = if reason == :ceiling { weight - excess } else { 0 }
   LedgerRow {
     date,
@@ -511,11 +518,21 @@ fn Model.member_report(self, member: Member, verdict: Verdict) -> MemberReport {
   standing = @standing(member)
   may_sell = verdict == :keeps and (standing == :good or standing == :warned)
   plausible = member.farms.sum(farm => min(@delivered(farm), ceiling(farm)))
+  certified = if @scheme.dated_leaf is not none {
+    member.farms.sum(farm => {
+      @days().sum(date => @member_row(member, farm, date, verdict)?.leaf.certified.units else 0)
+    })
+  } else if may_sell {
+    plausible
+  } else {
+    0
+  }
+
   MemberReport {
     id: member.id,
     name: member.name,
     standing,
-    leaf: leaf_of(member.farms.sum(farm => @delivered(farm)), if may_sell { plausible } else { 0 }),
+    leaf: leaf_of(member.farms.sum(farm => @delivered(farm)), certified),
     farms: member.farms.map(farm => @findings(farm)),
   }
 }

@@ -1,0 +1,165 @@
+// A year of monthly deliveries, under the example's scheme with `dated_leaf`.
+import time { Date }
+import ../certification { LedgerRow, Report }
+import ./fixtures { example_scheme, farm, farm_ids, numbered_season }
+import ../scheme { DatedLeaf, Days, Id, Scheme }
+import ../season { Audit, Delivery, Inspection, Season }
+
+fn on(month_and_day: Str) -> Date { Date.read("2026-{month_and_day}") else panic("it's a date") }
+
+fn dated(look_back_days: Days = 30) -> Scheme {
+  var scheme = Scheme { ..example_scheme(), dated_leaf: DatedLeaf { look_back_days } }
+  scheme.criteria[3].wait_days = 14  // banned-pesticide
+  scheme
+}
+
+fn monthly(farm_id: Id, kg: Kg) -> List<Delivery> {
+  List.filled_by(12, i => Delivery { farm: farm_id, date: on("{(i + 1).zero_pad(2)}-15"), kg })
+}
+
+fn audited(farm_id: Id, date: Str, lapses: List<Id> = []) -> Audit {
+  Audit { farm: farm_id, date: on(date), lapses }
+}
+
+fn inspected(farm_id: Id, date: Str, inspector: Id, lapses: List<Id> = []) -> Inspection {
+  Inspection { farm: farm_id, date: on(date), inspector, lapses }
+}
+
+// Five farms deliver 500 kg a month. A passes them all, and the auditor passes the first three.
+fn clean_year() -> Season {
+  Season {
+    ..numbered_season(5),
+    inspectors: ["A", "B"],
+    deliveries: farm_ids(5).flat_map(id => monthly(id, 500)),
+    inspections: farm_ids(5).map(id => inspected(id, "05-04", "A")),
+    audits: farm_ids(3).map(id => audited(id, "09-07")),
+  }
+}
+
+fn with_open_pesticide() -> Season {
+  var season = clean_year()
+  season.audits[0].lapses = ["banned-pesticide"]
+  season
+}
+
+fn with_closed_pesticide() -> Season {
+  var season = with_open_pesticide()
+  season.audits.push(audited("F1", "10-20"))
+  season
+}
+
+fn spans(report: Report) -> List<Text> {
+  (report.suspensions else []).map(
+    span => "{span.member} {span.from} {span.to} {span.lapses.join(" ")}"
+  )
+}
+
+fn outcome(report: Report, member: Int) -> Text {
+  (standing, leaf) = (report.members[member - 1].standing, report.members[member - 1].leaf)
+  "{standing.name} {leaf.certified} of {leaf.delivered}"
+}
+
+fn line(row: LedgerRow) -> Text {
+  "{row.date} {row.leaf.certified} {row.leaf.uncertified} {row.reason?.name else "-"}"
+}
+
+fn lines_of_f1(scheme: Scheme, season: Season) -> List<Text> {
+  certification.ledger_rows(scheme, season).filter(row => row.farm == "F1").map(row => line(row))
+}
+
+test "a lapse that was closed still costs the leaf of its span, both ends included" {
+  var season = with_closed_pesticide()
+  report = certification.assess(dated(), season)
+  expect report.decision.verdict == :keeps and report.leaf.certified == 28_500
+  expect spans(report) == ["M1 2026-08-08 2026-11-03 banned-pesticide"]
+  expect outcome(report, 1) == "good 4500.00 of 6000.00"
+
+  undated = certification.assess(example_scheme(), season)
+  expect undated.suspensions is none and outcome(undated, 1) == "good 6000.00 of 6000.00"
+
+  for date in ["08-07", "08-08", "11-03", "11-04"] {
+    season.deliveries.push(Delivery { farm: "F1", date: on(date), kg: 10 })
+  }
+
+  expect outcome(certification.assess(dated(), season), 1) == "good 4520.00 of 6040.00"
+}
+
+test "a suspended member keeps the leaf from before the span" {
+  (found, from, certified) = each(("12-28", "11-28", "5500.00"), ("09-20", "09-08", "4000.00"))
+  var season = clean_year()
+  season.audits.push(audited("F1", found, ["river-buffer"]))
+  report = certification.assess(dated(), season)
+  expect spans(report) == ["M1 2026-{from} 2026-12-31 river-buffer"]
+  expect outcome(report, 1) == "suspended {certified} of 6000.00"
+}
+
+test "inspections on either side of the auditor's finding win no leaf back" {
+  var season = with_open_pesticide()
+  season.inspections += [inspected("F1", "09-06", "B"), inspected("F1", "10-01", "B")]
+  (days, from, certified) = each((30, "08-08", "3500.00"), (9_999_999, "01-01", "0.00"))
+  report = certification.assess(dated(days), season)
+  expect report.decision.verdict == :keeps
+  expect spans(report) == ["M1 2026-{from} 2026-12-31 banned-pesticide"]
+  expect outcome(report, 1) == "suspended {certified} of 6000.00"
+}
+
+test "an inspector's findings make spans, which are joined if no day lies between" {
+  var season = clean_year()
+  season.inspections[3].lapses = ["river-buffer"]
+  season.inspections.push(inspected("F4", "06-20", "B"))
+  one = certification.assess(dated(), season)
+  expect spans(one) == ["M4 2026-04-04 2026-06-20 river-buffer"]
+  expect outcome(one, 4) == "good 4500.00 of 6000.00"
+
+  season.inspections += [
+    inspected("F4", "07-21", "B", ["banned-pesticide"]),
+    inspected("F4", "08-01", "B"),
+  ]
+  joined = certification.assess(dated(), season)
+  expect spans(joined) == ["M4 2026-04-04 2026-08-15 river-buffer banned-pesticide"]
+  expect outcome(joined, 4) == "good 3500.00 of 6000.00"
+
+  season.inspections[6].date = on("07-22")
+  expect spans(certification.assess(dated(), season))
+    == ["M4 2026-04-04 2026-06-20 river-buffer", "M4 2026-06-22 2026-08-15 banned-pesticide"]
+}
+
+fn with_second_farm(take season: Season) -> Season {
+  season.members[0].farms.push(farm("F6", 0.5))
+  season.deliveries += monthly("F6", 500)
+  season
+}
+
+test "a span covers all of the member's farms" {
+  var season = with_second_farm(with_closed_pesticide())
+  season.inspections.push(inspected("F6", "05-04", "A"))
+  expect outcome(certification.assess(dated(), season), 1) == "good 9000.00 of 12000.00"
+}
+
+test "a suspended member with an unverified farm has no leaf certified outside the span either" {
+  var scheme = dated()
+  scheme.limits.uninspected_percent = 20
+  season = with_second_farm(with_open_pesticide())
+  report = certification.assess(scheme, season)
+  expect report.decision.verdict == :keeps and outcome(report, 1) == "suspended 0.00 of 12000.00"
+  expect lines_of_f1(scheme, season)[6..8]
+    == ["2026-07-15 0.00 500.00 unverified", "2026-08-15 0.00 500.00 suspended"]
+}
+
+test "leaf in a span uses up the ceiling too, and none is certified without the certificate" {
+  var season = with_closed_pesticide()
+  season.deliveries = monthly("F1", 700) + season.deliveries[12..]
+  expect outcome(certification.assess(dated(), season), 1) == "warned 5400.00 of 8400.00"
+  expect lines_of_f1(dated(), season)[9..] == [
+    "2026-10-15 0.00 700.00 suspended",
+    "2026-11-15 500.00 200.00 ceiling",
+    "2026-12-15 0.00 700.00 ceiling",
+  ]
+
+  season.audits.retain(audit => audit.farm != "F3")
+  report = certification.assess(dated(), season)
+  expect report.decision.verdict == :undecided and report.leaf.certified == 0
+  expect spans(report) == ["M1 2026-08-08 2026-11-03 banned-pesticide"]
+  expect certification.ledger_rows(dated(), season).map(row => row.reason?.name else "-")
+    == List.filled(60, "group")
+}
