@@ -12,7 +12,7 @@ cp "$library/example/scheme.json" "$library/example/season.json" src/
 
 cat > src/main.stet <<'END'
 import json
-import growers/certification { Problem }
+import growers/certification { LedgerRow, Problem }
 import growers/certification/scheme { Scheme }
 import growers/certification/season { Audit, Season }
 
@@ -32,6 +32,9 @@ fn main() {
   var records = json.decode_strict<Season>(season_json)
   Console.print(summary(rules, records))
 
+  first: LedgerRow = certification.ledger_rows(rules, records)[0]
+  Console.print("{first.date} {first.farm}: {first.leaf.certified} kg certified")
+
   records.audits.push(Audit { farm: "F1", date: records.to, lapses: ["child-labour"] })
   Console.print(summary(rules, records))
 
@@ -43,6 +46,7 @@ END
 stet run > printed
 diff - printed <<'END'
 keeps: 25060.80 kg certified
+2026-04-30 F1: 2140.50 kg certified
 loses: 0.00 kg certified
 refused: audits[6].farm: "F0" isn't listed
 END

@@ -22,4 +22,9 @@ if [ -c /dev/full ]; then
   "$PROGRAM" "$example/scheme.json" "$example/season.json" > /dev/full 2> err || code=$?
   [ "$code" = 3 ]
   grep -q 'the report is incomplete' err
+
+  code=0
+  "$PROGRAM" --ledger "$example/scheme.json" "$example/season.json" > /dev/full 2> err || code=$?
+  [ "$code" = 3 ]
+  grep -q 'the ledger is incomplete' err
 fi

@@ -1,6 +1,6 @@
-// certify [--json] SCHEME SEASON
+// certify [--json | --ledger] SCHEME SEASON
 //
-// Reads the two files, has the library assess them, and prints its report.
+// Reads the two files, has the library assess them, and prints its report or its ledger.
 import certification
 import cli
 import io
@@ -9,15 +9,19 @@ import system
 import certification/scheme { Scheme }
 import certification/season { Season }
 import ./printout
+import ./sheet
 
 // Decides whether a growers' group keeps its certificate.
 data Options {
   scheme: cli.File,  // the scheme's rules, in JSON
   season: cli.File,  // the group's records, in JSON
   is_json: Bool,     // print the report as JSON
-}
+  is_ledger: Bool,   // print each farm's leaf by day as CSV, in place of the report
+} where not (is_json and is_ledger), "--ledger can't be used with --json"
 
-Options is cli.Cli { scheme as "SCHEME", season as "SEASON", is_json as "--json" }
+Options is cli.Cli {
+  scheme as "SCHEME", season as "SEASON", is_json as "--json", is_ledger as "--ledger"
+}
 
 // Each one holds the message for the user.
 type Failure = refused(Text) | read_failed(Text) | write_failed(Text)
@@ -31,15 +35,29 @@ fn load<T: Json + Owned>(file: cli.File, role: Str) -> T {
 fn run(options: Options) {
   rules = load<Scheme>(options.scheme, "scheme")
   records = load<Season>(options.season, "season")
-  report = certification.assess(rules, records) catch e { fail Failure.refused("{e}") }
-  output = if options.is_json {
-    json.pretty(json.encode(report)) + "\n"
+  if options.is_ledger {
+    print_ledger(rules, records)
   } else {
-    printout.text(report)
+    print_report(rules, records, options.is_json)
   }
+}
+
+fn print_report(rules: Scheme, records: Season, is_json: Bool) {
+  report = certification.assess(rules, records) catch e { fail Failure.refused("{e}") }
+  output = if is_json { json.pretty(json.encode(report)) + "\n" } else { printout.text(report) }
 
   io.with_stdout(add => add(output)) catch e {
     fail Failure.write_failed("the report is incomplete: {e.text()}")
+  }
+}
+
+fn print_ledger(rules: Scheme, records: Season) {
+  rows = certification.ledger_rows(rules, records) catch e { fail Failure.refused("{e}") }
+  io.with_stdout(add => {
+    add(sheet.header)
+    for row in rows { add(sheet.line(row)) }
+  }) catch e {
+    fail Failure.write_failed("the ledger is incomplete: {e.text()}")
   }
 }
 

@@ -127,6 +127,7 @@ test "a wrong wait or look-back is refused, by its field's name" with scenarios 
     )
     write_file("bad", scheme)
     expect run_command("bad season") == refusal(message)
+    expect run_command("--ledger bad season") == refusal(message)
   })
 }
 
@@ -158,6 +159,38 @@ test "both reports list the spans, if the scheme has dated leaf" with scenarios 
     write_file("clean", example_season.replace(`"river-buffer"`, ""))
     expect not run_command("dated clean").stdout.contains("Suspended")
     expect run_command("--json dated clean").stdout.contains(`"suspensions": []`)
+  })
+}
+
+test "the ledger is printed as CSV" with scenarios {
+  with_example(() => {
+    more = `{"farm": "Kamau, W", "date": "2026-04-30", "kg": 12},`
+      + `{"farm": "F1", "date": "2026-04-30", "kg": 9.5}`
+    write_file("more", example_season.replace("84.5}", "84.5},{more}"))
+    stdout = """
+      date,member,farm,delivered,certified,uncertified,reason
+      2026-04-30,M1,F1,2150.00,2150.00,0.00,
+      2026-04-30,,"Kamau, W",12.00,0.00,12.00,unregistered
+      2026-10-31,M1,F1,1985.00,1985.00,0.00,
+      2026-10-31,M2,F2,12650.20,12650.20,0.00,
+      2026-10-31,M2,F3,1890.00,1890.00,0.00,
+      2026-10-31,M3,F4,3010.40,0.00,3010.40,suspended
+      2026-10-31,M4,F5,1420.00,1420.00,0.00,
+      2026-10-31,M5,F6,5230.70,0.00,5230.70,unverified
+      2026-10-31,M6,F7,2600.00,1500.00,1100.00,ceiling
+      2026-10-31,M7,F8,3475.10,3475.10,0.00,
+      2026-10-31,,F99,84.50,0.00,84.50,unregistered
+
+      """
+    expect run_command("--ledger scheme more") == CommandResult { stdout }
+  })
+}
+
+test "the ledger can't be printed as JSON" with scenarios {
+  with_example(() => {
+    run = run_command(each("--ledger --json scheme season", "--json scheme season --ledger"))
+    expect run.exit_code == 2 and run.stdout == ""
+    expect run.stderr.contains("--ledger can't be used with --json")
   })
 }
 
@@ -201,7 +234,7 @@ test "a missing file or operand exits with 2" with scenarios {
 
 test "a reader that goes away ends the tool with 141" with scenarios {
   with_example(() => {
-    process = start_command("scheme season")
+    process = start_command(each("scheme season", "--ledger scheme season"))
     process.close_output()
     expect process.wait_for_exit(1m) == 141
   })
