@@ -51,3 +51,25 @@ grep -qx 'Audited members with a missed lapse 2 of 100' out
 [ "$(grep -cx 'F[01] 2026-05-01 2026-09-01 river-buffer' out)" = 2 ]
 awk '/would complete the sample/ { picks[int(substr($1, 2) / 100)]++ }
 END { for (i = 1; i < 100; i++) if (picks[i] != (i < 80 ? 80 : 79)) exit 1 }' out
+
+# The same deliveries spread over 48 days, with dated leaf. The two suspended members lose their
+# leaf from 2 August on, which is 20 deliveries each.
+tr '}' '\n' < season.json | awk '/"kg"/ {
+  day = (51 - int(deliveries / 10000)) % 48
+  deliveries++
+  sub("06-01", sprintf("%02d-%02d", 1 + int(day / 4), 2 + day % 4 * 7))
+}
+NF { print $0 "}" }' > spread.json
+sed 's/"limits":/"dated_leaf": {"look_back_days": 30}, &/' "$example/scheme.json" > scheme.json
+"$PROGRAM" scheme.json spread.json > report
+tr -s ' ' < report > out
+[ "$(grep -cx 'M[01] 2026-08-02 2026-12-31 river-buffer' out)" = 2 ]
+grep -qx 'Total 20,805,200.00 20,803,599.60 1,600.40' out
+
+# The ledger is in order, and has the same totals.
+"$PROGRAM" --ledger scheme.json spread.json > ledger
+tail -n +2 ledger > rows
+LC_ALL=C sort -c -t, -k1,1 -k3.2,3n rows
+tr -d . < rows | awk -F, '{ delivered += $4; certified += $5; uncertified += $6 }
+END { printf "%d %.0f %.0f %.0f\n", NR, delivered, certified, uncertified }' > out
+grep -qx '480000 2080520000 2080359960 160040' out
