@@ -35,16 +35,14 @@ fn load<T: Json + Owned>(file: cli.File, role: Str) -> T {
 fn run(options: Options) {
   rules = load<Scheme>(options.scheme, "scheme")
   records = load<Season>(options.season, "season")
-  if options.is_ledger {
-    print_ledger(rules, records)
-  } else {
-    print_report(rules, records, options.is_json)
-  }
-}
+  if options.is_ledger { return print_ledger(rules, records) }
 
-fn print_report(rules: Scheme, records: Season, is_json: Bool) {
   report = certification.assess(rules, records) catch e { fail Failure.refused("{e}") }
-  output = if is_json { json.pretty(json.encode(report)) + "\n" } else { printout.text(report) }
+  output = if options.is_json {
+    json.pretty(json.encode(report)) + "\n"
+  } else {
+    printout.text(report)
+  }
 
   io.with_stdout(add => add(output)) catch e {
     fail Failure.write_failed("the report is incomplete: {e.text()}")
