@@ -1,6 +1,6 @@
 // Refuses a scheme and records that don't fit together. A misspelled id or a mistyped year would
 // otherwise hide a lapse or shrink the sample, with nothing to show for it.
-import time { Date }
+import time { Date, epoch_day }
 import ../scheme { Id, Scheme, spell_out }
 import ../season { Audit, Farm, Inspection, Kg, Season }
 
@@ -213,4 +213,17 @@ fn check_listed(ids: Set<Text>, id: Str, at: Str) {
 
 fn check_date(season: Season, date: Date, at: Str) {
   if date < season.from or date > season.to { fail Problem { at, reason: :outside_season(date) } }
+}
+
+// The same as `is_consistent` says of dates, in numbered days.
+pub proof fn records_are_in_season(scheme: Scheme, season: Season) {
+  require is_consistent(scheme, season)
+
+  spec first = epoch_day(season.from)
+  spec last = epoch_day(season.to)
+
+  claim first <= last
+  claim every audit in season.audits { first <= epoch_day(audit.date) <= last }
+  claim every visit in season.inspections { first <= epoch_day(visit.date) <= last }
+  claim every delivery in season.deliveries { first <= epoch_day(delivery.date) <= last }
 }

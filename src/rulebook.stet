@@ -1,6 +1,6 @@
 // The rules of NOTES.md, stated of a season's records as they're supplied. `assess` is proved to
 // follow them. None of this runs, and it must call none of the code that it judges.
-import time { Date }
+import time { Date, epoch_day }
 import ./harvest { Yield }
 import ./lapses { Visitor }
 import ../scheme { Criterion, Kind, Scheme }
@@ -214,6 +214,117 @@ pub spec fn standing_of(scheme: Scheme, season: Season, member: Member) -> Stand
   if member.farms.any(farm => has_open_lapse(scheme, season, farm)) { return :warned }
   if member.farms.any(farm => yield(scheme, season, farm) is not :plausible) { return :warned }
   :good
+}
+
+// Suspensions. A `day` is a date's `epoch_day`.
+
+pub spec fn is_in_season(season: Season, day: Int) -> Bool {
+  epoch_day(season.from) <= day <= epoch_day(season.to)
+}
+
+// The audit is of this farm, and no audit there on its day found the lapse.
+pub spec fn is_clean_audit(audits: [Audit], farm: Farm, lapse: Text, audit: Audit) -> Bool {
+  audit.farm == farm.id
+    and not audits.any(
+      other => other.farm == farm.id
+        and epoch_day(other.date) == epoch_day(audit.date)
+        and other.lapses.has(lapse)
+    )
+}
+
+// The same of an inspection, which also has to be a reliable inspector's.
+pub spec fn is_clean_inspection(
+  scheme: Scheme,
+  season: Season,
+  farm: Farm,
+  lapse: Text,
+  visit: Inspection,
+) -> Bool {
+  visit.farm == farm.id
+    and not is_unreliable(scheme, season, visit.inspector)
+    and not season.inspections.any(
+      other => other.farm == farm.id
+        and epoch_day(other.date) == epoch_day(visit.date)
+        and other.lapses.has(lapse)
+    )
+}
+
+// A clean visit on the day `clean` closes the finding, and the wait is over before this day.
+pub spec fn is_served(criterion: Criterion, found: Int, clean: Int, day: Int) -> Bool {
+  criterion.consequence is not :fails_group and found < clean and clean + criterion.wait_days < day
+}
+
+// The day is within the finding's look-back or after it, and no clean audit takes it out of the
+// span.
+pub spec fn audits_leave_in_span(
+  scheme: Scheme,
+  audits: [Audit],
+  farm: Farm,
+  criterion: Criterion,
+  found: Int,
+  day: Int,
+) -> Bool {
+  scheme.dated_leaf is some(rules)
+    and day >= found - rules.look_back_days
+    and not any audit in audits {
+      is_clean_audit(audits, farm, criterion.id, audit)
+        and (day <= epoch_day(audit.date) < found
+          or is_served(criterion, found, epoch_day(audit.date), day))
+    }
+}
+
+// This isn't given the inspections, so none of them can change it.
+pub spec fn is_in_audit_span(
+  scheme: Scheme,
+  audits: [Audit],
+  farm: Farm,
+  criterion: Criterion,
+  day: Int,
+) -> Bool {
+  any audit in audits {
+    audit.farm == farm.id
+      and audit.lapses.has(criterion.id)
+      and audits_leave_in_span(scheme, audits, farm, criterion, epoch_day(audit.date), day)
+  }
+}
+
+pub spec fn is_in_inspection_span(
+  scheme: Scheme,
+  season: Season,
+  farm: Farm,
+  criterion: Criterion,
+  day: Int,
+) -> Bool {
+  any visit in season.inspections {
+    visit.farm == farm.id
+      and visit.lapses.has(criterion.id)
+      and audits_leave_in_span(scheme, season.audits, farm, criterion, epoch_day(visit.date), day)
+      and not any later in season.inspections {
+        is_clean_inspection(scheme, season, farm, criterion.id, later)
+          and is_served(criterion, epoch_day(visit.date), epoch_day(later.date), day)
+      }
+  }
+}
+
+pub spec fn is_in_span(
+  scheme: Scheme,
+  season: Season,
+  farm: Farm,
+  criterion: Criterion,
+  day: Int,
+) -> Bool {
+  opaque
+  criterion.consequence is not :warns
+    and (is_in_audit_span(scheme, season.audits, farm, criterion, day)
+      or is_in_inspection_span(scheme, season, farm, criterion, day))
+}
+
+pub spec fn is_suspended_on(scheme: Scheme, season: Season, member: Member, day: Int) -> Bool {
+  opaque
+  if scheme.dated_leaf is none { return standing_of(scheme, season, member) is :suspended }
+  any farm in member.farms {
+    scheme.criteria.any(criterion => is_in_span(scheme, season, farm, criterion, day))
+  }
 }
 
 // The group.
