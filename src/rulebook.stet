@@ -327,6 +327,52 @@ pub spec fn is_suspended_on(scheme: Scheme, season: Season, member: Member, day:
   }
 }
 
+// Leaf by the day, for a group that keeps its certificate.
+
+pub spec fn delivered_before(deliveries: [Delivery], farm: Text, day: Int) -> Int {
+  deliveries.sum(delivery => if delivery.farm == farm and epoch_day(delivery.date) < day {
+    delivery.kg.units
+  } else {
+    0
+  })
+}
+
+pub spec fn delivered_on(deliveries: [Delivery], farm: Text, day: Int) -> Int {
+  delivered_before(deliveries, farm, day + 1) - delivered_before(deliveries, farm, day)
+}
+
+// How much of its ceiling the farm had used up before this day.
+pub spec fn plausible_before(scheme: Scheme, season: Season, farm: Farm, day: Int) -> Int {
+  min(delivered_before(season.deliveries, farm.id, day), ceiling(scheme, farm))
+}
+
+pub spec fn are_all_verified(scheme: Scheme, season: Season, member: Member) -> Bool {
+  member.farms.all(farm => is_verified(scheme, season, farm))
+}
+
+pub spec fn certified_on(
+  scheme: Scheme,
+  season: Season,
+  member: Member,
+  farm: Farm,
+  day: Int,
+) -> Int {
+  opaque
+  if is_suspended_on(scheme, season, member, day) { return 0 }
+  if not are_all_verified(scheme, season, member) { return 0 }
+  plausible_before(scheme, season, farm, day + 1) - plausible_before(scheme, season, farm, day)
+}
+
+pub spec fn certified_at(scheme: Scheme, season: Season, member: Member, farm: Farm) -> Int {
+  opaque
+  range_list(epoch_day(season.from), epoch_day(season.to) + 1)
+    .sum(day => certified_on(scheme, season, member, farm, day))
+}
+
+pub spec fn certified(scheme: Scheme, season: Season, member: Member) -> Int {
+  member.farms.sum(farm => certified_at(scheme, season, member, farm))
+}
+
 // The group.
 
 pub spec fn is_of_kind(farm: Farm, kind: Kind) -> Bool {
