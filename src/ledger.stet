@@ -1,10 +1,15 @@
 // Splits each farm's leaf day by day, and says why any of it is uncertified.
-import time { Date }
+
+part proofs/ledger
+
+import time { Date, DayNumber, epoch_day }
 import ../certification { Report }
+import ./consistency
 import ./daybook { Daybook, Load }
 import ./leaf { Leaf }
-import ../scheme { Id }
-import ../season { Delivery, Kg }
+import ./rulebook
+import ../scheme { Id, Scheme }
+import ../season { Delivery, Farm, Kg, Member, Season }
 import ./standing { FarmFindings, Standing }
 import ./suspensions { Suspension }
 import ./verdict { Verdict }
@@ -21,6 +26,34 @@ pub data Row {
 // A row has the first of these that fits.
 pub type Reason = unregistered | group | suspended | unverified | ceiling
 
+pub spec fn add_up_to(rows: [Row], total: Leaf) -> Bool {
+  rows.sum(row => row.leaf.delivered.units) == total.delivered.units
+    and rows.sum(row => row.leaf.certified.units) == total.certified.units
+    and rows.sum(row => row.leaf.uncertified.units) == total.uncertified.units
+}
+
+// The row has the weights that the records give for one of the member's farms on its day.
+pub spec fn is_true_of(
+  row: Row,
+  scheme: Scheme,
+  season: Season,
+  member: Member,
+  verdict: Verdict,
+) -> Bool {
+  opaque
+  day = epoch_day(row.date)
+  row.member == member.id and any farm in member.farms {
+    row.farm == farm.id
+      and row.leaf.delivered.units == rulebook.delivered_on(season.deliveries, farm.id, day)
+      and row.leaf.certified.units
+        == if verdict is :keeps {
+          rulebook.certified_on(scheme, season, member, farm, day)
+        } else {
+          0
+        }
+  }
+}
+
 // What a member's rows depend on, besides what was found on their farms.
 pub type Book {
   verdict: Verdict,
@@ -28,7 +61,27 @@ pub type Book {
   daybook: Daybook,
 }
 
+pub spec fn Book.is_of(self, scheme: Scheme, season: Season, verdict: Verdict) -> Bool {
+  opaque
+  @verdict == verdict
+    and @daybook.is_of(season.deliveries)
+    and (@spans is none) == (scheme.dated_leaf is none)
+    and if @spans is some(by_member) {
+      every member in season.members {
+        are_own_spans(by_member.get(member.id) else [], scheme, season, member)
+      }
+    }
+}
+
 pub fn Book.new(verdict: Verdict, spans: List<Suspension>?, deliveries: [Delivery]) -> Book {
+  claim every scheme: Scheme {
+    every season: Season {
+      if deliveries == season.deliveries and suspensions.are_all_true(spans, scheme, season) {
+        result.is_of(scheme, season, verdict)
+      }
+    }
+  }
+
   Book {
     verdict,
     spans: spans.map(all => all.group_by(span => span.member)),
@@ -48,6 +101,20 @@ pub fn compile(report: Report, deliveries: [Delivery]) -> List<Row> {
 
 // Farm by farm, and each farm's by date.
 pub fn Book.rows_of(self, member: Id, standing: Standing, farms: [FarmFindings]) -> List<Row> {
+  claim every row in result { row.member == member and leaf.adds_up(row.leaf) }
+  claim every scheme: Scheme {
+    every season: Season {
+      every verdict: Verdict {
+        every record in season.members {
+          if @is_of(scheme, season, verdict)
+              and can_list(member, standing, farms, scheme, season, record) {
+            are_rows_of(result, scheme, season, record, verdict)
+          }
+        }
+      }
+    }
+  }
+
   terms = Terms {
     member,
     verdict: @verdict,
@@ -56,10 +123,67 @@ pub fn Book.rows_of(self, member: Id, standing: Standing, farms: [FarmFindings])
     is_verified: farms.all(farm => farm.is_verified),
   }
 
-  farms.flat_map(farm => farm_rows(terms, farm, @daybook.days(farm.farm.id)))
+  prove every scheme: Scheme {
+    every season: Season {
+      every verdict: Verdict {
+        every record in season.members {
+          if @is_of(scheme, season, verdict)
+              and can_list(member, standing, farms, scheme, season, record) {
+            terms.are_true_of(scheme, season, record)
+              and terms.verdict == verdict
+              and @daybook.is_of(season.deliveries)
+          }
+        }
+      }
+    }
+  }
+
+  rows = farms.flat_map(farm => farm_rows(terms, farm, @daybook.days(farm.farm.id)))
+  spec pieces = farms.map(farm => farm_rows(terms, farm, @daybook.days(farm.farm.id)))
+  prove rows == pieces.flat_map(piece => piece)
+  prove every scheme: Scheme {
+    every season: Season {
+      every record: Member {
+        if terms.are_true_of(scheme, season, record)
+            and @daybook.is_of(season.deliveries)
+            and can_list(member, standing, farms, scheme, season, record) {
+          are_rows_of(rows, scheme, season, record, @verdict)
+        }
+      }
+    }
+  } by {
+    prove every i, piece in pieces {
+      are_rows_at(piece, record.farms[i], scheme, season, record, @verdict)
+    } by {
+      farm_rows_are_true(
+        piece,
+        terms,
+        farms[i],
+        @daybook.days(farms[i].farm.id),
+        scheme,
+        season,
+        record,
+        i,
+      )
+    }
+
+    farms_add_up(pieces, scheme, season, record, @verdict)
+  }
+
+  rows
 }
 
 fn Book.outsider_rows(self, farm: Text) -> List<Row> {
+  claim every row in result {
+    row.member is none and row.leaf.certified == 0 and leaf.adds_up(row.leaf)
+  }
+
+  claim every season: Season {
+    if @daybook.is_of(season.deliveries) {
+      result.sum(row => row.leaf.delivered.units) == rulebook.delivered(season.deliveries, farm)
+    }
+  }
+
   @daybook.days(farm).map(load => row_of(none, farm, load, 0, :unregistered))
 }
 
@@ -81,6 +205,8 @@ fn Terms.is_suspended_on(self, date: Date) -> Bool {
 
 // Why none of the member's leaf of that day is certified, if that's so.
 fn Terms.bar(self, date: Date) -> Reason? {
+  claim (result is none) == @allow(epoch_day(date))
+
   if @verdict is not :keeps { return :group }
   if @is_suspended_on(date) { return :suspended }
   if @is_verified { none } else { :unverified }
@@ -88,8 +214,14 @@ fn Terms.bar(self, date: Date) -> Reason? {
 
 // Each day's leaf uses up the farm's ceiling, whether or not it's certified.
 fn farm_rows(terms: Terms, farm: FarmFindings, days: [Load]) -> List<Row> {
+  claim result.size == days.size
+    and every i, row in result { is_row_for(row, terms, farm, days, i) }
+
   var rows = List<Row>(), room = farm.plausible
-  for load in days {
+  for i, load in days {
+    invariant rows.size == i and every at, row in rows { is_row_for(row, terms, farm, days, at) }
+    invariant room.units == farm.plausible.units - used(farm, days[..i])
+
     plausible = min(load.kg, room)
     room -= plausible
     rows.push(match terms.bar(load.date) {
