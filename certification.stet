@@ -6,6 +6,7 @@ pub module
 part src/proofs/certification
 
 import json { Json }
+import time { DayNumber, epoch_day }
 import ./scheme { Id, Limits, Scheme }
 import ./season { Audit, Farm, Member, Season }
 import ./src/consistency
@@ -75,11 +76,15 @@ pub data MemberReport {
 }
 
 spec fn is_earned(member: MemberReport, scheme: Scheme, group_verdict: Verdict) -> Bool {
+  plausible = member.farms.sum(farm => farm.plausible.units)
   member.leaf.certified == 0
     or (group_verdict is :keeps
-      and standing.are_in_order(member.farms)
-      and member.leaf.certified.units == member.farms.sum(farm => farm.plausible.units)
-      and standing.are_capped(scheme, member.farms))
+      and standing.are_capped(scheme, member.farms)
+      and if scheme.dated_leaf is none {
+        standing.are_in_order(member.farms) and member.leaf.certified.units == plausible
+      } else {
+        member.farms.all(farm => farm.is_verified) and member.leaf.certified.units <= plausible
+      })
 }
 
 // The member has the standing that the records show, is credited with their own farms' leaf, and
@@ -99,7 +104,9 @@ spec fn is_true_of(
     and report.leaf.delivered.units
       == member.farms.sum(farm => rulebook.delivered(season.deliveries, farm.id))
     and report.leaf.certified.units
-      == if may_certify {
+      == if group_verdict is :keeps and scheme.dated_leaf is not none {
+        rulebook.certified(scheme, season, member)
+      } else if may_certify {
         member.farms.sum(farm => rulebook.plausible(scheme, season, farm))
       } else {
         0
@@ -107,7 +114,8 @@ spec fn is_true_of(
 }
 
 // Whatever the inspectors recorded, what the auditor found at the last visit to a farm is open. If
-// it's worse than a warning, the member is suspended and has no certified leaf.
+// it's worse than a warning, the member is suspended, and without `dated_leaf` has no certified
+// leaf.
 spec fn upholds_the_auditor(
   report: MemberReport,
   scheme: Scheme,
@@ -125,7 +133,28 @@ spec fn upholds_the_auditor(
               lapse => lapse.criterion == criterion.id and lapse.found_by is :auditor
             )
             and (criterion.consequence is :warns
-              or (report.standing is :suspended and report.leaf.certified == 0))
+              or (report.standing is :suspended
+                and (scheme.dated_leaf is not none or report.leaf.certified == 0)))
+        }
+      }
+    }
+  }
+}
+
+// The spans have every day of the season that the audits alone would suspend the member for.
+spec fn keep_the_auditors_days(
+  spans: [Suspension],
+  scheme: Scheme,
+  season: Season,
+  member: Member,
+) -> Bool {
+  every farm in member.farms {
+    every criterion in scheme.criteria {
+      every day: DayNumber {
+        if criterion.consequence is not :warns
+            and rulebook.is_in_season(season, day)
+            and rulebook.is_in_audit_span(scheme, season.audits, farm, criterion, day) {
+          suspensions.has_day(spans, member.id, day)
         }
       }
     }
@@ -253,6 +282,14 @@ pub fn assess(scheme: Scheme, season: Season) -> Report fails Problem {
     }
   }
 
+  // With `dated_leaf`, the spans have just the days on which the records suspend each member.
+  claim if succeeds { suspensions.are_all_true(result.suspensions, scheme, season) }
+
+  // No inspection can shorten a span that comes from the auditor's finding.
+  claim if succeeds and result.suspensions is some(listed) {
+    every member in season.members { keep_the_auditors_days(listed, scheme, season, member) }
+  }
+
   // No leaf is certified for a member with a farm that nobody who can be trusted has seen.
   claim if succeeds {
     every i, member in result.members {
@@ -289,7 +326,9 @@ pub fn assess(scheme: Scheme, season: Season) -> Report fails Problem {
   proof only_faults_are_counted(decision.tally, scheme, season)
   proof unnoticed_lapses_are_counted(decision.tally, scheme, season)
   spans = suspensions.find_all(scheme, season, files.members, unreliable)
+  proof auditors_days_are_kept(spans, scheme, season)
   book = if spans is none { none } else { Book(decision.verdict, spans, season.deliveries) }
+  prove if book is some(by_day) { by_day.is_of(scheme, season, decision.verdict) }
   members = findings.map(member => report_member(member, decision.verdict, book))
   prove every i, member in members {
     is_true_of(member, scheme, season, season.members[i], decision.verdict)
@@ -304,8 +343,15 @@ pub fn assess(scheme: Scheme, season: Season) -> Report fails Problem {
   } by {
     auditor_is_upheld(member, scheme, season, season.members[i], decision.verdict)
     verified_farms_were_seen(scheme, season, reviews, season.members[i])
+    days_make_the_season(scheme, season, season.members[i])
   }
 
+  prove every i, member in members { is_earned(member, scheme, decision.verdict) } by {
+    leaf_is_earned(member, scheme, season, season.members[i], decision.verdict)
+  }
+
+  prove members.sum(member => member.leaf.delivered.units)
+    == files.members.sum(member => dossiers.delivered_by(member))
   prove decision.verdict is :keeps or members.sum(member => member.leaf.certified.units) == 0
   Report {
     decision,

@@ -2,7 +2,9 @@
 import json { Json }
 import ./dossiers { Outsider }
 import ./ledger { Book }
-import ../season { Kg }
+import ./rulebook
+import ../scheme { Scheme }
+import ../season { Kg, Season }
 import ./standing { Findings }
 import ./verdict { Verdict }
 
@@ -25,6 +27,19 @@ pub fn of_member(member: Findings, verdict: Verdict, book: Book?) -> Leaf {
       } else {
         0
       }
+  }
+
+  claim every scheme: Scheme {
+    every season: Season {
+      every record in season.members {
+        if book is some(by_day)
+            and by_day.is_of(scheme, season, verdict)
+            and ledger.can_list(member.id, member.standing, member.farms, scheme, season, record) {
+          result.certified.units
+            == if verdict is :keeps { rulebook.certified(scheme, season, record) } else { 0 }
+        }
+      }
+    }
   }
 
   delivered = member.farms.sum(farm => farm.delivered)

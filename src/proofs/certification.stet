@@ -25,6 +25,29 @@ proof fn auditor_is_upheld(
   }
 }
 
+proof fn auditors_days_are_kept(spans: List<Suspension>?, scheme: Scheme, season: Season) {
+  require suspensions.are_all_true(spans, scheme, season)
+
+  claim if spans is some(listed) {
+    every member in season.members { keep_the_auditors_days(listed, scheme, season, member) }
+  }
+
+  prove every member in season.members {
+    every farm in member.farms {
+      every criterion in scheme.criteria {
+        every day: DayNumber {
+          if scheme.dated_leaf is not none
+              and criterion.consequence is not :warns
+              and rulebook.is_in_audit_span(scheme, season.audits, farm, criterion, day) {
+            rulebook.is_in_span(scheme, season, farm, criterion, day)
+              and rulebook.is_suspended_on(scheme, season, member, day)
+          }
+        }
+      }
+    }
+  }
+}
+
 proof fn verified_farms_were_seen(
   scheme: Scheme,
   season: Season,
@@ -35,9 +58,92 @@ proof fn verified_farms_were_seen(
     review.is_unreliable == rulebook.is_unreliable(scheme, season, review.inspector)
   }
 
-  claim if rulebook.standing_of(scheme, season, member) is :good | :warned {
+  claim if rulebook.are_all_verified(scheme, season, member) {
     member.farms.all(farm => was_seen(farm, season, reviews))
   }
+}
+
+// The days of a range use up as much of the ceiling as the whole range does.
+proof fn days_share_the_ceiling(
+  scheme: Scheme,
+  season: Season,
+  member: Member,
+  farm: Farm,
+  start: Int,
+  end: Int,
+) {
+  require start <= end
+
+  spec certified =
+    range_list(start, end).sum(day => rulebook.certified_on(scheme, season, member, farm, day))
+  spec plausible = rulebook.plausible_before(scheme, season, farm, end)
+    - rulebook.plausible_before(scheme, season, farm, start)
+
+  claim certified <= plausible
+  claim if not rulebook.are_all_verified(scheme, season, member) { certified == 0 }
+  claim if scheme.dated_leaf is none {
+    certified
+      == if rulebook.standing_of(scheme, season, member) is :good | :warned { plausible } else { 0 }
+  }
+
+  decreases end - start
+
+  if start < end {
+    days_share_the_ceiling(scheme, season, member, farm, start, end - 1)
+    prove rulebook.delivered_before(season.deliveries, farm.id, end - 1)
+      <= rulebook.delivered_before(season.deliveries, farm.id, end)
+  }
+}
+
+// Without `dated_leaf`, the rules for a day's leaf come to the same as the rule for a season's.
+proof fn days_make_the_season(scheme: Scheme, season: Season, member: Member) {
+  require consistency.is_consistent(scheme, season)
+
+  spec certified = rulebook.certified(scheme, season, member)
+  spec plausible = member.farms.sum(farm => rulebook.plausible(scheme, season, farm))
+  spec may_sell = rulebook.standing_of(scheme, season, member) is :good | :warned
+  spec start = epoch_day(season.from)
+  spec end = epoch_day(season.to) + 1
+
+  claim certified <= plausible
+  claim if not rulebook.are_all_verified(scheme, season, member) { certified == 0 }
+  claim if scheme.dated_leaf is none {
+    certified == if may_sell { plausible } else { 0 }
+  }
+
+  consistency.records_are_in_season(scheme, season)
+  prove every farm in member.farms {
+    rulebook.certified_at(scheme, season, member, farm) <= rulebook.plausible(scheme, season, farm)
+      and (rulebook.are_all_verified(scheme, season, member)
+        or rulebook.certified_at(scheme, season, member, farm) == 0)
+      and if scheme.dated_leaf is none {
+        rulebook.certified_at(scheme, season, member, farm)
+          == if may_sell { rulebook.plausible(scheme, season, farm) } else { 0 }
+      }
+  } by {
+    days_share_the_ceiling(scheme, season, member, farm, start, end)
+    prove rulebook.delivered_before(season.deliveries, farm.id, start) == 0
+    prove rulebook.delivered_before(season.deliveries, farm.id, end)
+      == rulebook.delivered(season.deliveries, farm.id)
+  }
+}
+
+proof fn leaf_is_earned(
+  report: MemberReport,
+  scheme: Scheme,
+  season: Season,
+  member: Member,
+  group_verdict: Verdict,
+) {
+  require consistency.is_consistent(scheme, season),
+    is_true_of(report, scheme, season, member, group_verdict)
+  require standing.are_capped(scheme, report.farms)
+  require report.standing.may_sell_certified == standing.are_in_order(report.farms)
+
+  claim is_earned(report, scheme, group_verdict)
+
+  days_make_the_season(scheme, season, member)
+  standing.leaf_is_own(report.farms, scheme, season, member)
 }
 
 proof fn fatal_lapse_is_counted(tally: Tally, scheme: Scheme, season: Season) {
