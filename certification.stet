@@ -6,7 +6,7 @@ pub module
 part src/proofs/certification
 
 import json { Json }
-import time { DayNumber, epoch_day }
+import time { Date, DayNumber, epoch_day }
 import ./scheme { Id, Limits, Scheme }
 import ./season { Audit, Farm, Member, Season }
 import ./src/consistency
@@ -218,6 +218,14 @@ pub fn assess(scheme: Scheme, season: Season) -> Report fails Problem {
       and every member in result.members { leaf.adds_up(member.leaf) }
   }
 
+  // The leaf that's no member's is listed under the farms that delivered it.
+  claim if succeeds {
+    dossiers.are_weighed(result.outsiders, season)
+      and result.leaf.delivered.units
+        == result.members.sum(member => member.leaf.delivered.units)
+          + result.outsiders.sum(outsider => outsider.delivered.units)
+  }
+
   // The sample counts farms and not visits, and the group never passes on one that's short.
   claim if succeeds {
     result.sample.overall.audited == sample.audited_count(season.farms(), season.audits)
@@ -366,10 +374,67 @@ pub fn assess(scheme: Scheme, season: Season) -> Report fails Problem {
   }
 }
 
+// By this date the auditor had found a lapse that's worse than a warning on one of the member's
+// farms, and hadn't been back there before it.
+spec fn awaits_the_auditor(scheme: Scheme, audits: [Audit], member: Member, date: Date) -> Bool {
+  any farm in member.farms {
+    any audit in audits {
+      audit.farm == farm.id
+        and audit.date <= date
+        and not audits.any(other => other.farm == farm.id and audit.date < other.date < date)
+        and scheme.criteria.any(
+          criterion => criterion.consequence is not :warns and audit.lapses.has(criterion.id)
+        )
+    }
+  }
+}
+
 // Returns a row for each farm and day with any delivery, by date and then in the register's order.
 // A day's unregistered farms come last.
 pub fn ledger_rows(scheme: Scheme, season: Season) -> List<LedgerRow> fails Problem {
-  ledger.compile(assess(scheme, season), season.deliveries)
+  claim succeeds == consistency.is_consistent(scheme, season)
+
+  // The three weights add up exactly to the report's, for the group and for each member.
+  claim if succeeds { ledger.add_up_to_report(result, assess(scheme, season)) }
+
+  // A member's rows have the weights that the records give for the farm and the day.
+  claim if succeeds {
+    ledger.are_all_true(result, scheme, season, assess(scheme, season).decision.verdict)
+  }
+
+  // No leaf is certified from a day on which its member was suspended.
+  claim if succeeds {
+    every row in result {
+      every member in season.members {
+        if row.member == member.id
+            and rulebook.is_suspended_on(scheme, season, member, epoch_day(row.date)) {
+          row.leaf.certified == 0
+        }
+      }
+    }
+  }
+
+  // Nor, whatever the inspectors recorded, from the auditor's finding until the auditor's return.
+  claim if succeeds and scheme.dated_leaf is not none {
+    every row in result {
+      every member in season.members {
+        if row.member == member.id and awaits_the_auditor(scheme, season.audits, member, row.date) {
+          row.leaf.certified == 0
+        }
+      }
+    }
+  }
+
+  report = assess(scheme, season)
+  prove every i, member in report.members {
+    ledger.can_total(member, scheme, season, season.members[i], report.decision.verdict)
+  } by {
+    days_make_the_season(scheme, season, season.members[i])
+  }
+
+  rows = ledger.compile(report, season.deliveries)
+  proof suspended_days_are_uncertified(rows, scheme, season, report.decision.verdict)
+  rows
 }
 
 // `compare_within_days` can spare an inspector, but never changes how many members count toward

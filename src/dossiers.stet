@@ -47,6 +47,12 @@ pub spec fn are_dossiers_of(members: [Dossier], season: Season) -> Bool {
     and every i, dossier in members { is_dossier_of(dossier, season.members[i], season) }
 }
 
+pub spec fn are_weighed(outsiders: [Outsider], season: Season) -> Bool {
+  every outsider in outsiders {
+    outsider.delivered.units == rulebook.delivered(season.deliveries, outsider.farm)
+  }
+}
+
 spec fn weight_of(by_farm: Map<Text, Kg>, farm: Text) -> Int {
   if by_farm.get(farm) is some(kg) { kg.units } else { 0 }
 }
@@ -57,6 +63,7 @@ pub fn compile(season: Season) -> Dossiers {
   claim result.members.sum(member => delivered_by(member))
       + result.outsiders.sum(outsider => outsider.delivered.units)
     == season.deliveries.sum(delivery => delivery.kg.units)
+  claim are_weighed(result.outsiders, season)
   claim every member in result.members {
     every farm in member.farms { is_filed(farm, season) }
   }
@@ -73,6 +80,10 @@ pub fn compile(season: Season) -> Dossiers {
     spec earlier = season.members[..i].flat_map(other => other.farms)
 
     invariant members.size == i
+    invariant every id: Text {
+      not unclaimed.has(id) or weight_of(unclaimed, id) == rulebook.delivered(season.deliveries, id)
+    }
+
     invariant if is_distinct {
       every at, done in members { is_dossier_of(done, season.members[at], season) }
     }
@@ -121,8 +132,16 @@ fn compile_member(
       or weight_of(unclaimed, id) == weight_of(old unclaimed, id)
   }
 
+  claim every id: Text {
+    not unclaimed.has(id) or unclaimed.get(id) == (old unclaimed).get(id)
+  }
+
   var farms = List<FarmDossier>()
   for i, farm in member.farms {
+    invariant every id: Text {
+      not unclaimed.has(id) or unclaimed.get(id) == (old unclaimed).get(id)
+    }
+
     invariant farms.size == i and every at, done in farms { done.farm == member.farms[at] }
 
     invariant every id: Text {

@@ -3,9 +3,10 @@
 part proofs/ledger
 
 import time { Date, DayNumber, epoch_day }
-import ../certification { Report }
+import ../certification { MemberReport, Report }
 import ./consistency
 import ./daybook { Daybook, Load }
+import ./dossiers
 import ./leaf { Leaf }
 import ./rulebook
 import ../scheme { Id, Scheme }
@@ -32,6 +33,12 @@ pub spec fn add_up_to(rows: [Row], total: Leaf) -> Bool {
     and rows.sum(row => row.leaf.uncertified.units) == total.uncertified.units
 }
 
+pub spec fn add_up_to_report(rows: [Row], report: Report) -> Bool {
+  add_up_to(rows, report.leaf) and every member in report.members {
+    add_up_to(rows.filter(row => row.member == member.id), member.leaf)
+  }
+}
+
 // The row has the weights that the records give for one of the member's farms on its day.
 pub spec fn is_true_of(
   row: Row,
@@ -51,6 +58,16 @@ pub spec fn is_true_of(
         } else {
           0
         }
+  }
+}
+
+pub spec fn are_all_true(rows: [Row], scheme: Scheme, season: Season, verdict: Verdict) -> Bool {
+  every row in rows {
+    leaf.adds_up(row.leaf)
+      and (row.leaf.certified == 0 or season.members.any(member => row.member == member.id))
+      and every member in season.members {
+        if row.member == member.id { is_true_of(row, scheme, season, member, verdict) }
+      }
   }
 }
 
@@ -91,11 +108,57 @@ pub fn Book.new(verdict: Verdict, spans: List<Suspension>?, deliveries: [Deliver
 
 // By date, and then in the report's order of members and outsiders.
 pub fn compile(report: Report, deliveries: [Delivery]) -> List<Row> {
+  claim every scheme: Scheme {
+    every season: Season {
+      if deliveries == season.deliveries and can_compile(report, scheme, season) {
+        add_up_to_report(result, report)
+          and are_all_true(result, scheme, season, report.decision.verdict)
+      }
+    }
+  }
+
   book = Book(report.decision.verdict, report.suspensions, deliveries)
-  var rows =
+  own_rows =
     report.members.flat_map(member => book.rows_of(member.id, member.standing, member.farms))
-  rows += report.outsiders.flat_map(outsider => book.outsider_rows(outsider.farm))
+  outside_rows = report.outsiders.flat_map(outsider => book.outsider_rows(outsider.farm))
+  spec own = report.members.map(member => book.rows_of(member.id, member.standing, member.farms))
+  spec outside = report.outsiders.map(outsider => book.outsider_rows(outsider.farm))
+  proof flat_map_same(
+    report.members,
+    member => book.rows_of(member.id, member.standing, member.farms),
+    own,
+    piece => piece,
+  )
+  proof flat_map_same(
+    report.outsiders,
+    outsider => book.outsider_rows(outsider.farm),
+    outside,
+    piece => piece,
+  )
+  prove own_rows == own.flat_map(piece => piece)
+  prove outside_rows == outside.flat_map(piece => piece)
+
+  var rows = own_rows + outside_rows
+  spec unsorted = rows
   rows.sort_by_int(row => row.date.day_number())
+  prove every scheme: Scheme {
+    every season: Season {
+      if deliveries == season.deliveries and can_compile(report, scheme, season) {
+        add_up_to_report(rows, report)
+          and are_all_true(rows, scheme, season, report.decision.verdict)
+      }
+    }
+  } by {
+    prove book.is_of(scheme, season, report.decision.verdict)
+      and book.daybook.is_of(season.deliveries)
+    prove every i, piece in own {
+      are_rows_of(piece, scheme, season, season.members[i], report.decision.verdict)
+    }
+
+    pieces_add_up(own, outside, report, scheme, season)
+    order_is_ignored(rows, unsorted, report, scheme, season)
+  }
+
   rows
 }
 

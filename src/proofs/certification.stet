@@ -259,3 +259,58 @@ proof fn unnoticed_lapses_are_counted(tally: Tally, scheme: Scheme, season: Seas
     counts_if_slipped(scheme, season, member)
   }
 }
+
+proof fn waiting_member_is_suspended(scheme: Scheme, season: Season, member: Member, date: Date) {
+  require scheme.dated_leaf is not none, awaits_the_auditor(scheme, season.audits, member, date)
+
+  claim rulebook.is_suspended_on(scheme, season, member, epoch_day(date))
+
+  prove every farm in member.farms {
+    every audit in season.audits {
+      every criterion in scheme.criteria {
+        if audit.farm == farm.id
+            and audit.date <= date
+            and not season.audits.any(
+              other => other.farm == farm.id and audit.date < other.date < date
+            )
+            and criterion.consequence is not :warns
+            and audit.lapses.has(criterion.id) {
+          rulebook.is_in_span(scheme, season, farm, criterion, epoch_day(date))
+        }
+      }
+    }
+  } by {
+    prove rulebook.audits_leave_in_span(
+      scheme,
+      season.audits,
+      farm,
+      criterion,
+      epoch_day(audit.date),
+      epoch_day(date),
+    )
+  }
+}
+
+proof fn suspended_days_are_uncertified(
+  rows: [LedgerRow],
+  scheme: Scheme,
+  season: Season,
+  group_verdict: Verdict,
+) {
+  require ledger.are_all_true(rows, scheme, season, group_verdict)
+
+  claim every row in rows {
+    every member in season.members {
+      if row.member == member.id
+          and (rulebook.is_suspended_on(scheme, season, member, epoch_day(row.date))
+            or (scheme.dated_leaf is not none
+              and awaits_the_auditor(scheme, season.audits, member, row.date))) {
+        row.leaf.certified == 0
+      }
+    }
+  } by {
+    if not rulebook.is_suspended_on(scheme, season, member, epoch_day(row.date)) {
+      waiting_member_is_suspended(scheme, season, member, row.date)
+    }
+  }
+}

@@ -21,6 +21,37 @@ pub spec fn can_list(
     and standing.are_true_of(farms, scheme, season, member)
 }
 
+// The report has the member's leaf as the rules for each day give it.
+pub spec fn can_total(
+  report: MemberReport,
+  scheme: Scheme,
+  season: Season,
+  member: Member,
+  verdict: Verdict,
+) -> Bool {
+  can_list(report.id, report.standing, report.farms, scheme, season, member)
+    and leaf.adds_up(report.leaf)
+    and report.leaf.delivered.units
+      == member.farms.sum(farm => rulebook.delivered(season.deliveries, farm.id))
+    and report.leaf.certified.units
+      == if verdict is :keeps { rulebook.certified(scheme, season, member) } else { 0 }
+}
+
+pub spec fn can_compile(report: Report, scheme: Scheme, season: Season) -> Bool {
+  consistency.is_consistent(scheme, season)
+    and suspensions.are_all_true(report.suspensions, scheme, season)
+    and dossiers.are_weighed(report.outsiders, season)
+    and leaf.adds_up(report.leaf)
+    and report.leaf.certified.units == report.members.sum(member => member.leaf.certified.units)
+    and report.leaf.delivered.units
+      == report.members.sum(member => member.leaf.delivered.units)
+        + report.outsiders.sum(outsider => outsider.delivered.units)
+    and report.members.size == season.members.size
+    and every i, member in report.members {
+      can_total(member, scheme, season, season.members[i], report.decision.verdict)
+    }
+}
+
 // Each row is true, and together they have all of the member's leaf.
 pub spec fn are_rows_of(
   rows: [Row],
@@ -214,4 +245,107 @@ proof fn farms_add_up(
 
   sum_by_pieces(rows, pieces, row => row.leaf.delivered.units)
   sum_by_pieces(rows, pieces, row => row.leaf.certified.units)
+}
+
+proof fn uncertified_is_the_rest(rows: [Row]) {
+  require every row in rows { leaf.adds_up(row.leaf) }
+
+  claim rows.sum(row => row.leaf.uncertified.units)
+    == rows.sum(row => row.leaf.delivered.units) - rows.sum(row => row.leaf.certified.units)
+}
+
+// Only one piece has rows of this member's.
+proof fn only_own_piece(pieces: [List<Row>], at: Int, member: Id) {
+  require 0 <= at < pieces.size
+  require every i, piece in pieces {
+    every row in piece { (row.member == member) == (i == at) }
+  }
+
+  spec before = pieces[..at].flat_map(piece => piece)
+  spec after = pieces[at + 1..].flat_map(piece => piece)
+
+  claim pieces.flat_map(piece => piece).filter(row => row.member == member) == pieces[at]
+
+  prove pieces.flat_map(piece => piece) == before + pieces[at] + after
+  prove before.filter(row => row.member == member).size == 0
+  prove after.filter(row => row.member == member).size == 0
+  prove pieces[at].filter(row => row.member == member) == pieces[at]
+}
+
+proof fn pieces_add_up(
+  own: [List<Row>],
+  outside: [List<Row>],
+  report: Report,
+  scheme: Scheme,
+  season: Season,
+) {
+  require can_compile(report, scheme, season)
+  require own.size == report.members.size, outside.size == report.outsiders.size
+  require every i, piece in own {
+    are_rows_of(piece, scheme, season, season.members[i], report.decision.verdict)
+      and every row in piece {
+        row.member == season.members[i].id and leaf.adds_up(row.leaf)
+      }
+  }
+
+  require every i, piece in outside {
+    piece.sum(row => row.leaf.delivered.units) == report.outsiders[i].delivered.units
+      and every row in piece {
+        row.member is none and row.leaf.certified == 0 and leaf.adds_up(row.leaf)
+      }
+  }
+
+  spec members_rows = own.flat_map(piece => piece)
+  spec outsiders_rows = outside.flat_map(piece => piece)
+  spec rows = members_rows + outsiders_rows
+
+  claim add_up_to_report(rows, report)
+  claim are_all_true(rows, scheme, season, report.decision.verdict)
+
+  prove season.members.all_distinct(member => member.id)
+  prove every i, piece in own { add_up_to(piece, report.members[i].leaf) } by {
+    uncertified_is_the_rest(piece)
+  }
+
+  prove every row in outsiders_rows { row.member is none and row.leaf.certified == 0 }
+  prove every i, member in report.members {
+    rows.filter(row => row.member == member.id) == own[i]
+  } by {
+    only_own_piece(own, i, member.id)
+    prove outsiders_rows.filter(row => row.member == member.id).size == 0
+  }
+
+  sum_by_pieces(members_rows, own, row => row.leaf.delivered.units)
+  sum_by_pieces(members_rows, own, row => row.leaf.certified.units)
+  sum_by_pieces(outsiders_rows, outside, row => row.leaf.delivered.units)
+  prove members_rows.sum(row => row.leaf.delivered.units)
+    == report.members.sum(member => member.leaf.delivered.units)
+  prove members_rows.sum(row => row.leaf.certified.units)
+    == report.members.sum(member => member.leaf.certified.units)
+  prove outsiders_rows.sum(row => row.leaf.delivered.units)
+    == report.outsiders.sum(outsider => outsider.delivered.units)
+  prove outsiders_rows.sum(row => row.leaf.certified.units) == 0
+  uncertified_is_the_rest(rows)
+}
+
+proof fn order_is_ignored(
+  sorted: [Row],
+  rows: [Row],
+  report: Report,
+  scheme: Scheme,
+  season: Season,
+) {
+  require is_permutation(sorted, rows)
+  require add_up_to_report(rows, report),
+    are_all_true(rows, scheme, season, report.decision.verdict)
+
+  claim add_up_to_report(sorted, report)
+  claim are_all_true(sorted, scheme, season, report.decision.verdict)
+
+  prove every member in report.members {
+    is_permutation(
+      sorted.filter(row => row.member == member.id),
+      rows.filter(row => row.member == member.id),
+    )
+  }
 }
