@@ -7,7 +7,7 @@ part src/proofs/certification
 
 import json { Json }
 import time { Date, DayNumber, epoch_day }
-import ./scheme { Id, Limits, Scheme }
+import ./scheme { Criterion, Id, Limits, Scheme }
 import ./season { Audit, Farm, Member, Season }
 import ./src/consistency
 import ./src/dossiers
@@ -447,6 +447,37 @@ pub proof fn missed_count_ignores_time_limit(scheme: Scheme, other: Scheme, seas
   }
 
   if consistency.is_consistent(scheme, season) { same_members_count(scheme, other, season) }
+}
+
+spec fn differ_only_in_dating(scheme: Scheme, other: Scheme) -> Bool {
+  other == Scheme { ..scheme, criteria: other.criteria, dated_leaf: other.dated_leaf }
+    and other.criteria.size == scheme.criteria.size
+    and every i, criterion in other.criteria {
+      criterion == Criterion { ..scheme.criteria[i], wait_days: criterion.wait_days }
+    }
+}
+
+// `dated_leaf` and the waits never change the verdict or a standing.
+pub proof fn dating_changes_no_verdict(scheme: Scheme, other: Scheme, season: Season) {
+  require differ_only_in_dating(scheme, other)
+
+  claim if assess(scheme, season) succeeds and assess(other, season) succeeds {
+    assess(scheme, season).decision.verdict == assess(other, season).decision.verdict
+      and every i, member in assess(scheme, season).members {
+        member.standing == assess(other, season).members[i].standing
+      }
+  }
+
+  same_standings(scheme, other, season)
+  if assess(scheme, season) succeeds and assess(other, season) succeeds {
+    same_tally(
+      assess(scheme, season).decision.tally,
+      assess(other, season).decision.tally,
+      scheme,
+      other,
+      season,
+    )
+  }
 }
 
 fn report_member(member: Findings, group_verdict: Verdict, book: Book?) -> MemberReport {

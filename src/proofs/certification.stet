@@ -314,3 +314,91 @@ proof fn suspended_days_are_uncertified(
     }
   }
 }
+
+proof fn same_misses(scheme: Scheme, other: Scheme, season: Season) {
+  require differ_only_in_dating(scheme, other)
+
+  claim every member in season.members {
+    rulebook.counts_as_missed(scheme, season, member)
+      == rulebook.counts_as_missed(other, season, member)
+  }
+
+  claim every inspector: Text {
+    rulebook.is_unreliable(scheme, season, inspector)
+      == rulebook.is_unreliable(other, season, inspector)
+  }
+
+  prove every lapse: Text {
+    rulebook.can_be_missed(scheme, lapse) == rulebook.can_be_missed(other, lapse)
+  }
+
+  prove every visit in season.inspections {
+    rulebook.is_miss(scheme, season, visit) == rulebook.is_miss(other, season, visit)
+  }
+
+  prove every inspector: Text {
+    every member in season.members {
+      rulebook.missed(scheme, season, inspector, member)
+        == rulebook.missed(other, season, inspector, member)
+    }
+  }
+
+  prove every inspector: Text {
+    rulebook.members_missed(scheme, season, inspector)
+      == rulebook.members_missed(other, season, inspector)
+  }
+
+  prove every audit in season.audits {
+    every lapse in audit.lapses {
+      rulebook.is_unblamed(scheme, season, audit, lapse)
+        == rulebook.is_unblamed(other, season, audit, lapse)
+    }
+  }
+
+  prove every farm: Farm {
+    rulebook.has_unblamed_lapse(scheme, season, farm)
+      == rulebook.has_unblamed_lapse(other, season, farm)
+  }
+}
+
+proof fn same_standings(scheme: Scheme, other: Scheme, season: Season) {
+  require differ_only_in_dating(scheme, other)
+
+  claim every member in season.members {
+    rulebook.standing_of(scheme, season, member) == rulebook.standing_of(other, season, member)
+  }
+
+  same_misses(scheme, other, season)
+  prove every farm: Farm {
+    every i, criterion in scheme.criteria {
+      rulebook.finder(scheme, season, farm, criterion)
+        == rulebook.finder(other, season, farm, other.criteria[i])
+    }
+  }
+
+  prove every farm: Farm {
+    rulebook.has_serious_lapse(scheme, season, farm)
+        == rulebook.has_serious_lapse(other, season, farm)
+      and rulebook.has_open_lapse(scheme, season, farm)
+        == rulebook.has_open_lapse(other, season, farm)
+      and rulebook.is_verified(scheme, season, farm) == rulebook.is_verified(other, season, farm)
+  }
+}
+
+proof fn same_tally(
+  tally: Tally,
+  other_tally: Tally,
+  scheme: Scheme,
+  other: Scheme,
+  season: Season,
+) {
+  require differ_only_in_dating(scheme, other)
+  require rulebook.is_tally(tally, scheme, season), rulebook.is_tally(other_tally, other, season)
+
+  claim tally == other_tally
+
+  same_misses(scheme, other, season)
+  prove every farm: Farm {
+    rulebook.has_fatal_lapse(scheme, season, farm) == rulebook.has_fatal_lapse(other, season, farm)
+  }
+}
