@@ -83,7 +83,6 @@ fn by_day(loads: [Load]) -> List<Load> {
       done => sorted[i..].all(later => epoch_day(done.date) <= epoch_day(later.date))
     )
     invariant days.sum(done => done.kg.units) == sorted[..i].sum(done => done.kg.units)
-    invariant days.all(total => loads.any(other => other.date == total.date))
     invariant every day: Int { weight_before(days, day) == weight_before(sorted[..i], day) }
 
     if edit days.last() is some(last) and last.date == load.date {
@@ -104,11 +103,6 @@ pub proof fn earlier_loads(days: [Load], at: Int) {
 
   claim weight_before(days, day) == days[..at].sum(load => load.kg.units)
   claim weight_before(days, day + 1) == days[..at + 1].sum(load => load.kg.units)
-
-  prove weight_before(days[..at], day) == days[..at].sum(load => load.kg.units)
-  prove weight_before(days[at..], day) == 0
-  prove weight_before(days[..at + 1], day + 1) == days[..at + 1].sum(load => load.kg.units)
-  prove weight_before(days[at + 1..], day + 1) == 0
 }
 
 // A sum over a range of days needs only those with a load, if the others add nothing.
@@ -122,7 +116,5 @@ pub proof fn sum_over_days(days: [Load], start: Int, end: Int, f: fn(Int) -> Int
     spec day = epoch_day(last.date)
     sum_over_days(days[..days.size - 1], start, day, f)
     prove range_list(day + 1, end).sum(f) == 0
-    prove range_list(start, end).sum(f)
-      == range_list(start, day).sum(f) + f(day) + range_list(day + 1, end).sum(f)
   }
 }

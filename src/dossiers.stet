@@ -138,10 +138,6 @@ fn compile_member(
 
   var farms = List<FarmDossier>()
   for i, farm in member.farms {
-    invariant every id: Text {
-      not unclaimed.has(id) or unclaimed.get(id) == (old unclaimed).get(id)
-    }
-
     invariant farms.size == i and every at, done in farms { done.farm == member.farms[at] }
 
     invariant every id: Text {

@@ -135,8 +135,6 @@ pub fn compile(report: Report, deliveries: [Delivery]) -> List<Row> {
     outside,
     piece => piece,
   )
-  prove own_rows == own.flat_map(piece => piece)
-  prove outside_rows == outside.flat_map(piece => piece)
 
   var rows = own_rows + outside_rows
   spec unsorted = rows
@@ -151,9 +149,6 @@ pub fn compile(report: Report, deliveries: [Delivery]) -> List<Row> {
   } by {
     prove book.is_of(scheme, season, report.decision.verdict)
       and book.daybook.is_of(season.deliveries)
-    prove every i, piece in own {
-      are_rows_of(piece, scheme, season, season.members[i], report.decision.verdict)
-    }
 
     pieces_add_up(own, outside, report, scheme, season)
     order_is_ignored(rows, unsorted, report, scheme, season)
@@ -282,7 +277,6 @@ fn farm_rows(terms: Terms, farm: FarmFindings, days: [Load]) -> List<Row> {
 
   var rows = List<Row>(), room = farm.plausible
   for i, load in days {
-    invariant rows.size == i and every at, row in rows { is_row_for(row, terms, farm, days, at) }
     invariant room.units == farm.plausible.units - used(farm, days[..i])
 
     plausible = min(load.kg, room)

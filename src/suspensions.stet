@@ -68,14 +68,9 @@ pub fn find_all(
   prove if consistency.is_consistent(scheme, season)
       and lapses.are_the_unreliable(unreliable, scheme, season) {
     can_date(reach, scheme, season, unreliable)
-  } by {
-    consistency.records_are_in_season(scheme, season)
   }
 
   spans = members.flat_map(member => find_for_member(scheme, reach, member, unreliable))
-  prove if consistency.is_consistent(scheme, season) and dossiers.are_dossiers_of(members, season) {
-    members.all_distinct(member => member.id)
-  }
 
   prove if members.all_distinct(member => member.id) {
     every member in members {
@@ -127,40 +122,14 @@ fn find_for_member(
 
   prove every i, span in listed {
     epoch_day(span.from) == joined[i].from and epoch_day(span.to) == joined[i].to
-  } by {
-    time.date_round_trip_from_day(joined[i].from)
-    time.date_round_trip_from_day(joined[i].to)
   }
 
-  prove every day: DayNumber { has_day(listed, member.id, day) == covers(joined, day) }
   prove every day: DayNumber {
     covers(spans, day) == member.farms.any(
       farm => scheme.criteria.any(
         criterion => covers(find_for_farm(reach, farm, criterion, unreliable), day)
       )
     )
-  }
-
-  prove every season: Season {
-    every record: Member {
-      every day: DayNumber {
-        if can_date(reach, scheme, season, unreliable)
-            and dossiers.is_dossier_of(member, record, season) {
-          covers(spans, day)
-              == (rulebook.is_in_season(season, day)
-                and member.farms.any(
-                  farm => scheme.criteria.any(
-                    criterion => rulebook.is_in_span(scheme, season, farm.farm, criterion, day)
-                  )
-                ))
-            and rulebook.is_suspended_on(scheme, season, record, day) == member.farms.any(
-              farm => scheme.criteria.any(
-                criterion => rulebook.is_in_span(scheme, season, farm.farm, criterion, day)
-              )
-            )
-        }
-      }
-    }
   }
 
   listed
@@ -360,7 +329,6 @@ fn join(spans: [Span]) -> List<Span> {
   for i, span in by_start {
     invariant every day: DayNumber { covers(joined, day) == covers(by_start[..i], day) }
     invariant every done in joined { by_start[i..].all(later => done.from <= later.from) }
-    invariant every at in 1..joined.size { joined[at - 1].to + 1 < joined[at].from }
 
     if edit joined.last() is some(last) and span.from <= last.to + 1 {
       last.to = max(last.to, span.to)

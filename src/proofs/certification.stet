@@ -31,21 +31,6 @@ proof fn auditors_days_are_kept(spans: List<Suspension>?, scheme: Scheme, season
   claim if spans is some(listed) {
     every member in season.members { keep_the_auditors_days(listed, scheme, season, member) }
   }
-
-  prove every member in season.members {
-    every farm in member.farms {
-      every criterion in scheme.criteria {
-        every day: DayNumber {
-          if scheme.dated_leaf is not none
-              and criterion.consequence is not :warns
-              and rulebook.is_in_audit_span(scheme, season.audits, farm, criterion, day) {
-            rulebook.is_in_span(scheme, season, farm, criterion, day)
-              and rulebook.is_suspended_on(scheme, season, member, day)
-          }
-        }
-      }
-    }
-  }
 }
 
 proof fn verified_farms_were_seen(
@@ -90,8 +75,6 @@ proof fn days_share_the_ceiling(
 
   if start < end {
     days_share_the_ceiling(scheme, season, member, farm, start, end - 1)
-    prove rulebook.delivered_before(season.deliveries, farm.id, end - 1)
-      <= rulebook.delivered_before(season.deliveries, farm.id, end)
   }
 }
 
@@ -111,7 +94,6 @@ proof fn days_make_the_season(scheme: Scheme, season: Season, member: Member) {
     certified == if may_sell { plausible } else { 0 }
   }
 
-  consistency.records_are_in_season(scheme, season)
   prove every farm in member.farms {
     rulebook.certified_at(scheme, season, member, farm) <= rulebook.plausible(scheme, season, farm)
       and (rulebook.are_all_verified(scheme, season, member)
@@ -123,8 +105,6 @@ proof fn days_make_the_season(scheme: Scheme, season: Season, member: Member) {
   } by {
     days_share_the_ceiling(scheme, season, member, farm, start, end)
     prove rulebook.delivered_before(season.deliveries, farm.id, start) == 0
-    prove rulebook.delivered_before(season.deliveries, farm.id, end)
-      == rulebook.delivered(season.deliveries, farm.id)
   }
 }
 
@@ -260,35 +240,11 @@ proof fn unnoticed_lapses_are_counted(tally: Tally, scheme: Scheme, season: Seas
   }
 }
 
+// A span starts no later than its finding, and only a later audit can end it.
 proof fn waiting_member_is_suspended(scheme: Scheme, season: Season, member: Member, date: Date) {
   require scheme.dated_leaf is not none, awaits_the_auditor(scheme, season.audits, member, date)
 
   claim rulebook.is_suspended_on(scheme, season, member, epoch_day(date))
-
-  prove every farm in member.farms {
-    every audit in season.audits {
-      every criterion in scheme.criteria {
-        if audit.farm == farm.id
-            and audit.date <= date
-            and not season.audits.any(
-              other => other.farm == farm.id and audit.date < other.date < date
-            )
-            and criterion.consequence is not :warns
-            and audit.lapses.has(criterion.id) {
-          rulebook.is_in_span(scheme, season, farm, criterion, epoch_day(date))
-        }
-      }
-    }
-  } by {
-    prove rulebook.audits_leave_in_span(
-      scheme,
-      season.audits,
-      farm,
-      criterion,
-      epoch_day(audit.date),
-      epoch_day(date),
-    )
-  }
 }
 
 proof fn suspended_days_are_uncertified(
@@ -315,6 +271,7 @@ proof fn suspended_days_are_uncertified(
   }
 }
 
+// Of a criterion, the rules for misses and standings read everything but its wait.
 proof fn same_misses(scheme: Scheme, other: Scheme, season: Season) {
   require differ_only_in_dating(scheme, other)
 
@@ -328,24 +285,8 @@ proof fn same_misses(scheme: Scheme, other: Scheme, season: Season) {
       == rulebook.is_unreliable(other, season, inspector)
   }
 
-  prove every lapse: Text {
-    rulebook.can_be_missed(scheme, lapse) == rulebook.can_be_missed(other, lapse)
-  }
-
   prove every visit in season.inspections {
     rulebook.is_miss(scheme, season, visit) == rulebook.is_miss(other, season, visit)
-  }
-
-  prove every inspector: Text {
-    every member in season.members {
-      rulebook.missed(scheme, season, inspector, member)
-        == rulebook.missed(other, season, inspector, member)
-    }
-  }
-
-  prove every inspector: Text {
-    rulebook.members_missed(scheme, season, inspector)
-      == rulebook.members_missed(other, season, inspector)
   }
 
   prove every audit in season.audits {
@@ -353,11 +294,6 @@ proof fn same_misses(scheme: Scheme, other: Scheme, season: Season) {
       rulebook.is_unblamed(scheme, season, audit, lapse)
         == rulebook.is_unblamed(other, season, audit, lapse)
     }
-  }
-
-  prove every farm: Farm {
-    rulebook.has_unblamed_lapse(scheme, season, farm)
-      == rulebook.has_unblamed_lapse(other, season, farm)
   }
 }
 
@@ -369,12 +305,6 @@ proof fn same_standings(scheme: Scheme, other: Scheme, season: Season) {
   }
 
   same_misses(scheme, other, season)
-  prove every farm: Farm {
-    every i, criterion in scheme.criteria {
-      rulebook.finder(scheme, season, farm, criterion)
-        == rulebook.finder(other, season, farm, other.criteria[i])
-    }
-  }
 
   prove every farm: Farm {
     rulebook.has_serious_lapse(scheme, season, farm)

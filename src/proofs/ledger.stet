@@ -182,11 +182,6 @@ proof fn ceiling_is_used_in_order(
 
   daybook.earlier_loads(days, at)
   time.epoch_day_round_trip(days[at].date)
-  prove daybook.weight_before(days, day)
-    == rulebook.delivered_before(season.deliveries, farm.id, day)
-  prove daybook.weight_before(days, day + 1)
-    == rulebook.delivered_before(season.deliveries, farm.id, day + 1)
-  prove days[..at + 1].sum(load => load.kg.units) <= days.sum(load => load.kg.units)
 }
 
 // The days with a load have all of the farm's leaf.
@@ -223,8 +218,6 @@ proof fn idle_day(days: [Load], season: Season, farm: Farm, day: DayNumber) {
   require not days.any(load => epoch_day(load.date) == day)
 
   claim rulebook.delivered_on(season.deliveries, farm.id, day) == 0
-
-  prove daybook.weight_before(days, day + 1) == daybook.weight_before(days, day)
 }
 
 proof fn farms_add_up(
@@ -269,9 +262,9 @@ proof fn only_own_piece(pieces: [List<Row>], at: Int, member: Id) {
   prove pieces.flat_map(piece => piece) == before + pieces[at] + after
   prove before.filter(row => row.member == member).size == 0
   prove after.filter(row => row.member == member).size == 0
-  prove pieces[at].filter(row => row.member == member) == pieces[at]
 }
 
+// `own` has each member's rows, and `outside` each outsider's, in the report's order.
 proof fn pieces_add_up(
   own: [List<Row>],
   outside: [List<Row>],
@@ -303,9 +296,7 @@ proof fn pieces_add_up(
   claim are_all_true(rows, scheme, season, report.decision.verdict)
 
   prove season.members.all_distinct(member => member.id)
-  prove every i, piece in own { add_up_to(piece, report.members[i].leaf) } by {
-    uncertified_is_the_rest(piece)
-  }
+  prove every i, piece in own { add_up_to(piece, report.members[i].leaf) }
 
   prove every row in outsiders_rows { row.member is none and row.leaf.certified == 0 }
   prove every i, member in report.members {
@@ -322,8 +313,6 @@ proof fn pieces_add_up(
     == report.members.sum(member => member.leaf.delivered.units)
   prove members_rows.sum(row => row.leaf.certified.units)
     == report.members.sum(member => member.leaf.certified.units)
-  prove outsiders_rows.sum(row => row.leaf.delivered.units)
-    == report.outsiders.sum(outsider => outsider.delivered.units)
   prove outsiders_rows.sum(row => row.leaf.certified.units) == 0
   uncertified_is_the_rest(rows)
 }

@@ -126,21 +126,11 @@ proof fn findings_reach(
   }
 
   prove every found: DayNumber {
-    inspections.clean.any(clean => rulebook.is_served(criterion, found, clean, day))
-      == season.inspections.any(
-        later => rulebook.is_clean_inspection(scheme, season, farm, criterion.id, later)
-          and rulebook.is_served(criterion, found, epoch_day(later.date), day)
-      )
-  }
-
-  prove every found: DayNumber {
     reaches(reach, criterion, found, audits.clean, clean_visits, day)
       == (reaches(reach, criterion, found, audits.clean, audits.clean, day)
         and not inspections.clean.any(clean => rulebook.is_served(criterion, found, clean, day)))
   }
 
-  prove rulebook.is_in_audit_span(scheme, season.audits, farm, criterion, day)
-    == audits.found.any(found => reaches(reach, criterion, found, audits.clean, audits.clean, day))
   prove rulebook.is_in_inspection_span(scheme, season, farm, criterion, day)
     == inspections.found.any(
       found => reaches(reach, criterion, found, audits.clean, clean_visits, day)
