@@ -10,17 +10,19 @@ again. It's a Stet library, with a small command that drives it.
     stet build src/certify/main.stet
     tmp/certify example/scheme.json example/season.json
     tmp/certify --json example/scheme.json example/season.json
+    tmp/certify --ledger example/scheme.json example/season.json
 
 The first prints [example/report.txt](example/report.txt). The command exits with 0 when it has
-printed a report, **whatever the verdict**, with 1 if it refuses the input, with 2 for a wrong option
-or a file that it can't read, and with 3 if the report couldn't be written (141 if the reader of a
-pipe has gone).
+printed a report or a ledger, **whatever the verdict**, with 1 if it refuses the input, with 2 for a
+wrong option (such as `--ledger` with `--json`) or a file that it can't read, and with 3 if the output
+couldn't be written (141 if the reader of a pipe has gone).
 
 ## The library
 
 `certification.assess` takes a scheme and a season, and returns a `Report`, or fails with a `Problem`
-that says which record is wrong. It reads no files. In your own project, run
-`stet add DIR growers/certification`, where DIR is this folder, and then write:
+that says which record is wrong. `certification.ledger_rows` takes the same, and returns the ledger's
+rows. Neither reads any files. In your own project, run `stet add DIR growers/certification`, where
+DIR is this folder, and then write:
 
 ```stet
 import json
@@ -44,12 +46,13 @@ farm didn't meet. [The scheme](example/scheme.json) supplies every threshold:
 
 | Field | What it says |
 |-|-|
-| `criteria` | Whether each lapse `warns`, `suspends` or `fails_group`. With `"counts_as_miss": false`, an inspector isn't blamed for missing it. |
+| `criteria` | Whether each lapse `warns`, `suspends` or `fails_group`. With `"counts_as_miss": false`, an inspector isn't blamed for missing it. With `dated_leaf`, one that `suspends` may have `wait_days`. |
 | `sample` | How many farms the auditor has to visit: the largest of `at_least`, a `percent` of the farms and, if `square_root` is true, their square root. |
 | `kinds` | The kinds of farm that need a `sample` of their own. A farm is of a kind if it lists it, or has at least `from_hectares`. |
 | `harvest` | The most, and optionally the least, green leaf that a hectare plausibly gives in the season. |
 | `inspectors` | An inspector who misses lapses of `unreliable_at_members` different members is unreliable. An inspection isn't compared with an audit more than `compare_within_days` later, if that's given. That spares the inspector, but not the group. |
 | `limits` | The most that the group may have of unreliable inspectors, of audited members with a missed lapse, of members with an uninspected farm, and of members with too large a harvest. |
+| `dated_leaf` | Optional. With `{"look_back_days": 30}`, leaf is certified by the day of its delivery. |
 
 ## What comes out
 
@@ -57,7 +60,7 @@ The group `loses` if it's over a limit or has a `fails_group` lapse. Otherwise i
 certificate if the sample is complete, and is `undecided` if not. A member has the first of these
 standings that fits any of their farms:
 
-| Standing | When | Leaf, if the group keeps its certificate |
+| Standing | When | Leaf, if the group keeps its certificate and there's no `dated_leaf` |
 |-|-|-|
 | `suspended` | A lapse that's worse than a warning is open. | Uncertified |
 | `unverified` | Neither the auditor nor a reliable inspector has visited. | Uncertified |
@@ -69,25 +72,64 @@ blamed for it, because the farm was inspected too long before its audit, or not 
 first one. The report lists those audits under "Nobody blamed at", or as `unblamed_audits` in JSON,
 where `inspected` is left out if there was no earlier inspection.
 
+### Dated leaf
+
+With `dated_leaf`, each finding of a lapse that's worse than a warning suspends the member, on all
+their farms, for a span of days. It starts `look_back_days` before the finding, but after any earlier
+audit that found the farm free of that lapse. It ends `wait_days` after the visit that closes the
+finding, or else with the season.
+
+Leaf that's delivered within a span is uncertified, even if the member's standing is `good`. The rest
+is certified, even if it's `suspended`, so long as the group keeps its certificate and all of the
+member's farms are verified. A farm's deliveries use up its ceiling in date order, certified or not.
+The report lists the spans under "Suspended", or as `suspensions` in JSON.
+
+### The ledger
+
+`--ledger` prints CSV, with or without `dated_leaf`. It has a row for each farm and day with any
+delivery:
+
+    date,member,farm,delivered,certified,uncertified,reason
+    2026-10-31,M4,F5,1420.00,1420.00,0.00,
+    2026-10-31,M6,F7,2600.00,1500.00,1100.00,ceiling
+    2026-10-31,,F99,84.50,0.00,84.50,unregistered
+
+If any of a row is uncertified, its reason is the first that fits of `unregistered`, `group` (it loses
+or is undecided), `suspended`, `unverified` and `ceiling`.
+
 [NOTES.md](NOTES.md) has the finer rules.
 
-## Two limits to know of
+## Limits to know of
 
 - **Leaf from unregistered farms never counts against the group.** It's listed and never certified,
   but a group that books its excess leaf to unlisted ids isn't over the limit on large harvests.
 - **The cooperative can foresee the suggested farms.** They're shared among the inspectors, but they
   follow from its own records, with nothing random. So an auditor should choose some of their own.
+- **A first inspection dated on the audit's day can copy the auditor's findings,** so that they don't
+  count as missed. The lapses still count against the member.
+- **Hidden characters in the register's own ids aren't shown.** If the register's "F1" has one, a
+  delivery from a plain "F1" is reported as not in the register, and the two look alike.
+- **The ledger's ids are as given.** A spreadsheet may take one that starts with `=`, `+`, `-` or `@`
+  for a formula, so import those columns as text.
 
 ## What's proved, and what's tested
 
-These are proved of every report that `assess` returns. They're stated of the scheme and the
-season's own records, mostly in the terms of [src/rulebook.stet](src/rulebook.stet), which calls
-none of the code that it judges.
+These are proved of every report that `assess` returns, and every ledger that `ledger_rows` does.
+They're stated of the scheme and the season's own records, mostly in the terms of
+[src/rulebook.stet](src/rulebook.stet), which calls none of the code that it judges.
 
 - **Leaf.** Certified and uncertified leaf add up exactly to the kilograms in the deliveries, and
   each member's figures add up too. A member's delivered leaf is that of their own farms. If the
   group keeps its certificate, a `good` or `warned` member has all of it certified, up to each
-  farm's ceiling. No other leaf is certified.
+  farm's ceiling. With `dated_leaf`, it's instead the leaf from outside the spans of a member whose
+  farms are all verified, as far as each farm's ceiling lasts. No other leaf is certified.
+- **Spans.** A member's spans have exactly the days that the rules give. Whatever the inspectors
+  record, they have every day that the auditor's findings alone would give.
+- **The ledger's** three weights add up exactly to the report's, for each member and for the group.
+  A member's row has the weights that the records give for its farm and day. No leaf is certified
+  from a day on which its member was suspended. With `dated_leaf`, none is from the day on which the
+  auditor finds a lapse that's worse than a warning, until the auditor's return to that farm.
+- **`dated_leaf`** and the waits never change the verdict or a standing.
 - **The sample** counts farms and not visits, so a second visit adds nothing. It's complete exactly
   when the overall quota and each kind's are met, and the group never keeps its certificate otherwise.
 - **The verdict.** Each count in the tally is the one that the records give, and the group loses
@@ -103,24 +145,31 @@ none of the code that it judges.
 - **Standings.** Which farms are verified, which lapses are open, which harvests are implausible
   and each member's standing all follow from the records, by the rules here and in NOTES.md.
 - **The auditor's findings.** Whatever the inspectors record, a lapse that the auditor found at the
-  last visit to a farm is open. If it's worse than a warning, the member is suspended and has no
-  certified leaf.
+  last visit to a farm is open. If it's worse than a warning, the member is suspended, and without
+  `dated_leaf` has no certified leaf.
 
-It's also proved that `assess` refuses exactly the records that don't fit together, such as those
-with a repeated or unlisted id, a date outside the season, or weights too large to add up.
+It's also proved that both refuse exactly the records that don't fit together, such as those with a
+repeated or unlisted id, a date outside the season, a wait that isn't allowed, or weights too large to
+add up.
 
-The proofs begin at a `Scheme` and a `Season`, and end at the `Report`. They cover the calls that
-finish, and don't rule out a panic. Overflow is checked at run time. These are only tested:
+The proofs begin at a `Scheme` and a `Season`, and end at the `Report` or the rows. They cover the
+calls that finish, and don't rule out a panic. Overflow is checked at run time. These are only tested:
 
-- The farms to visit again: who is sent, why, how they're shared among the inspectors, and that
-  they'd complete the sample.
+- The farms to visit again: who is sent, why, how they're shared among the inspectors, that
+  they'd complete the sample, and that `dated_leaf` doesn't change them.
+- That the listed spans are joined and in order, and the lapses that each one names.
+- The ledger's order and reasons, that it has just one row for each farm and day, and how unregistered
+  leaf is split among its rows.
 - The list of grounds, the list of outsiders, the sample's figures other than the overall number
   audited, and the farms, dates and lapses in an inspector's list of misses or in the list of
   audits that nobody is blamed for.
 - That the order of the records, or a visit that's recorded twice, changes nothing in the report.
 - Reading the JSON, the wording of a refusal, how an unlisted id is written, the printed and JSON
-  reports, and the exit codes.
+  reports, the CSV, and the exit codes.
 
-Every field of the report is compared with a separate, plain model on small generated seasons.
+Every field of the report and of the ledger is compared with a separate, plain model on small
+generated seasons.
+
 A group of 800 members takes about 20 ms, and one of 200,000 with four million deliveries about 6 s
-and 640 MB.
+and 640 MB. With `dated_leaf` that takes about twice as long, and its ledger about four times as
+long, with twice the memory.
