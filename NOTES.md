@@ -1,5 +1,11 @@
 # Notes
 
+## Open question
+- May an inspector's visit forgive the auditor's finding? The ticket for `grace_days` lets any visit
+  forgive but an unreliable inspector's. That would let the cooperative wipe out the auditor's span,
+  against rule 7, which the ticket doesn't name. So for now only the auditor's own return does, and a
+  member who puts such a lapse right at once still loses leaf if the auditor comes back late.
+
 ## Rules that must always hold
 1. A farm visited twice counts once toward the required sample.
 2. One member's lapse fails the group only when the supplied rules say so.
@@ -15,6 +21,8 @@
 9. Auditing the suggested farms always completes the sample.
 10. The ledger's three weights add up exactly to the report's, for each member and for the group.
 11. `dated_leaf` never changes the verdict, a standing or the farms to visit again.
+12. `grace_days` never changes the verdict, a standing or the farms to visit again.
+13. A longer grace never leaves a member with less certified leaf.
 
 ## Other rules
 Visits:
@@ -58,7 +66,7 @@ The sample and the limits:
 
 Spans of suspension, with `dated_leaf`:
 - Each finding of a lapse that's worse than a warning, whoever made it, suspends the member on all
-  their farms for a span of days, both ends included.
+  their farms for a span of days, both ends included, unless it's forgiven.
 - It starts `look_back_days` before the finding, but after any earlier day on which the auditor found
   that farm free of that lapse. A clean audit on the finding's own day doesn't limit it.
 - It ends `wait_days` after the first visit that closes the finding, or else at the season's end.
@@ -66,6 +74,17 @@ Spans of suspension, with `dated_leaf`:
 - A member's spans that overlap, or have no day between them, are joined. They're listed in the
   register's order and then by date, whatever the verdict, with their lapses in the scheme's order.
 - The JSON report has `suspensions`, even if it's empty, exactly when the scheme has `dated_leaf`.
+
+Forgiven findings:
+- A finding is forgiven if a visit that closes it comes at most `grace_days` after it. So only the
+  auditor forgives the auditor's findings, and a visit on the finding's own day forgives nothing.
+- Nor does a visit if another by the same side on its day found the lapse, even an unreliable
+  inspector's.
+- A forgiven finding gives no span, look-back or wait, and adds no lapse to the member's other spans.
+  It still counts as missed, if it was.
+- Each finding is judged from its own day, and any number can be forgiven. One that isn't has its
+  whole span, even if a later finding of that lapse is forgiven.
+- Only a visit within the season forgives, even if the grace would run past its end.
 
 Leaf:
 - Each farm has its own ceiling, which rounds down to 0.01 kg. A member's farms don't share one.
@@ -105,8 +124,8 @@ Input that's refused:
 - A record dated outside the season. To add a later revisit, move the season's last day.
 - A group with no members, a member with no farm, an area of zero, and a negative weight.
 - A weight or a percentage with more than two decimal places, or an area with more than four.
-- A negative number of days, a `dated_leaf` with no `look_back_days`, and a `wait_days` above 0 unless
-  the scheme has `dated_leaf` and the criterion `suspends`.
+- A negative number of days, a `dated_leaf` with no `look_back_days`, and a `wait_days` or
+  `grace_days` above 0 unless the scheme has `dated_leaf` and the criterion `suspends`.
 
 Ids that aren't listed:
 - The printed report and a refusal write each character outside printable ASCII, and each space at
