@@ -45,7 +45,8 @@ pub data Criterion {
   consequence: Consequence,
   // False for what can change from one day to the next, which an inspector can't be blamed for.
   counts_as_miss: Bool = true,
-  wait_days: Days = 0,  // How long a dated suspension goes on after the lapse is closed.
+  wait_days: Days = 0,   // How long a dated suspension goes on after the lapse is closed.
+  grace_days: Days = 0,  // A finding that's closed within this many days gives no dated suspension.
 }
 
 // What a lapse costs. A lapse that fails the group also suspends the member.

@@ -15,6 +15,8 @@ pub type Reason =
   | too_much_leaf
   | wait_without_dated_leaf
   | wait_without_suspension
+  | grace_without_dated_leaf
+  | grace_without_suspension
 
 Problem is Shown {
   fn text(self) -> Text {
@@ -26,6 +28,8 @@ Problem is Shown {
       :too_much_leaf => "{@at}: the kilograms are too many to add up"
       :wait_without_dated_leaf => "{@at}: a wait needs the scheme to have dated_leaf"
       :wait_without_suspension => "{@at}: only a criterion that suspends can have a wait"
+      :grace_without_dated_leaf => "{@at}: a grace needs the scheme to have dated_leaf"
+      :grace_without_suspension => "{@at}: only a criterion that suspends can have a grace"
     }
   }
 }
@@ -40,6 +44,7 @@ pub spec fn has_distinct_ids(farms: [Farm]) -> Bool {
 pub spec fn is_consistent(scheme: Scheme, season: Season) -> Bool {
   scheme.criteria.all_distinct(criterion => criterion.id)
     and are_waits_sound(scheme)
+    and are_graces_sound(scheme)
     and scheme.kinds.all_distinct(kind => kind.id)
     and season.inspectors.all_distinct(id => id)
     and is_register_sound(season)
@@ -54,6 +59,13 @@ pub spec fn is_consistent(scheme: Scheme, season: Season) -> Bool {
 spec fn are_waits_sound(scheme: Scheme) -> Bool {
   every criterion in scheme.criteria {
     criterion.wait_days == 0
+      or (scheme.dated_leaf is not none and criterion.consequence is :suspends)
+  }
+}
+
+spec fn are_graces_sound(scheme: Scheme) -> Bool {
+  every criterion in scheme.criteria {
+    criterion.grace_days == 0
       or (scheme.dated_leaf is not none and criterion.consequence is :suspends)
   }
 }
@@ -90,6 +102,7 @@ pub fn check(scheme: Scheme, season: Season) fails Problem {
 
   criteria = distinct(scheme.criteria.map(criterion => criterion.id), "criteria")
   check_waits(scheme)
+  check_graces(scheme)
   kinds = distinct(scheme.kinds.map(kind => kind.id), "kinds")
   inspectors = distinct(season.inspectors, "inspectors")
   farms = check_register(season, kinds)
@@ -128,6 +141,20 @@ fn check_waits(scheme: Scheme) {
     if scheme.dated_leaf is none { fail Problem { at, reason: :wait_without_dated_leaf } }
     if criterion.consequence is not :suspends {
       fail Problem { at, reason: :wait_without_suspension }
+    }
+  }
+}
+
+// A grace that had no effect would promise members time that they don't get.
+fn check_graces(scheme: Scheme) {
+  claim succeeds == are_graces_sound(scheme)
+
+  for i, criterion in scheme.criteria {
+    if criterion.grace_days == 0 { continue }
+    at = "criteria[{i}].grace_days"
+    if scheme.dated_leaf is none { fail Problem { at, reason: :grace_without_dated_leaf } }
+    if criterion.consequence is not :suspends {
+      fail Problem { at, reason: :grace_without_suspension }
     }
   }
 }

@@ -88,3 +88,17 @@ test "a wait needs dated leaf, and a criterion that suspends" {
   expect complaint(season_of(1), scheme)
     == "criteria[2].wait_days: only a criterion that suspends can have a wait"
 }
+
+test "a grace needs dated leaf, and a criterion that suspends" {
+  var scheme = lenient_scheme()
+  scheme.criteria[2].grace_days = 1
+  expect complaint(season_of(1), scheme)
+    == "criteria[2].grace_days: a grace needs the scheme to have dated_leaf"
+
+  scheme.dated_leaf = DatedLeaf { look_back_days: 0 }
+  expect complaint(season_of(1), scheme) == "none"
+
+  scheme.criteria[2].consequence = each(:warns, :fails_group)
+  expect complaint(season_of(1), scheme)
+    == "criteria[2].grace_days: only a criterion that suspends can have a grace"
+}

@@ -131,6 +131,50 @@ test "a wrong wait or look-back is refused, by its field's name" with scenarios 
   })
 }
 
+fn with_grace(scheme: Str, criterion: Str, days: Str) -> Text {
+  scheme.replace("\"{criterion}\",", "\"{criterion}\", \"grace_days\": {days},")
+}
+
+test "a wrong grace is refused, by its field's name" with scenarios {
+  with_example(() => {
+    dated = scheme_with(month_back)
+    (scheme, message) = each(
+      (
+        with_grace(example_scheme, "river-buffer", "14"),
+        "criteria[2].grace_days: a grace needs the scheme to have dated_leaf",
+      ),
+      (
+        with_grace(dated, "spray-records", "14"),
+        "criteria[0].grace_days: only a criterion that suspends can have a grace",
+      ),
+      (
+        with_grace(dated, "child-labour", "14"),
+        "criteria[4].grace_days: only a criterion that suspends can have a grace",
+      ),
+      (
+        with_grace(dated, "river-buffer", "-1"),
+        `in the scheme: "criteria[2].grace_days": must be at least 0`,
+      ),
+      (
+        with_grace(dated, "river-buffer", "1.5"),
+        `in the scheme: "criteria[2].grace_days": must be a whole number`,
+      ),
+    )
+    write_file("bad", scheme)
+    expect run_command("bad season") == refusal(message)
+    expect run_command("--ledger bad season") == refusal(message)
+  })
+}
+
+test "any criterion may have a grace of 0, without dated leaf" with scenarios {
+  with_example(() => {
+    scheme = example_scheme.replace(`"consequence":`, `"grace_days": 0, "consequence":`)
+    expect scheme.count("grace_days") == 5
+    write_file("zero", scheme)
+    expect run_command("zero season") == CommandResult { stdout: example_report }
+  })
+}
+
 test "both reports list the spans, if the scheme has dated leaf" with scenarios {
   with_example(() => {
     expect not run_command("--json scheme season").stdout.contains("suspensions")
