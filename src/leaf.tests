@@ -163,3 +163,125 @@ test "leaf in a span uses up the ceiling too, and none is certified without the 
   expect certification.ledger_rows(dated(), season).map(row => row.reason?.name else "-")
     == List.filled(60, "group")
 }
+
+fn forgiving(wait_days: Days = 0) -> Scheme {
+  var scheme = Scheme { ..example_scheme(), dated_leaf: DatedLeaf { look_back_days: 30 } }
+  scheme.criteria[2].grace_days = 14  // river-buffer
+  scheme.criteria[2].wait_days = wait_days
+  scheme
+}
+
+// A finds river-buffer at F4 on 4 May, and these inspections follow.
+fn with_bare_river(later: List<Inspection>) -> Season {
+  var season = clean_year()
+  season.inspections[3].lapses = ["river-buffer"]
+  season.inspections += later
+  season
+}
+
+test "an inspector's finding is forgiven from the next day until the last of its grace" {
+  season = with_bare_river([inspected("F4", each("05-05", "05-18"), "B")])
+  report = certification.assess(forgiving(), season)
+  expect report.decision.verdict == :keeps and spans(report) == []
+  expect outcome(report, 4) == "good 6000.00 of 6000.00"
+  expect certification.ledger_rows(forgiving(), season).has(LedgerRow {
+    date: on("05-15"),
+    member: "M4",
+    farm: "F4",
+    leaf: Leaf { delivered: 500, certified: 500, uncertified: 0 },
+    reason: none,
+  })
+}
+
+test "a visit a day too late, or on the finding's own day, forgives nothing" {
+  (visited, to, left) =
+    each(("05-19", "05-19", "good 5000.00"), ("05-04", "12-31", "suspended 1500.00"))
+  report = certification.assess(forgiving(), with_bare_river([inspected("F4", visited, "B")]))
+  expect report.decision.verdict == :keeps
+  expect spans(report) == ["M4 2026-04-04 2026-{to} river-buffer"]
+  expect outcome(report, 4) == "{left} of 6000.00"
+}
+
+test "the auditor's return forgives the auditor's finding, which is still a miss" {
+  var season = clean_year()
+  season.audits[0].lapses = ["river-buffer"]
+  season.audits.push(audited("F1", "09-21"))
+  report = certification.assess(forgiving(), season)
+  expect report.decision.verdict == :keeps and spans(report) == []
+  expect outcome(report, 1) == "good 6000.00 of 6000.00"
+  expect report.inspectors[0].misses.map(miss => miss.missed) == [["river-buffer"]]
+  expect report.decision.tally.missed == 1
+
+  season.audits[3].date = on("09-22")
+  late = certification.assess(forgiving(), season)
+  expect late.decision.verdict == :keeps
+  expect spans(late) == ["M1 2026-08-08 2026-09-22 river-buffer"]
+  expect outcome(late, 1) == "good 5000.00 of 6000.00"
+}
+
+test "no inspection forgives the auditor's finding" {
+  var season = clean_year()
+  season.audits[0].lapses = ["river-buffer"]
+  season.inspections.push(inspected("F1", "09-10", "B"))
+  open = certification.assess(forgiving(), season)
+  expect spans(open) == ["M1 2026-08-08 2026-12-31 river-buffer"]
+  expect outcome(open, 1) == "suspended 3500.00 of 6000.00"
+
+  season.audits.push(audited("F1", "09-22"))
+  expect spans(certification.assess(forgiving(), season))
+    == ["M1 2026-08-08 2026-09-22 river-buffer"]
+}
+
+test "a forgiven finding has no wait" {
+  in_time = certification.assess(forgiving(30), with_bare_river([inspected("F4", "05-18", "B")]))
+  expect in_time.decision.verdict == :keeps and spans(in_time) == []
+
+  late = certification.assess(forgiving(30), with_bare_river([inspected("F4", "05-19", "B")]))
+  expect late.decision.verdict == :keeps
+  expect spans(late) == ["M4 2026-04-04 2026-06-18 river-buffer"]
+  expect outcome(late, 4) == "good 4500.00 of 6000.00"
+}
+
+test "each finding is judged from its own day, however many are forgiven" {
+  lingering = [inspected("F4", "05-12", "B", ["river-buffer"]), inspected("F4", "05-20", "B")]
+  report = certification.assess(forgiving(), with_bare_river(lingering))
+  expect report.decision.verdict == :keeps
+  expect spans(report) == ["M4 2026-04-04 2026-05-20 river-buffer"]
+  expect outcome(report, 4) == "good 5000.00 of 6000.00"
+
+  recurring = [
+    inspected("F4", "05-12", "B"),
+    inspected("F4", "06-10", "B", ["river-buffer"]),
+    inspected("F4", "06-20", "B"),
+  ]
+  twice = certification.assess(forgiving(), with_bare_river(recurring))
+  expect twice.decision.verdict == :keeps and spans(twice) == []
+}
+
+test "a forgiven finding adds no lapse to another's span" {
+  var season = with_bare_river([inspected("F4", "05-10", "B")])
+  season.inspections[3].lapses.push("banned-pesticide")
+  report = certification.assess(forgiving(), season)
+  expect report.decision.verdict == :keeps
+  expect spans(report) == ["M4 2026-04-04 2026-05-10 banned-pesticide"]
+  expect outcome(report, 4) == "good 5500.00 of 6000.00"
+}
+
+test "an unreliable inspector's visit forgives nothing, but the auditor's does" {
+  var season = with_bare_river([
+    inspected("F4", "05-10", "B"),
+    inspected("F1", "09-01", "B"),
+    inspected("F2", "09-01", "B"),
+  ])
+  for edit audit in season.audits[..2] { audit.lapses = ["spray-records"] }
+  season.audits.push(audited("F5", "09-07"))
+  report = certification.assess(forgiving(), season)
+  expect report.decision.verdict == :keeps and report.inspectors[1].is_unreliable
+  expect spans(report) == ["M4 2026-04-04 2026-12-31 river-buffer"]
+  expect outcome(report, 4) == "suspended 1500.00 of 6000.00"
+
+  season.audits.push(audited("F4", "05-12"))
+  checked = certification.assess(forgiving(), season)
+  expect checked.decision.verdict == :keeps and spans(checked) == []
+  expect outcome(checked, 4) == "good 6000.00 of 6000.00"
+}

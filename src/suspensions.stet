@@ -135,7 +135,7 @@ fn find_for_member(
   listed
 }
 
-// Returns a span for each finding of this lapse on the farm.
+// Returns a span for each finding of this lapse on the farm that isn't forgiven.
 fn find_for_farm(
   reach: Reach,
   farm: FarmDossier,
@@ -270,7 +270,7 @@ fn inspection_days(farm: FarmDossier, lapse: Id, unreliable: Set<Text>) -> Visit
   VisitDays { found, clean }
 }
 
-// Only the auditor closes the auditor's findings.
+// Only the auditor closes or forgives the auditor's findings.
 fn spans_of(
   reach: Reach,
   criterion: Criterion,
@@ -286,31 +286,37 @@ fn spans_of(
   }
 
   clean_visits = audits.clean + inspections.clean
-  audits.found.map(found => span_of(reach, criterion, found, audits.clean, audits.clean))
-    + inspections.found.map(found => span_of(reach, criterion, found, audits.clean, clean_visits))
+  audits.found.filter_map(found => span_of(reach, criterion, found, audits.clean, audits.clean))
+    + inspections.found.filter_map(
+      found => span_of(reach, criterion, found, audits.clean, clean_visits)
+    )
 }
 
 // `closers` are the days of the clean visits that could close this finding, if they came later.
+// There's no span if one closes it within the grace.
 fn span_of(
   reach: Reach,
   criterion: Criterion,
   found: DayNumber,
   clean_audits: [DayNumber],
   closers: [DayNumber],
-) -> Span {
+) -> Span? {
   claim if reach.has_all([found]) and reach.has_all(clean_audits) and reach.has_all(closers) {
     every day: DayNumber {
-      (result.from <= day <= result.to)
+      (result is some(span) and span.from <= day <= span.to)
         == (reach.first_day <= day <= reach.last_day
           and reaches(reach, criterion, found, clean_audits, closers, day))
     }
   }
 
+  first_closer = closers.filter(day => day > found).min()
+  if first_closer is some(closed) and closed - found <= criterion.grace_days { return none }
+
   last_clean = clean_audits.filter(day => day < found).max()
   earliest = if last_clean is some(day) { day + 1 } else { reach.first_day }
   from = found - min(reach.look_back_days, found - earliest)
 
-  to = match closers.filter(day => day > found).min() {
+  to = match first_closer {
     some(closed) if criterion.consequence is not :fails_group =>
       closed + min(criterion.wait_days, reach.last_day - closed)
     else => reach.last_day

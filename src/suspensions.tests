@@ -14,10 +14,12 @@ fn listed(scheme: Scheme, season: Season) -> Text {
 }
 
 // A has the farms a and a2. A span looks back 10 days, and pesticide has a wait of 5.
-fn spans(audits: List<Audit>, inspections: List<Inspection> = []) -> Text {
+fn spans(audits: List<Audit>, inspections: List<Inspection> = [], grace_days: Days = 0) -> Text {
   var season = Season { ..season_of(3), audits, inspections }
   season.members[0].farms.push(farm("a2"))
-  listed(dated_scheme(10, 5), season)
+  var scheme = dated_scheme(10, 5)
+  scheme.criteria[2].grace_days = grace_days
+  listed(scheme, season)
 }
 
 test "without dated leaf, there's no list of spans" {
@@ -79,4 +81,22 @@ test "a member's spans are joined across their farms, unless a day lies between"
     == "A 40-65 pesticide, A 67-365 child-labour"
   expect spans(first + [audit("a", 20, ["child-labour"])]) == "A 10-365 pesticide+child-labour"
   expect spans([audit("b", 20, ["pesticide"])] + first) == "A 40-65 pesticide, B 10-365 pesticide"
+}
+
+test "however long the grace, only a later visit to that farm forgives a finding" {
+  grace = each(315, 9_999_999, Int.max_value())
+  found = audit("a", 50, ["pesticide"])
+  expect spans([audit("a", 365), found], [], grace) == ""
+  expect spans([audit("a", 30), found, audit("a", 50), audit("a2", 51)], [], grace)
+    == "A 40-365 pesticide"
+  expect spans([audit("a", 365, ["pesticide"])], [], grace) == "A 355-365 pesticide"
+}
+
+test "a visit forgives nothing if another by the same side found the lapse on its day" {
+  visits = [inspection("a", 50, "ann", ["pesticide"]), inspection("a", 52, "ann")]
+  expect spans([], visits, 3) == ""
+  expect spans([], visits + [inspection("a", 52, "ben", ["pesticide"])], 3) == "A 40-365 pesticide"
+
+  // The auditor's finding has a span of its own, which starts later.
+  expect spans([audit("a", 52, ["pesticide"])], visits, 3) == "A 42-365 pesticide"
 }
