@@ -1,7 +1,7 @@
 // Compares `assess` with a slow, plain reading of the rules, on small generated cooperatives. The
 // model fills in the library's records, and calls none of its code.
 import time { Date }
-import ../certification { LedgerReason, LedgerRow, MemberReport, Suspension }
+import ../certification { LedgerReason, LedgerRow, MemberReport, Report, Suspension }
 import ./dossiers { Outsider }
 import ./fixtures { audit, day, delivery, farm, inspection, lenient_scheme, season_of }
 import ./harvest { Yield }
@@ -419,7 +419,7 @@ fn Model.closes(self, finder: Visitor, farm: Farm, criterion: Criterion, date: D
     })
 }
 
-// Walks back from each finding and then forward, a day at a time.
+// Walks back from each finding that isn't forgiven and then forward, a day at a time.
 fn Model.suspended_days(self, farm: Farm, criterion: Criterion) -> List<Date> {
   look_back = @scheme.dated_leaf?.look_back_days else return []
   if criterion.consequence == :warns { return [] }
@@ -427,13 +427,16 @@ fn Model.suspended_days(self, farm: Farm, criterion: Criterion) -> List<Date> {
   var suspended = List<Date>()
   for at, date in calendar {
     for finder in Visitor.all.filter(by => @found(by, farm, criterion, date) == true) {
+      later = calendar[at + 1..]
+      grace = later.first_items(criterion.grace_days)
+      if grace.any(next => @closes(finder, farm, criterion, next)) { continue }
+
       for earlier in calendar[..at].last_items(look_back).reversed() {
         if @found(:auditor, farm, criterion, earlier) == false { break }
         suspended.push(earlier)
       }
 
       suspended.push(date)
-      later = calendar[at + 1..]
       closed = later.find_where(next => @closes(finder, farm, criterion, next)) else later.size
       suspended.extend(later.first_items(closed + 1 + criterion.wait_days))
     }
@@ -722,7 +725,9 @@ data Dating {
   look_back: Quarters,
   pesticide_wait: Few,
   records_wait: Few?,  // With one, that lapse suspends too.
-  is_lenient: Bool,    // Otherwise few groups would keep their certificate.
+  pesticide_grace: Quarters,
+  records_grace: Shift,
+  is_lenient: Bool,  // Otherwise few groups would keep their certificate.
 }
 
 fn moved(date: Date, shift: Shift) -> Date { day((date.day - 1 + shift) % 12 + 1) }
@@ -752,17 +757,20 @@ fn dated_with(rules: Rules, dating: Dating) -> Scheme {
   scheme.dated_leaf = DatedLeaf { look_back_days: dating.look_back }
   if scheme.criteria[2].consequence == :suspends {
     scheme.criteria[2].wait_days = dating.pesticide_wait
+    scheme.criteria[2].grace_days = dating.pesticide_grace
   }
 
   if dating.records_wait is some(wait_days) {
     scheme.criteria[0] = Criterion { id: "records", consequence: :suspends, wait_days }
+    scheme.criteria[0].grace_days = dating.records_grace
   }
 
   scheme
 }
 
 fn undated(scheme: Scheme) -> Scheme {
-  criteria = scheme.criteria.map(criterion => Criterion { ..criterion, wait_days: 0 })
+  criteria =
+    scheme.criteria.map(criterion => Criterion { ..criterion, wait_days: 0, grace_days: 0 })
   Scheme { ..scheme, criteria, dated_leaf: none }
 }
 
@@ -792,6 +800,37 @@ test "no inspection shortens the auditor's spans" (rules: Rules, dating: Dating,
     expect spans.any(
       span => span.member == own.member and span.from <= own.from and own.to <= span.to
     )
+  }
+}
+
+test "a longer grace costs no member any leaf, and changes nothing but the spans and the leaf" (
+  rules: Rules,
+  dating: Dating,
+  more: (Shift, Shift),
+  events: Moved,
+) {
+  (scheme, season) = (dated_with(rules, dating), short_season(events))
+  var longer = copy scheme
+  for (at, days) in [(0, more.0), (2, more.1)] {
+    if longer.criteria[at].consequence == :suspends { longer.criteria[at].grace_days += days }
+  }
+
+  before = certification.assess(scheme, season)
+  var after = certification.assess(longer, season)
+  for i, member in before.members {
+    expect after.members[i].leaf.certified >= member.leaf.certified
+    after.members[i].leaf = member.leaf
+  }
+
+  expect Report { ..after, leaf: before.leaf, suspensions: before.suspensions } == before
+}
+
+test "no grace forgives a lapse that's still open" (rules: Rules, dating: Dating, events: Moved) {
+  season = short_season(events)
+  report = certification.assess(dated_with(rules, dating), season)
+  spans = report.suspensions else panic("it has dated leaf")
+  for member in report.members.filter(member => member.standing == :suspended) {
+    expect spans.any(span => span.member == member.id and span.to == season.to)
   }
 }
 
