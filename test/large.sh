@@ -73,3 +73,18 @@ LC_ALL=C sort -c -t, -k1,1 -k3.2,3n rows
 tr -d . < rows | awk -F, '{ delivered += $4; certified += $5; uncertified += $6 }
 END { printf "%d %.0f %.0f %.0f\n", NR, delivered, certified, uncertified }' > out
 grep -qx '480000 2080520000 2080359960 160040' out
+
+# Now the inspectors find a lapse at each of the 9,900 unaudited farms. With 14 days' grace, the half
+# that they pass on 15 May are forgiven, and those that they pass a day later lose 7 deliveries each.
+awk -F'"' '/"inspector":/ && (farm = substr($4, 2) + 0) >= 100 {
+  again = $0
+  sub("05-01", "05-" (15 + farm % 2), again)
+  sub(/\[\]/, "[\"river-buffer\"]")
+  $0 = $0 again
+} { print }' spread.json > mended.json
+sed 's/"river-buffer",/& "grace_days": 14,/' scheme.json > forgiving.json
+"$PROGRAM" forgiving.json mended.json > report
+tr -s ' ' < report > out
+[ "$(grep -c '^M[0-9]* 2026-' out)" = 4952 ]
+[ "$(grep -cx 'M[0-9]*[13579] 2026-04-01 2026-05-16 river-buffer' out)" = 4950 ]
+grep -qx 'Total 20,805,200.00 19,417,253.10 1,387,946.90' out
