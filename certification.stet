@@ -375,16 +375,23 @@ pub fn assess(scheme: Scheme, season: Season) -> Report fails Problem {
 }
 
 // By this date the auditor had found a lapse that's worse than a warning on one of the member's
-// farms, and hadn't been back there before it.
+// farms, and hadn't been back there before it. Nor did the auditor come within the lapse's grace,
+// and find it put right.
 spec fn awaits_the_auditor(scheme: Scheme, audits: [Audit], member: Member, date: Date) -> Bool {
   any farm in member.farms {
     any audit in audits {
       audit.farm == farm.id
         and audit.date <= date
         and not audits.any(other => other.farm == farm.id and audit.date < other.date < date)
-        and scheme.criteria.any(
-          criterion => criterion.consequence is not :warns and audit.lapses.has(criterion.id)
-        )
+        and any criterion in scheme.criteria {
+          criterion.consequence is not :warns
+            and audit.lapses.has(criterion.id)
+            and not any other in audits {
+              other.farm == farm.id
+                and 0 < time.days_between(audit.date, other.date) <= criterion.grace_days
+                and not other.lapses.has(criterion.id)
+            }
+        }
     }
   }
 }
@@ -414,7 +421,8 @@ pub fn ledger_rows(scheme: Scheme, season: Season) -> List<LedgerRow> fails Prob
     }
   }
 
-  // Nor, whatever the inspectors recorded, from the auditor's finding until the auditor's return.
+  // Nor, whatever the inspectors recorded, from the auditor's finding until the auditor's return,
+  // unless the auditor forgives it.
   claim if succeeds and scheme.dated_leaf is not none {
     every row in result {
       every member in season.members {

@@ -254,8 +254,13 @@ pub spec fn is_served(criterion: Criterion, found: Int, clean: Int, day: Int) ->
   criterion.consequence is not :fails_group and found < clean and clean + criterion.wait_days < day
 }
 
-// The day is within the finding's look-back or after it, and no clean audit takes it out of the
-// span.
+// A clean visit on the day `clean` is later than the finding, and within its grace.
+pub spec fn forgives(criterion: Criterion, found: Int, clean: Int) -> Bool {
+  found < clean <= found + criterion.grace_days
+}
+
+// The day is within the finding's look-back or after it, and no clean audit forgives the finding or
+// takes the day out of its span.
 pub spec fn audits_leave_in_span(
   scheme: Scheme,
   audits: [Audit],
@@ -269,6 +274,7 @@ pub spec fn audits_leave_in_span(
     and not any audit in audits {
       is_clean_audit(audits, farm, criterion.id, audit)
         and (day <= epoch_day(audit.date) < found
+          or forgives(criterion, found, epoch_day(audit.date))
           or is_served(criterion, found, epoch_day(audit.date), day))
     }
 }
@@ -301,7 +307,8 @@ pub spec fn is_in_inspection_span(
       and audits_leave_in_span(scheme, season.audits, farm, criterion, epoch_day(visit.date), day)
       and not any later in season.inspections {
         is_clean_inspection(scheme, season, farm, criterion.id, later)
-          and is_served(criterion, epoch_day(visit.date), epoch_day(later.date), day)
+          and (forgives(criterion, epoch_day(visit.date), epoch_day(later.date))
+            or is_served(criterion, epoch_day(visit.date), epoch_day(later.date), day))
       }
   }
 }

@@ -240,7 +240,7 @@ proof fn unnoticed_lapses_are_counted(tally: Tally, scheme: Scheme, season: Seas
   }
 }
 
-// A span starts no later than its finding, and only a later audit can end it.
+// A span starts no later than its finding, and only a later audit can end or forgive it.
 proof fn waiting_member_is_suspended(scheme: Scheme, season: Season, member: Member, date: Date) {
   require scheme.dated_leaf is not none, awaits_the_auditor(scheme, season.audits, member, date)
 

@@ -17,6 +17,11 @@ spec fn Reach.has_all(self, days: [DayNumber]) -> Bool {
   days.all(day => @first_day <= day <= @last_day)
 }
 
+// A visit that closes the finding on the day `clean` leaves this day out of its span.
+spec fn frees(criterion: Criterion, found: Int, clean: Int, day: Int) -> Bool {
+  rulebook.forgives(criterion, found, clean) or rulebook.is_served(criterion, found, clean, day)
+}
+
 // The day is in this finding's span, before that's cut to the season.
 spec fn reaches(
   reach: Reach,
@@ -29,7 +34,7 @@ spec fn reaches(
   opaque
   day >= found - reach.look_back_days
     and not clean_audits.any(clean => day <= clean < found)
-    and not closers.any(clean => rulebook.is_served(criterion, found, clean, day))
+    and not closers.any(clean => frees(criterion, found, clean, day))
 }
 
 spec fn Reach.has_visits(self, days: VisitDays) -> Bool {
@@ -128,7 +133,7 @@ proof fn findings_reach(
   prove every found: DayNumber {
     reaches(reach, criterion, found, audits.clean, clean_visits, day)
       == (reaches(reach, criterion, found, audits.clean, audits.clean, day)
-        and not inspections.clean.any(clean => rulebook.is_served(criterion, found, clean, day)))
+        and not inspections.clean.any(clean => frees(criterion, found, clean, day)))
   }
 
   prove rulebook.is_in_inspection_span(scheme, season, farm, criterion, day)
