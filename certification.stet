@@ -461,11 +461,15 @@ spec fn differ_only_in_dating(scheme: Scheme, other: Scheme) -> Bool {
   other == Scheme { ..scheme, criteria: other.criteria, dated_leaf: other.dated_leaf }
     and other.criteria.size == scheme.criteria.size
     and every i, criterion in other.criteria {
-      criterion == Criterion { ..scheme.criteria[i], wait_days: criterion.wait_days }
+      criterion == Criterion {
+        ..scheme.criteria[i],
+        wait_days: criterion.wait_days,
+        grace_days: criterion.grace_days,
+      }
     }
 }
 
-// `dated_leaf` and the waits never change the verdict or a standing.
+// `dated_leaf`, the waits and the graces never change the verdict or a standing.
 pub proof fn dating_changes_no_verdict(scheme: Scheme, other: Scheme, season: Season) {
   require differ_only_in_dating(scheme, other)
 
@@ -485,6 +489,37 @@ pub proof fn dating_changes_no_verdict(scheme: Scheme, other: Scheme, season: Se
       other,
       season,
     )
+  }
+}
+
+// The schemes differ only in their graces, and none of `longer`'s is the shorter.
+spec fn has_longer_graces(scheme: Scheme, longer: Scheme) -> Bool {
+  longer == Scheme { ..scheme, criteria: longer.criteria }
+    and longer.criteria.size == scheme.criteria.size
+    and every i, criterion in longer.criteria {
+      criterion == Criterion { ..scheme.criteria[i], grace_days: criterion.grace_days }
+        and criterion.grace_days >= scheme.criteria[i].grace_days
+    }
+}
+
+// A longer grace never leaves a member with less certified leaf.
+pub proof fn longer_grace_costs_no_leaf(scheme: Scheme, longer: Scheme, season: Season) {
+  require has_longer_graces(scheme, longer)
+
+  claim if assess(scheme, season) succeeds and assess(longer, season) succeeds {
+    every i, member in assess(scheme, season).members {
+      member.leaf.certified <= assess(longer, season).members[i].leaf.certified
+    }
+  }
+
+  dating_changes_no_verdict(scheme, longer, season)
+  same_standings(scheme, longer, season)
+  prove every member in season.members {
+    if scheme.dated_leaf is not none {
+      rulebook.certified(scheme, season, member) <= rulebook.certified(longer, season, member)
+    }
+  } by {
+    if scheme.dated_leaf is not none { grace_adds_to_member(scheme, longer, season, member) }
   }
 }
 

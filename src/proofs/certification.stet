@@ -271,7 +271,7 @@ proof fn suspended_days_are_uncertified(
   }
 }
 
-// Of a criterion, the rules for misses and standings read everything but its wait.
+// Of a criterion, the rules for misses and standings read everything but its wait and its grace.
 proof fn same_misses(scheme: Scheme, other: Scheme, season: Season) {
   require differ_only_in_dating(scheme, other)
 
@@ -330,5 +330,74 @@ proof fn same_tally(
   same_misses(scheme, other, season)
   prove every farm: Farm {
     rulebook.has_fatal_lapse(scheme, season, farm) == rulebook.has_fatal_lapse(other, season, farm)
+  }
+}
+
+// The same visits are clean under both schemes, and each forgives all that it did.
+proof fn grace_adds_no_day(
+  scheme: Scheme,
+  longer: Scheme,
+  season: Season,
+  member: Member,
+  day: Int,
+) {
+  require has_longer_graces(scheme, longer), scheme.dated_leaf is not none
+
+  claim if rulebook.is_suspended_on(longer, season, member, day) {
+    rulebook.is_suspended_on(scheme, season, member, day)
+  }
+
+  same_misses(scheme, longer, season)
+  prove every farm in member.farms {
+    every i, criterion in longer.criteria {
+      if rulebook.is_in_span(longer, season, farm, criterion, day) {
+        rulebook.is_in_span(scheme, season, farm, scheme.criteria[i], day)
+      }
+    }
+  }
+}
+
+// A day's share of the ceiling doesn't depend on which other days are certified.
+proof fn grace_adds_leaf(
+  scheme: Scheme,
+  longer: Scheme,
+  season: Season,
+  member: Member,
+  farm: Farm,
+  start: Int,
+  end: Int,
+) {
+  require has_longer_graces(scheme, longer), scheme.dated_leaf is not none, start <= end
+
+  claim range_list(start, end).sum(day => rulebook.certified_on(scheme, season, member, farm, day))
+    <= range_list(start, end).sum(day => rulebook.certified_on(longer, season, member, farm, day))
+
+  decreases end - start
+
+  if start == end { return }
+  grace_adds_leaf(scheme, longer, season, member, farm, start, end - 1)
+  same_misses(scheme, longer, season)
+  grace_adds_no_day(scheme, longer, season, member, end - 1)
+  prove rulebook.are_all_verified(scheme, season, member)
+    == rulebook.are_all_verified(longer, season, member)
+  prove rulebook.delivered_before(season.deliveries, farm.id, end - 1)
+    <= rulebook.delivered_before(season.deliveries, farm.id, end)
+  prove rulebook.certified_on(scheme, season, member, farm, end - 1)
+    <= rulebook.certified_on(longer, season, member, farm, end - 1)
+}
+
+proof fn grace_adds_to_member(scheme: Scheme, longer: Scheme, season: Season, member: Member) {
+  require has_longer_graces(scheme, longer), scheme.dated_leaf is not none
+
+  spec start = epoch_day(season.from)
+  spec end = epoch_day(season.to) + 1
+
+  claim rulebook.certified(scheme, season, member) <= rulebook.certified(longer, season, member)
+
+  prove every farm in member.farms {
+    rulebook.certified_at(scheme, season, member, farm)
+      <= rulebook.certified_at(longer, season, member, farm)
+  } by {
+    grace_adds_leaf(scheme, longer, season, member, farm, start, end)
   }
 }
