@@ -513,7 +513,6 @@ pub proof fn longer_grace_costs_no_leaf(scheme: Scheme, longer: Scheme, season: 
   }
 
   dating_changes_no_verdict(scheme, longer, season)
-  same_standings(scheme, longer, season)
   prove every member in season.members {
     if scheme.dated_leaf is not none {
       rulebook.certified(scheme, season, member) <= rulebook.certified(longer, season, member)

@@ -380,10 +380,6 @@ proof fn grace_adds_leaf(
   grace_adds_no_day(scheme, longer, season, member, end - 1)
   prove rulebook.are_all_verified(scheme, season, member)
     == rulebook.are_all_verified(longer, season, member)
-  prove rulebook.delivered_before(season.deliveries, farm.id, end - 1)
-    <= rulebook.delivered_before(season.deliveries, farm.id, end)
-  prove rulebook.certified_on(scheme, season, member, farm, end - 1)
-    <= rulebook.certified_on(longer, season, member, farm, end - 1)
 }
 
 proof fn grace_adds_to_member(scheme: Scheme, longer: Scheme, season: Season, member: Member) {
