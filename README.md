@@ -46,7 +46,7 @@ farm didn't meet. [The scheme](example/scheme.json) supplies every threshold:
 
 | Field | What it says |
 |-|-|
-| `criteria` | Whether each lapse `warns`, `suspends` or `fails_group`. With `"counts_as_miss": false`, an inspector isn't blamed for missing it. With `dated_leaf`, one that `suspends` may have `wait_days`. |
+| `criteria` | Whether each lapse `warns`, `suspends` or `fails_group`. With `"counts_as_miss": false`, an inspector isn't blamed for missing it. With `dated_leaf`, one that `suspends` may have `wait_days` and `grace_days`. |
 | `sample` | How many farms the auditor has to visit: the largest of `at_least`, a `percent` of the farms and, if `square_root` is true, their square root. |
 | `kinds` | The kinds of farm that need a `sample` of their own. A farm is of a kind if it lists it, or has at least `from_hectares`. |
 | `harvest` | The most, and optionally the least, green leaf that a hectare plausibly gives in the season. |
@@ -78,6 +78,12 @@ With `dated_leaf`, each finding of a lapse that's worse than a warning suspends 
 their farms, for a span of days. It starts `look_back_days` before the finding, but after any earlier
 audit that found the farm free of that lapse. It ends `wait_days` after the visit that closes the
 finding, or else with the season.
+
+A criterion's `grace_days` allow time to put a lapse right. A finding is forgiven if a visit on a later
+day, at most that many days after it, finds the farm free of the lapse. The visit has to be the
+auditor's if the auditor found the lapse, and otherwise the auditor's or a reliable inspector's. A
+forgiven finding gives no span, though it still counts as missed if it was. Each finding is judged
+from its own day, and one that isn't forgiven has its whole span.
 
 Leaf that's delivered within a span is uncertified, even if the member's standing is `good`. The rest
 is certified, even if it's `suspended`, so long as the group keeps its certificate and all of the
@@ -111,6 +117,9 @@ or is undecided), `suspended`, `unverified` and `ceiling`.
   delivery from a plain "F1" is reported as not in the register, and the two look alike.
 - **The ledger's ids are as given.** A spreadsheet may take one that starts with `=`, `+`, `-` or `@`
   for a formula, so import those columns as text.
+- **A wait ends with the season.** The next season knows nothing of it, so a lapse that's closed on
+  the season's last day serves none of its wait.
+- **So does a grace.** A visit after the season's last day forgives nothing, unless that day is moved.
 
 ## What's proved, and what's tested
 
@@ -123,13 +132,15 @@ They're stated of the scheme and the season's own records, mostly in the terms o
   group keeps its certificate, a `good` or `warned` member has all of it certified, up to each
   farm's ceiling. With `dated_leaf`, it's instead the leaf from outside the spans of a member whose
   farms are all verified, as far as each farm's ceiling lasts. No other leaf is certified.
-- **Spans.** A member's spans have exactly the days that the rules give. Whatever the inspectors
-  record, they have every day that the auditor's findings alone would give.
+- **Spans.** A member's spans have exactly the days that the rules give, and a forgiven finding gives
+  none. Whatever the inspectors record, they have every day that the audits alone would give.
 - **The ledger's** three weights add up exactly to the report's, for each member and for the group.
   A member's row has the weights that the records give for its farm and day. No leaf is certified
   from a day on which its member was suspended. With `dated_leaf`, none is from the day on which the
-  auditor finds a lapse that's worse than a warning, until the auditor's return to that farm.
-- **`dated_leaf`** and the waits never change the verdict or a standing.
+  auditor finds a lapse that's worse than a warning, until the auditor's return to that farm, unless
+  the auditor finds it put right within its grace.
+- **`dated_leaf`,** the waits and the graces never change the verdict or a standing.
+- **A longer grace** never leaves a member with less certified leaf.
 - **The sample** counts farms and not visits, so a second visit adds nothing. It's complete exactly
   when the overall quota and each kind's are met, and the group never keeps its certificate otherwise.
 - **The verdict.** Each count in the tally is the one that the records give, and the group loses
@@ -149,15 +160,16 @@ They're stated of the scheme and the season's own records, mostly in the terms o
   `dated_leaf` has no certified leaf.
 
 It's also proved that both refuse exactly the records that don't fit together, such as those with a
-repeated or unlisted id, a date outside the season, a wait that isn't allowed, or weights too large to
-add up.
+repeated or unlisted id, a date outside the season, a wait or a grace that isn't allowed, or weights
+too large to add up.
 
 The proofs begin at a `Scheme` and a `Season`, and end at the `Report` or the rows. They cover the
 calls that finish, and don't rule out a panic. Overflow is checked at run time. These are only tested:
 
 - The farms to visit again: who is sent, why, how they're shared among the inspectors, that
-  they'd complete the sample, and that `dated_leaf` doesn't change them.
-- That the listed spans are joined and in order, and the lapses that each one names.
+  they'd complete the sample, and that `dated_leaf` and `grace_days` don't change them.
+- That the listed spans are joined and in order, and the lapses that each one names, such as that a
+  forgiven finding adds none.
 - The ledger's order and reasons, that it has just one row for each farm and day, and how unregistered
   leaf is split among its rows.
 - The list of grounds, the list of outsiders, the sample's figures other than the overall number
