@@ -128,40 +128,43 @@ They're stated of the scheme and the season's own records, mostly in the terms o
 [src/rulebook.stet](src/rulebook.stet), which calls none of the code that it judges.
 
 - **Leaf.** Certified and uncertified leaf add up exactly to the kilograms in the deliveries, and
-  each member's figures add up too. A member's delivered leaf is that of their own farms. If the
-  group keeps its certificate, a `good` or `warned` member has all of it certified, up to each
-  farm's ceiling. With `dated_leaf`, it's instead the leaf from outside the spans of a member whose
-  farms are all verified, as far as each farm's ceiling lasts. No other leaf is certified.
+  each member's figures add up too. A member's delivered leaf is that of their own farms.
+- **What's certified.** If the group keeps its certificate, a member whose farms are all verified has
+  their leaf certified, up to each farm's ceiling, except on the days when they're suspended. With
+  `dated_leaf` those are the days of their spans. Without it, a `suspended` standing covers the whole
+  season. No other leaf is certified.
 - **Spans.** A member's spans have exactly the days that the rules give, and a forgiven finding gives
-  none. Whatever the inspectors record, they have every day that the audits alone would give.
+  none. No inspection can shorten a span that comes from the auditor's finding.
 - **The ledger's** three weights add up exactly to the report's, for each member and for the group.
-  A member's row has the weights that the records give for its farm and day. No leaf is certified
-  from a day on which its member was suspended. With `dated_leaf`, none is from the day on which the
-  auditor finds a lapse that's worse than a warning, until the auditor's return to that farm, unless
-  the auditor finds it put right within its grace.
+  A member's row has the weights that the records give for its farm and day, with nothing certified
+  if the member was suspended on that day.
 - **`dated_leaf`,** the waits and the graces never change the verdict or a standing.
 - **A longer grace** never leaves a member with less certified leaf.
 - **The sample** counts farms and not visits, so a second visit adds nothing. It's complete exactly
   when the overall quota and each kind's are met, and the group never keeps its certificate otherwise.
-- **The verdict.** Each count in the tally is the one that the records give, and the group loses
-  exactly when those counts break one of the scheme's rules. A `fails_group` lapse in any visit
-  loses the certificate. Without one, a group with just one member at fault only loses if that one
-  is over a percentage limit, and a group with none never does. A member is at fault who has a
-  lapse that the auditor found, an uninspected farm or too large a harvest.
+- **The verdict.** The counts behind it are those that the records give. The group loses exactly when
+  a visit found a `fails_group` lapse, or a count is over its limit. The limit on missed lapses only
+  applies once the sample is complete.
+- **One member's fault.** A member is at fault who has a lapse that the auditor found, an uninspected
+  farm or too large a harvest. Without a `fails_group` lapse, the group never loses if nobody is at
+  fault. If just one member is, it only loses if a percentage limit is too strict to allow even one.
 - **Missed lapses.** `compare_within_days` never changes how many members count toward
   `missed_percent`. A member always counts if a farm's first audit found a lapse that no inspection
   had recorded there by that day, unless its criterion says `"counts_as_miss": false`.
 - **Inspectors.** The numbers of members compared and missed are those that the visits give. An
-  inspector is unreliable exactly at the scheme's `unreliable_at_members`, and never for one member.
+  inspector is unreliable exactly when the members missed reach `unreliable_at_members`, and never
+  for one member.
 - **Standings.** Which farms are verified, which lapses are open, which harvests are implausible
   and each member's standing all follow from the records, by the rules here and in NOTES.md.
-- **The auditor's findings.** Whatever the inspectors record, a lapse that the auditor found at the
-  last visit to a farm is open. If it's worse than a warning, the member is suspended, and without
-  `dated_leaf` has no certified leaf.
-
-It's also proved that both refuse exactly the records that don't fit together, such as those with a
-repeated or unlisted id, a date outside the season, a wait or a grace that isn't allowed, or weights
-too large to add up.
+- **The auditor's findings.** Whatever the inspectors record, a lapse found at a farm's last audit is
+  open. If it's worse than a warning, the member is `suspended`.
+- **Leaf after the auditor's finding.** With `dated_leaf`, once the auditor finds a lapse that's worse
+  than a warning, nothing that the member delivers is certified until the auditor returns to that
+  farm. The exception is a lapse that the auditor finds put right within its grace.
+- **Refusals.** `assess` and `ledger_rows` refuse exactly the records that don't fit together, such
+  as a repeated id, a visit that names an unlisted id, a date outside the season, a wait or a grace
+  that isn't allowed, or weights too large to add up. They don't refuse a delivery from an unlisted
+  farm, or one that's entered twice.
 
 The proofs begin at a `Scheme` and a `Season`, and end at the `Report` or the rows. They cover the
 calls that finish, and don't rule out a panic. Overflow is checked at run time. These are only tested:
@@ -172,10 +175,11 @@ calls that finish, and don't rule out a panic. Overflow is checked at run time. 
   forgiven finding adds none.
 - The ledger's order and reasons, that it has just one row for each farm and day, and how unregistered
   leaf is split among its rows.
-- The list of grounds, the list of outsiders, the sample's figures other than the overall number
-  audited, and the farms, dates and lapses in an inspector's list of misses or in the list of
-  audits that nobody is blamed for.
-- That the order of the records, or a visit that's recorded twice, changes nothing in the report.
+- The reasons given for losing the certificate, and the list of unregistered farms.
+- The sample's figures, other than the overall number of farms audited.
+- The farms, dates and lapses listed as an inspector's misses, or under "Nobody blamed at".
+- That the order of the visits and deliveries, or a visit that's recorded twice, changes nothing in
+  the report. The order of the register, or of the inspectors, can change the suggested farms.
 - Reading the JSON, the wording of a refusal, how an unlisted id is written, the printed and JSON
   reports, the CSV, and the exit codes.
 
