@@ -1,39 +1,14 @@
 // A year of monthly deliveries, under the example's scheme with `dated_leaf`.
-import time { Date }
 import ../certification { LedgerRow, Report }
-import ./fixtures { example_scheme, farm, farm_ids, numbered_season }
-import ../scheme { DatedLeaf, Days, Id, Scheme }
-import ../season { Audit, Delivery, Inspection, Season }
-
-fn on(month_and_day: Str) -> Date { Date.read("2026-{month_and_day}") else panic("it's a date") }
+import ./fixtures { example_scheme, farm }
+import ../scheme { DatedLeaf, Days, Scheme }
+import ../season { Delivery, Season }
+import ./year { audited, clean_year, forgiving, inspected, monthly, on, with_bare_river }
 
 fn dated(look_back_days: Days = 30) -> Scheme {
   var scheme = Scheme { ..example_scheme(), dated_leaf: DatedLeaf { look_back_days } }
   scheme.criteria[3].wait_days = 14  // banned-pesticide
   scheme
-}
-
-fn monthly(farm_id: Id, kg: Kg) -> List<Delivery> {
-  List.filled_by(12, i => Delivery { farm: farm_id, date: on("{(i + 1).zero_pad(2)}-15"), kg })
-}
-
-fn audited(farm_id: Id, date: Str, lapses: List<Id> = []) -> Audit {
-  Audit { farm: farm_id, date: on(date), lapses }
-}
-
-fn inspected(farm_id: Id, date: Str, inspector: Id, lapses: List<Id> = []) -> Inspection {
-  Inspection { farm: farm_id, date: on(date), inspector, lapses }
-}
-
-// Five farms deliver 500 kg a month. A passes them all, and the auditor passes the first three.
-fn clean_year() -> Season {
-  Season {
-    ..numbered_season(5),
-    inspectors: ["A", "B"],
-    deliveries: farm_ids(5).flat_map(id => monthly(id, 500)),
-    inspections: farm_ids(5).map(id => inspected(id, "05-04", "A")),
-    audits: farm_ids(3).map(id => audited(id, "09-07")),
-  }
 }
 
 fn with_open_pesticide() -> Season {
@@ -162,21 +137,6 @@ test "leaf in a span uses up the ceiling too, and none is certified without the 
   expect spans(report) == ["M1 2026-08-08 2026-11-03 banned-pesticide"]
   expect certification.ledger_rows(dated(), season).map(row => row.reason?.name else "-")
     == List.filled(60, "group")
-}
-
-fn forgiving(wait_days: Days = 0) -> Scheme {
-  var scheme = Scheme { ..example_scheme(), dated_leaf: DatedLeaf { look_back_days: 30 } }
-  scheme.criteria[2].grace_days = 14  // river-buffer
-  scheme.criteria[2].wait_days = wait_days
-  scheme
-}
-
-// A finds river-buffer at F4 on 4 May, and these inspections follow.
-fn with_bare_river(later: List<Inspection>) -> Season {
-  var season = clean_year()
-  season.inspections[3].lapses = ["river-buffer"]
-  season.inspections += later
-  season
 }
 
 test "an inspector's finding is forgiven from the next day until the last of its grace" {
