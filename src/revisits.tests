@@ -5,6 +5,7 @@ import ./fixtures {
 }
 import ../scheme { Kind, Quota }
 import ../season { Season }
+import ./year { audited, clean_year, forgiving }
 
 fn planned(scheme: Scheme, season: Season) -> List<Text> {
   certification.assess(scheme, season).revisits.map(revisit => {
@@ -149,6 +150,49 @@ test "the farms that were never inspected count as one more inspector's" {
   var season = three_areas()
   season.inspections = [inspection("F9", may_4, "A", ["spray-records"])]
   expect sampled(example_scheme(), season) == ["F1", "F2", "F9"]
+}
+
+// M1 owns F1 to F3, beside M4's F4 and M5's F5. A has passed them all, and none is audited.
+fn with_large_member() -> Season {
+  var season = Season { ..clean_year(), audits: [] }
+  season.members[0].farms = season.farms().first_items(3)
+  season.members.remove_range(1, 3)
+  season
+}
+
+test "the suggested farms are spread among members, so one's warning doesn't fail the group" {
+  var season = with_large_member()
+  expect sampled(forgiving(), season) == ["F1", "F4", "F5"]
+
+  season.audits = sampled(forgiving(), season).map(id => audited(id, "09-07"))
+  season.audits[0].lapses = ["spray-records"]
+  report = certification.assess(forgiving(), season)
+  expect (report.decision.tally.missed, report.decision.tally.audited) == (1, 3)
+  expect report.decision.verdict == :keeps and report.leaf.certified == 30_000
+}
+
+test "a member with an audited farm waits for the others" {
+  season = Season { ..with_large_member(), audits: [audited("F2", "09-07")] }
+  expect sampled(forgiving(), season) == ["F4", "F5"]
+}
+
+test "doubt comes before the spread among members" {
+  var season = with_large_member()
+  for edit visit in season.inspections[1..3] { visit.lapses = ["spray-records"] }
+  expect sampled(forgiving(), season) == ["F2", "F3", "F4"]
+}
+
+test "an unchecked inspector comes before the spread among members" {
+  var season = with_large_member()
+  for edit visit in season.inspections[1..3] { visit.inspector = "B" }
+  expect sampled(forgiving(), season) == ["F1", "F2", "F4"]
+}
+
+test "the farms of a kind are spread among members too" {
+  var season = with_large_member()
+  for edit farm in season.members[0].farms[..2] { farm.kinds = ["riverside"] }
+  season.members[1].farms[0].kinds = ["riverside"]
+  expect sampled(forgiving(), season) == ["F1", "F4", "F5"]
 }
 
 type Inspector = a | b | c
