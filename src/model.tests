@@ -562,6 +562,13 @@ fn Model.checks(self, farm: Farm) -> Int {
   @farms().count(other => @is_audited(other) and @inspector_of(other) == @inspector_of(farm))
 }
 
+// Whether any farm of this one's member is audited.
+fn Model.is_owner_audited(self, farm: Farm) -> Bool {
+  @season.members.any(
+    member => member.farms.has(farm) and member.farms.any(own => @is_audited(own))
+  )
+}
+
 // Has the auditor visit one farm at a time, until the sample is complete.
 fn Model.to_sample(self) -> List<Id> {
   var later = copy self, picks = List<Id>()
@@ -569,9 +576,13 @@ fn Model.to_sample(self) -> List<Id> {
     unaudited = @farms().filter(farm => not later.is_audited(farm))
     needed = unaudited.filter(farm => later.gaps(farm) > 0)
     best = if needed.is_empty() {
-      unaudited.min_by(farm => (@is_trusted(farm), later.checks(farm)))
+      unaudited.min_by(
+        farm => (@is_trusted(farm), later.checks(farm), later.is_owner_audited(farm))
+      )
     } else {
-      needed.min_by(farm => (-@gaps(farm), @is_trusted(farm), later.checks(farm)))
+      needed.min_by(
+        farm => (-@gaps(farm), @is_trusted(farm), later.checks(farm), later.is_owner_audited(farm))
+      )
     }
 
     pick = best?.id else panic("auditing every farm completes a sample")
@@ -671,6 +682,7 @@ test "a visit that's recorded twice changes nothing" (rules: Rules, events: List
 // The events have too few farms for many to tie for a place in the sample, so this draws a longer
 // register.
 data Holding {
+  has_same_owner: Bool,  // as the farm before it
   is_new: Bool,
   is_large: Bool,
   inspected: (Day, Inspector),
@@ -683,12 +695,17 @@ type Register = List<Holding> where 1 <= it.size <= 10
 type SampleSize = Int where 0 <= it <= 10
 
 fn season_from(register: Register) -> Season {
-  var season = Season { ..season_of(register.size), inspectors: ["ben", "ann"] }
+  var season = Season { ..season_of(0), inspectors: ["ben", "ann"] }
   for i, holding in register {
-    id = season.members[i].farms[0].id
-    season.members[i].farms = [
-      farm(id, if holding.is_large { 1 } else { 0.5 }, if holding.is_new { ["new"] } else { [] }),
-    ]
+    id: Id = "F{i + 1}"
+    plot =
+      farm(id, if holding.is_large { 1 } else { 0.5 }, if holding.is_new { ["new"] } else { [] })
+    if holding.has_same_owner and edit season.members.last() is some(owner) {
+      owner.farms.push(plot)
+    } else {
+      season.members.push(Member { id: "M{i + 1}", farms: [plot] })
+    }
+
     if holding.condition is :uninspected { continue }
     if holding.condition is :audited { season.audits.push(audit(id, 2)) }
     lapses: List<Id> = if holding.condition is :lapsed { ["records"] } else { [] }

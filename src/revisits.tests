@@ -4,7 +4,7 @@ import ./fixtures {
   october_19, season_of, september_7,
 }
 import ../scheme { Kind, Quota }
-import ../season { Season }
+import ../season { Member, Season }
 import ./year { audited, clean_year, forgiving }
 
 fn planned(scheme: Scheme, season: Season) -> List<Text> {
@@ -222,6 +222,43 @@ test "of farms that are alike, no inspector gets two more checks than one who ha
   for left in season.inspections.filter(visit => not picks.has(visit.farm)) {
     for inspector in season.inspectors {
       expect checks.count(id => id == inspector) <= checks.count(id => id == left.inspector) + 1
+    }
+  }
+}
+
+type Owner = m1 | m2 | m3 | m4 | m5
+data Plot { owner: Owner, inspector: Inspector, is_audited: Bool }
+type Plots = List<Plot> where 1 <= it.size <= 16
+
+// It takes misses of several members to show that an inspector is unreliable.
+test "of farms that are alike, no inspector's pick repeats a member while they have a fresh one" (
+  plots: Plots,
+  size: u8,
+  is_by_kind: Bool,
+) {
+  var scheme = lenient_scheme(), season = numbered_season(0)
+  quota = Quota { at_least: Int(size) % plots.size + 1 }
+  if is_by_kind {
+    scheme.kinds = [Kind { id: "any", from_hectares: 0.1, sample: quota }]
+  } else {
+    scheme.sample = quota
+  }
+
+  var farms = Map<Owner, List<Farm>>(), plot_of = Map<Text, Plot>()
+  for i, id in farm_ids(plots.size) {
+    plot_of[id] = plots[i]
+    farms.get_or_insert(plots[i].owner, []).push(Farm { id, hectares: 1 })
+    season.inspections.push(inspection(id, may_4, plots[i].inspector.name.upper_ascii()))
+    if plots[i].is_audited { season.audits.push(audit(id, september_7)) }
+  }
+
+  season.members = farms.map((owner, own) => Member { id: owner.name, farms: own })
+  picks = sampled(scheme, season).map(id => plot_of.get(id) else panic("a pick is a farm"))
+  seen = plots.filter(plot => plot.is_audited)
+  for fresh in plots.filter(plot => (seen + picks).all(other => other.owner != plot.owner)) {
+    own = picks.filter(pick => pick.inspector == fresh.inspector)
+    for pick in own {
+      expect (seen + own).count(other => other.owner == pick.owner) == 1
     }
   }
 }
