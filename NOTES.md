@@ -109,7 +109,8 @@ Farms to visit again:
 - Those farms are picked one at a time, first for the kinds that are short and then for the overall
   quota. For the kinds, a farm comes first if it's of more of those that were short to begin with.
   After that, either way, it's a farm in doubt, then the one whose inspector has the fewest farms
-  audited or already picked, and then the first in the register.
+  audited or already picked, then one whose member has no farm audited or already picked, and then
+  the first in the register.
 - For this, a farm's inspector is whoever inspected it last, or of several on that day, the first in
   the season's list. Farms that were never inspected count together as one more inspector's.
 - The list is shown in the register's order. It isn't random, and isn't always the shortest.

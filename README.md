@@ -109,8 +109,9 @@ or is undecided), `suspended`, `unverified` and `ceiling`.
 
 - **Leaf from unregistered farms never counts against the group.** It's listed and never certified,
   but a group that books its excess leaf to unlisted ids isn't over the limit on large harvests.
-- **The cooperative can foresee the suggested farms.** They're shared among the inspectors, but they
-  follow from its own records, with nothing random. So an auditor should choose some of their own.
+- **The cooperative can foresee the suggested farms.** They're shared among the inspectors and the
+  members, but they follow from its own records, with nothing random. So an auditor should choose
+  some of their own.
 - **A first inspection dated on the audit's day can copy the auditor's findings,** so that they don't
   count as missed. The lapses still count against the member.
 - **Hidden characters in the register's own ids aren't shown.** If the register's "F1" has one, a
@@ -169,8 +170,8 @@ They're stated of the scheme and the season's own records, mostly in the terms o
 The proofs begin at a `Scheme` and a `Season`, and end at the `Report` or the rows. They cover the
 calls that finish, and don't rule out a panic. Overflow is checked at run time. These are only tested:
 
-- The farms to visit again: who is sent, why, how they're shared among the inspectors, that
-  they'd complete the sample, and that `dated_leaf` and `grace_days` don't change them.
+- The farms to visit again: who is sent, why, how they're shared among the inspectors and the
+  members, that they'd complete the sample, and that `dated_leaf` and `grace_days` don't change them.
 - That the listed spans are joined and in order, and the lapses that each one names, such as that a
   forgiven finding adds none.
 - The ledger's order and reasons, that it has just one row for each farm and day, and how unregistered

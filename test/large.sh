@@ -52,6 +52,13 @@ grep -qx 'Audited members with a missed lapse 2 of 100' out
 awk '/would complete the sample/ { picks[int(substr($1, 2) / 100)]++ }
 END { for (i = 1; i < 100; i++) if (picks[i] != (i < 80 ? 80 : 79)) exit 1 }' out
 
+# With ten farms to each member, a sample of 10% needs 900 more farms, all of different members.
+sed 's/]},{"id":"M[0-9]*[1-9]","farms":\[/,/g' season.json > estates.json
+sed 's/"square_root": true/"percent": 10/' "$example/scheme.json" > scheme.json
+"$PROGRAM" scheme.json estates.json > report
+awk '/would complete the sample/ { picks++; if (!seen[$2]++) members++ }
+END { exit picks != 900 || members != 900 }' report
+
 # The same deliveries spread over 48 days, with dated leaf. The two suspended members lose their
 # leaf from 2 August on, which is 20 deliveries each.
 tr '}' '\n' < season.json | awk '/"kg"/ {
