@@ -1,5 +1,8 @@
 // These tests run the real main on a simulated machine.
+import certification/scheme { Criterion, Kind, Quota }
 import server/scenarios { CommandResult, run_command, start_command, write_file }
+import ../fixtures { farm }
+import ../year { audited, clean_year, forgiving }
 
 const example_scheme: Str = embed "../../example/scheme.json"
 const example_season: Str = embed "../../example/season.json"
@@ -264,6 +267,62 @@ test "a refusal shows how an unlisted id differs from the one that it looks like
       ),
     )
     expect run_command("scheme pasted") == refusal(`audits[0].farm: "F1<U+200B>" isn't listed`)
+  })
+}
+
+fn run_on(scheme: Scheme, season: Season, options: Str = "") -> CommandResult {
+  write_file("rules", json.encode(scheme))
+  write_file("records", json.encode(season))
+  run_command("{options} rules records".trim())
+}
+
+fn stray_space(at: Str, id: Str, earlier: Str) -> CommandResult {
+  refusal("{at}: \"{id}\" differs from \"{earlier}\" only by spaces at the start or end")
+}
+
+test "a stray space can't split an inspector's misses" with scenarios {
+  with_example(() => {
+    var scheme = forgiving(), season = clean_year()
+    scheme.limits.unreliable_inspectors = 0
+    season.audits.push(audited("F4", "09-07"))
+    for edit audit in season.audits[..2] { audit.lapses = ["spray-records"] }
+    expect run_on(scheme, season).stdout.starts_with("The group loses its certificate.")
+
+    season.inspectors.push("A ")
+    season.inspections[1].inspector = "A "
+    expect run_on(scheme, season, each("", "--json", "--ledger"))
+      == stray_space("inspectors[2]", "A<U+0020>", "A")
+  })
+}
+
+test "nor can one repeat a member, a farm, a criterion or a kind" with scenarios {
+  with_example(() => {
+    var scheme = forgiving(), season = clean_year()
+    season.members[1].id = "M1 "
+    expect run_on(scheme, season) == stray_space("members[1]", "M1<U+0020>", "M1")
+
+    season = clean_year()
+    season.members[4].farms.push(farm(" F1"))
+    expect run_on(scheme, season) == stray_space("members[4].farms[1]", "<U+0020>F1", "F1")
+
+    scheme.criteria.push(Criterion { id: "river-buffer ", consequence: :suspends })
+    expect run_on(scheme, clean_year())
+      == stray_space("criteria[5]", "river-buffer<U+0020>", "river-buffer")
+
+    scheme = forgiving()
+    scheme.kinds.push(Kind { id: " new ", sample: Quota { at_least: 1 } })
+    expect run_on(scheme, clean_year()) == stray_space("kinds[3]", "<U+0020>new<U+0020>", "new")
+  })
+}
+
+test "ids are otherwise compared exactly" with scenarios {
+  with_example(() => {
+    var season = clean_year()
+    season.inspectors.push(each("a", "C ", "A\t", "A\u{a0}"))
+    expect run_on(forgiving(), season).stdout.starts_with("The group keeps its certificate.")
+
+    season.inspectors[2] = "A"
+    expect run_on(forgiving(), season) == refusal(`inspectors[2]: "A" is listed twice`)
   })
 }
 
