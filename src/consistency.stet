@@ -54,6 +54,18 @@ pub spec fn is_consistent(scheme: Scheme, season: Season) -> Bool {
     and season.inspections.all(visit => is_inspection_sound(scheme, season, visit))
     and season.audits.all(visit => is_audit_sound(scheme, season, visit))
     and are_deliveries_sound(season)
+    and can_tell_ids_apart(scheme, season)
+}
+
+// What a reader sees of an id, since spaces at either end don't show.
+spec fn as_read(id: Text) -> Str { id.trim_chars(" ") }
+
+spec fn can_tell_ids_apart(scheme: Scheme, season: Season) -> Bool {
+  scheme.criteria.all_distinct(criterion => as_read(criterion.id))
+    and scheme.kinds.all_distinct(kind => as_read(kind.id))
+    and season.inspectors.all_distinct(id => as_read(id))
+    and season.members.all_distinct(member => as_read(member.id))
+    and season.register().all_distinct(farm => as_read(farm.id))
 }
 
 spec fn are_waits_sound(scheme: Scheme) -> Bool {

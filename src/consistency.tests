@@ -1,5 +1,5 @@
 import ./fixtures { audit, day, delivery, farm, inspection, lenient_scheme, season_of }
-import ../scheme { DatedLeaf, Kind, Quota }
+import ../scheme { Criterion, DatedLeaf, Kind, Quota }
 import ../season { Delivery, Member }
 
 fn complaint(season: Season, scheme: Scheme = lenient_scheme()) -> Text {
@@ -40,6 +40,59 @@ test "an id can't be listed twice" {
     == `criteria[4]: "records" is listed twice`
   expect complaint(one, Scheme { ..scheme, kinds: [kind, kind] })
     == `kinds[1]: "new" is listed twice`
+}
+
+type Roll = criteria | kinds | inspectors | members | farms
+type Spaces = Int where 0 <= it <= 2
+type Stem = Int where 0 <= it <= 5
+
+// No two of these differ only by spaces at the start or end.
+const stems: List<Text> = ["x", "X", "x y", "x  y", "x\t", "\u{a0}x"]
+
+data Spelling { before: Spaces, stem: Stem, after: Spaces }
+type Spellings = List<Spelling> where 1 <= it.size <= 5
+
+fn Spelling.id(self) -> Id { " ".repeat(@before) + stems[@stem] + " ".repeat(@after) }
+
+fn Spelling.shown(self) -> Text {
+  "<U+0020>".repeat(@before) + spell_out(stems[@stem]) + "<U+0020>".repeat(@after)
+}
+
+// What's said of records that have these ids in that list.
+fn complaint_about(roll: Roll, ids: List<Id>) -> Text {
+  var scheme = lenient_scheme(), season = season_of(1)
+  match roll {
+    :criteria => scheme.criteria = ids.map(id => Criterion { id, consequence: :warns })
+    :kinds => scheme.kinds = ids.map(id => Kind { id, sample: Quota { at_least: 0 } })
+    :inspectors => season.inspectors = ids
+    :members =>
+      season.members = List.filled_by(ids.size, i => Member { id: ids[i], farms: [farm("F{i}")] })
+    :farms =>
+      season.members = List.filled_by(ids.size, i => Member { id: "M{i}", farms: [farm(ids[i])] })
+  }
+
+  complaint(season, scheme)
+}
+
+test "a list is refused at its first id that reads as an earlier one does, and not otherwise" (
+  roll: Roll,
+  spellings: Spellings,
+) {
+  said = complaint_about(roll, spellings.map(spelling => spelling.id()))
+  for i, later in spellings {
+    earlier = spellings[..i].first_where(other => other.stem == later.stem) else continue
+    at = if roll is :farms { "members[{i}].farms[0]" } else { "{roll.name}[{i}]" }
+    expect said
+      == if later == earlier {
+        "{at}: \"{later.id()}\" is listed twice"
+      } else {
+        "{at}: \"{later.shown()}\" differs from \"{earlier.shown()}\" only by spaces at the start or end"
+      }
+
+    return
+  }
+
+  expect said == "none"
 }
 
 test "a misspelled id is refused" {
