@@ -121,6 +121,9 @@ Farms to visit again:
 Input that's refused:
 - An unknown JSON field; a blank or repeated id; a visit that names an unlisted farm, inspector or
   criterion; and a farm that names an unlisted kind. Ids are compared exactly, including case.
+- An id that differs from an earlier one in its list only by spaces (U+0020) at the start or end. The
+  lists are the inspectors, the members, all of the register's farms, the criteria and the kinds. The
+  refusal gives the later one's place, and both ids, written as unlisted ids are.
 - A missing limit, or a missing list of deliveries, visits or lapses. An empty list is written `[]`.
 - A record dated outside the season. To add a later revisit, move the season's last day.
 - A group with no members, a member with no farm, an area of zero, and a negative weight.

@@ -115,7 +115,8 @@ or is undecided), `suspended`, `unverified` and `ceiling`.
 - **A first inspection dated on the audit's day can copy the auditor's findings,** so that they don't
   count as missed. The lapses still count against the member.
 - **Hidden characters in the register's own ids aren't shown.** If the register's "F1" has one, a
-  delivery from a plain "F1" is reported as not in the register, and the two look alike.
+  delivery from a plain "F1" is reported as not in the register, and the two look alike. A list
+  can't have both "A" and "A ", but it can have two ids that differ by any other hidden character.
 - **The ledger's ids are as given.** A spreadsheet may take one that starts with `=`, `+`, `-` or `@`
   for a formula, so import those columns as text.
 - **A wait ends with the season.** The next season knows nothing of it, so a lapse that's closed on
@@ -163,9 +164,9 @@ They're stated of the scheme and the season's own records, mostly in the terms o
   than a warning, nothing that the member delivers is certified until the auditor returns to that
   farm. The exception is a lapse that the auditor finds put right within its grace.
 - **Refusals.** `assess` and `ledger_rows` refuse exactly the records that don't fit together, such
-  as a repeated id, a visit that names an unlisted id, a date outside the season, a wait or a grace
-  that isn't allowed, or weights too large to add up. They don't refuse a delivery from an unlisted
-  farm, or one that's entered twice.
+  as a repeated id, two in a list that differ only by spaces at their ends, a visit that names an
+  unlisted id, a date outside the season, a wait or a grace that isn't allowed, or weights too large
+  to add up. They don't refuse a delivery from an unlisted farm, or one that's entered twice.
 
 The proofs begin at a `Scheme` and a `Season`, and end at the `Report` or the rows. They cover the
 calls that finish, and don't rule out a panic. Overflow is checked at run time. These are only tested:

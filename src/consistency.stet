@@ -10,6 +10,7 @@ pub data Problem { at: Text, reason: Reason }
 pub type Reason =
   | no_members
   | repeated_id(Text)
+  | stray_spaces(Text, Text)  // an id, and the earlier one that it looks like
   | unknown_id(Text)
   | outside_season(Date)
   | too_much_leaf
@@ -23,6 +24,8 @@ Problem is Shown {
     match @reason {
       :no_members => "{@at}: the group has no members"
       :repeated_id(id) => "{@at}: \"{id}\" is listed twice"
+      :stray_spaces(id, earlier) => "{@at}: \"{spell_out(id)}\" differs from "
+        + "\"{spell_out(earlier)}\" only by spaces at the start or end"
       :unknown_id(id) => "{@at}: \"{spell_out(id)}\" isn't listed"
       :outside_season(date) => "{@at}: {date} is outside the season"
       :too_much_leaf => "{@at}: the kilograms are too many to add up"
@@ -34,19 +37,25 @@ Problem is Shown {
   }
 }
 
+// What a reader sees of an id, since spaces at either end don't show.
+spec fn as_read(id: Text) -> Str {
+  opaque
+  id.trim_chars(" ")
+}
+
 // A farm that was registered twice would count twice toward the sample.
 pub spec fn has_distinct_ids(farms: [Farm]) -> Bool {
   every j in 0..farms.size {
-    every i in 0..j { farms[i].id != farms[j].id }
+    every i in 0..j { as_read(farms[i].id) != as_read(farms[j].id) }
   }
 }
 
 pub spec fn is_consistent(scheme: Scheme, season: Season) -> Bool {
-  scheme.criteria.all_distinct(criterion => criterion.id)
+  scheme.criteria.all_distinct(criterion => as_read(criterion.id))
     and are_waits_sound(scheme)
     and are_graces_sound(scheme)
-    and scheme.kinds.all_distinct(kind => kind.id)
-    and season.inspectors.all_distinct(id => id)
+    and scheme.kinds.all_distinct(kind => as_read(kind.id))
+    and season.inspectors.all_distinct(id => as_read(id))
     and is_register_sound(season)
     and season.register().all(farm => {
       farm.kinds.all(id => scheme.kinds.any(kind => kind.id == id))
@@ -54,18 +63,6 @@ pub spec fn is_consistent(scheme: Scheme, season: Season) -> Bool {
     and season.inspections.all(visit => is_inspection_sound(scheme, season, visit))
     and season.audits.all(visit => is_audit_sound(scheme, season, visit))
     and are_deliveries_sound(season)
-    and can_tell_ids_apart(scheme, season)
-}
-
-// What a reader sees of an id, since spaces at either end don't show.
-spec fn as_read(id: Text) -> Str { id.trim_chars(" ") }
-
-spec fn can_tell_ids_apart(scheme: Scheme, season: Season) -> Bool {
-  scheme.criteria.all_distinct(criterion => as_read(criterion.id))
-    and scheme.kinds.all_distinct(kind => as_read(kind.id))
-    and season.inspectors.all_distinct(id => as_read(id))
-    and season.members.all_distinct(member => as_read(member.id))
-    and season.register().all_distinct(farm => as_read(farm.id))
 }
 
 spec fn are_waits_sound(scheme: Scheme) -> Bool {
@@ -84,7 +81,7 @@ spec fn are_graces_sound(scheme: Scheme) -> Bool {
 
 spec fn is_register_sound(season: Season) -> Bool {
   season.members.size > 0
-    and season.members.all_distinct(member => member.id)
+    and season.members.all_distinct(member => as_read(member.id))
     and has_distinct_ids(season.register())
 }
 
@@ -185,22 +182,23 @@ fn check_register(season: Season, kinds: Set<Text>) -> Set<Text> {
   if season.members.is_empty() { fail Problem { at: "members", reason: :no_members } }
   _ = distinct(season.members.map(member => member.id), "members")
 
-  var farms = Set<Text>()
+  var farms = Set<Text>(), spellings = Map<Text, Text>()
   for i, member in season.members {
     spec earlier = season.members[..i].flat_map(other => other.farms)
 
-    invariant is_registered(earlier, farms, kinds)
+    invariant is_registered(earlier, farms, spellings, kinds)
 
     prove season.register()
       == earlier + member.farms + season.members[i + 1..].flat_map(other => other.farms)
 
     for j, farm in member.farms {
-      invariant is_registered(earlier + member.farms[..j], farms, kinds)
+      invariant is_registered(earlier + member.farms[..j], farms, spellings, kinds)
 
       prove season.register()[earlier.size + j] == farm
 
       at = "members[{i}].farms[{j}]"
-      if not farms.add(farm.id) { fail Problem { at, reason: :repeated_id(farm.id) } }
+      if add_spelling(edit spellings, farm.id) is some(reason) { fail Problem { at, reason } }
+      farms.add(farm.id)
       for kind in farm.kinds { check_listed(kinds, kind, "{at}.kinds") }
     }
   }
@@ -208,11 +206,19 @@ fn check_register(season: Season, kinds: Set<Text>) -> Set<Text> {
   farms
 }
 
-// These farms have passed, and `ids` holds just theirs.
-spec fn is_registered(farms: [Farm], ids: Set<Text>, kinds: Set<Text>) -> Bool {
+// These farms have passed, and `ids` and `spellings` hold just theirs.
+spec fn is_registered(
+  farms: [Farm],
+  ids: Set<Text>,
+  spellings: Map<Text, Text>,
+  kinds: Set<Text>,
+) -> Bool {
   has_distinct_ids(farms)
     and farms.all(farm => farm.kinds.all(id => kinds.has(id)))
     and every id: Text { ids.has(id) == farms.any(farm => farm.id == id) }
+    and every seen: Text {
+      spellings.has(seen) == farms.any(farm => as_read(farm.id) == seen)
+    }
 }
 
 // A delivery may name a farm that isn't listed. That leaf did arrive, and has to be accounted for.
@@ -228,22 +234,41 @@ fn check_deliveries(season: Season) {
 }
 
 fn distinct(ids: [Id], list_name: Str) -> Set<Text> {
-  claim succeeds == ids.all_distinct(id => id)
+  claim succeeds == ids.all_distinct(id => as_read(id))
   claim if succeeds {
     every id: Text { result.has(id) == ids.any(other => other == id) }
   }
 
-  var seen = Set<Text>()
+  var spellings = Map<Text, Text>()
   for i, id in ids {
-    invariant ids[..i].all_distinct(done => done)
-    invariant every other: Text { seen.has(other) == ids[..i].any(done => done == other) }
+    invariant ids[..i].all_distinct(done => as_read(done))
+    invariant every seen: Text {
+      spellings.has(seen) == ids[..i].any(done => as_read(done) == seen)
+    }
 
-    if not seen.add(id) {
-      fail Problem { at: "{list_name}[{i}]", reason: :repeated_id(id) }
+    if add_spelling(edit spellings, id) is some(reason) {
+      fail Problem { at: "{list_name}[{i}]", reason }
     }
   }
 
-  seen
+  Set<Text>.of(ids)
+}
+
+// `spellings` has a list's ids so far, each under what's left of it without the spaces at its ends.
+// Returns why this id can't join them, if it can't.
+fn add_spelling(edit spellings: Map<Text, Text>, id: Id) -> Reason? {
+  claim (result is none) == not (old spellings).has(as_read(id))
+  claim every seen: Text {
+    spellings.has(seen) == ((old spellings).has(seen) or seen == as_read(id))
+  }
+
+  trimmed = id.trim_chars(" ")
+  if spellings.get(trimmed) is some(earlier) {
+    return if earlier == id { :repeated_id(id) } else { :stray_spaces(id, earlier) }
+  }
+
+  spellings[trimmed] = id
+  none
 }
 
 fn check_listed(ids: Set<Text>, id: Str, at: Str) {
