@@ -245,3 +245,30 @@ test "an unreliable inspector's visit forgives nothing, but the auditor's does" 
   expect checked.decision.verdict == :keeps and spans(checked) == []
   expect outcome(checked, 4) == "good 6000.00 of 6000.00"
 }
+
+test "a pass that the auditor contradicts that day neither forgives nor closes the finding" {
+  passed = each("05-18", "05-25")
+  var season = with_bare_river([inspected("F4", passed, "B")])
+  season.audits += [audited("F4", passed, ["river-buffer"]), audited("F4", "06-01")]
+  report = certification.assess(forgiving(), season)
+  expect spans(report) == ["M4 2026-04-04 2026-06-01 river-buffer"]
+  expect outcome(report, 4) == "good 5000.00 of 6000.00"
+  expect report.inspectors[1].misses.map(miss => miss.farm) == ["F4"]
+}
+
+test "a pass on another day than the auditor's finding still forgives" {
+  (found, passed, returned) = each(("05-17", "05-18", "05-31"), ("05-10", "05-12", "05-24"))
+  var season = with_bare_river([inspected("F4", passed, "B")])
+  if found == "05-10" { season.inspections.push(inspected("F4", found, "B")) }
+  season.audits += [audited("F4", found, ["river-buffer"]), audited("F4", returned)]
+  report = certification.assess(forgiving(), season)
+  expect spans(report) == [] and outcome(report, 4) == "good 6000.00 of 6000.00"
+}
+
+test "a pass still forgives if the auditor found another lapse that day, or at another farm" {
+  var season = with_bare_river([inspected("F4", "05-18", "B")])
+  season.audits.push(
+    each(audited("F4", "05-18", ["spray-records"]), audited("F1", "05-18", ["river-buffer"]))
+  )
+  expect not spans(certification.assess(forgiving(), season)).any(span => span.starts_with("M4"))
+}
