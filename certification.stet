@@ -161,6 +161,49 @@ spec fn keep_the_auditors_days(
   }
 }
 
+// On each day that anyone visited the farm, after `first` and up to `last`, the auditor found the
+// lapse there.
+spec fn lingered(season: Season, farm: Farm, lapse: Text, first: Int, last: Int) -> Bool {
+  every audit in season.audits {
+    if audit.farm == farm.id and first < epoch_day(audit.date) <= last {
+      rulebook.auditor_found(season.audits, farm, lapse, epoch_day(audit.date))
+    }
+  }
+    and every visit in season.inspections {
+      if visit.farm == farm.id and first < epoch_day(visit.date) <= last {
+        rulebook.auditor_found(season.audits, farm, lapse, epoch_day(visit.date))
+      }
+    }
+}
+
+// The spans have each day from an inspector's finding of a lapse that's worse than a warning, if it
+// lingered until the day before, and to the end of its grace.
+spec fn cover_lingering_lapses(
+  spans: [Suspension],
+  scheme: Scheme,
+  season: Season,
+  member: Member,
+) -> Bool {
+  every farm in member.farms {
+    every visit in season.inspections {
+      every criterion in scheme.criteria {
+        every day: DayNumber {
+          found = epoch_day(visit.date)
+          last = max(day - 1, found + criterion.grace_days)
+          if criterion.consequence is not :warns
+              and visit.farm == farm.id
+              and visit.lapses.has(criterion.id)
+              and found <= day
+              and rulebook.is_in_season(season, day)
+              and lingered(season, farm, criterion.id, found, last) {
+            suspensions.has_day(spans, member.id, day)
+          }
+        }
+      }
+    }
+  }
+}
+
 // The auditor has been to the farm, or an inspector whom the report doesn't call unreliable.
 spec fn was_seen(farm: Farm, season: Season, reviews: [Review]) -> Bool {
   season.audits.any(audit => audit.farm == farm.id) or any visit in season.inspections {
@@ -298,6 +341,11 @@ pub fn assess(scheme: Scheme, season: Season) -> Report fails Problem {
     every member in season.members { keep_the_auditors_days(listed, scheme, season, member) }
   }
 
+  // No inspection closes or forgives a lapse on a day when the auditor found it at that farm.
+  claim if succeeds and result.suspensions is some(listed) {
+    every member in season.members { cover_lingering_lapses(listed, scheme, season, member) }
+  }
+
   // No leaf is certified for a member with a farm that nobody who can be trusted has seen.
   claim if succeeds {
     every i, member in result.members {
@@ -335,6 +383,7 @@ pub fn assess(scheme: Scheme, season: Season) -> Report fails Problem {
   proof unnoticed_lapses_are_counted(decision.tally, scheme, season)
   spans = suspensions.find_all(scheme, season, files.members, unreliable)
   proof auditors_days_are_kept(spans, scheme, season)
+  proof lingering_lapses_are_covered(spans, scheme, season)
   book = if spans is none { none } else { Book(decision.verdict, spans, season.deliveries) }
   prove if book is some(by_day) { by_day.is_of(scheme, season, decision.verdict) }
   members = findings.map(member => report_member(member, decision.verdict, book))

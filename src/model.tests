@@ -411,7 +411,7 @@ fn Model.found(self, by: Visitor, farm: Farm, criterion: Criterion, date: Date) 
 
 fn Model.closes(self, finder: Visitor, farm: Farm, criterion: Criterion, date: Date) -> Bool {
   if criterion.consequence == :fails_group { return false }
-  if @found(:auditor, farm, criterion, date) == false { return true }
+  if @found(:auditor, farm, criterion, date) is some(is_there) { return not is_there }
   finder == :inspector
     and @found(:inspector, farm, criterion, date) == false
     and @season.inspections.any(visit => {

@@ -222,17 +222,19 @@ pub spec fn is_in_season(season: Season, day: Int) -> Bool {
   epoch_day(season.from) <= day <= epoch_day(season.to)
 }
 
-// The audit is of this farm, and no audit there on its day found the lapse.
-pub spec fn is_clean_audit(audits: [Audit], farm: Farm, lapse: Text, audit: Audit) -> Bool {
-  audit.farm == farm.id
-    and not audits.any(
-      other => other.farm == farm.id
-        and epoch_day(other.date) == epoch_day(audit.date)
-        and other.lapses.has(lapse)
-    )
+pub spec fn auditor_found(audits: [Audit], farm: Farm, lapse: Text, day: Int) -> Bool {
+  audits.any(
+    audit => audit.farm == farm.id and epoch_day(audit.date) == day and audit.lapses.has(lapse)
+  )
 }
 
-// The same of an inspection, which also has to be a reliable inspector's.
+// The audit is of this farm, and no audit there on its day found the lapse.
+pub spec fn is_clean_audit(audits: [Audit], farm: Farm, lapse: Text, audit: Audit) -> Bool {
+  audit.farm == farm.id and not auditor_found(audits, farm, lapse, epoch_day(audit.date))
+}
+
+// The inspection is a reliable inspector's, of this farm, and nobody found the lapse there on its
+// day.
 pub spec fn is_clean_inspection(
   scheme: Scheme,
   season: Season,
@@ -242,6 +244,7 @@ pub spec fn is_clean_inspection(
 ) -> Bool {
   visit.farm == farm.id
     and not is_unreliable(scheme, season, visit.inspector)
+    and not auditor_found(season.audits, farm, lapse, epoch_day(visit.date))
     and not season.inspections.any(
       other => other.farm == farm.id
         and epoch_day(other.date) == epoch_day(visit.date)

@@ -198,6 +198,14 @@ fn audit_days(farm: FarmDossier, lapse: Id) -> VisitDays {
       == (not found.has(day) and farm.audits.any(audit => epoch_day(audit.date) == day))
   }
 
+  prove every season: Season {
+    every day: DayNumber {
+      if dossiers.is_filed(farm, season) {
+        found.has(day) == rulebook.auditor_found(season.audits, farm.farm, lapse, day)
+      }
+    }
+  }
+
   prove every audit in farm.audits {
     (if audit.lapses.has(lapse) { found.has(epoch_day(audit.date)) })
       and (found.has(epoch_day(audit.date)) or clean.has(epoch_day(audit.date)))

@@ -33,6 +33,14 @@ proof fn auditors_days_are_kept(spans: List<Suspension>?, scheme: Scheme, season
   }
 }
 
+proof fn lingering_lapses_are_covered(spans: List<Suspension>?, scheme: Scheme, season: Season) {
+  require suspensions.are_all_true(spans, scheme, season)
+
+  claim if spans is some(listed) {
+    every member in season.members { cover_lingering_lapses(listed, scheme, season, member) }
+  }
+}
+
 proof fn verified_farms_were_seen(
   scheme: Scheme,
   season: Season,
