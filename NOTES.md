@@ -23,12 +23,14 @@
 11. `dated_leaf` never changes the verdict, a standing or the farms to visit again.
 12. `grace_days` never changes the verdict, a standing or the farms to visit again.
 13. A longer grace never leaves a member with less certified leaf.
+14. No inspection closes or forgives a lapse on a day when the auditor found it at that farm.
 
 ## Other rules
 Visits:
 - A visit checks every criterion, so one that it doesn't list was met.
 - A lapse is closed by a visit on a later day that doesn't find it. Only the auditor closes the
-  auditor's findings. An inspector's are closed by the auditor, or by any reliable inspector.
+  auditor's findings. An inspector's are closed by the auditor, or by any reliable inspector on a
+  day when the auditor didn't find it there.
 - A `fails_group` lapse is never closed. It fails the group even if the group's own inspector found
   it, and a later visit finds it put right.
 - An unreliable inspector's findings still count against a member, but their visits verify no farm.

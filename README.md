@@ -83,7 +83,8 @@ A criterion's `grace_days` allow time to put a lapse right. A finding is forgive
 day, at most that many days after it, finds the farm free of the lapse. The visit has to be the
 auditor's if the auditor found the lapse, and otherwise the auditor's or a reliable inspector's. A
 forgiven finding gives no span, though it still counts as missed if it was. Each finding is judged
-from its own day, and one that isn't forgiven has its whole span.
+from its own day, and one that isn't forgiven has its whole span. An inspection neither closes nor
+forgives a lapse that the auditor found at that farm on the same day.
 
 Leaf that's delivered within a span is uncertified, even if the member's standing is `good`. The rest
 is certified, even if it's `suspended`, so long as the group keeps its certificate and all of the
@@ -136,7 +137,8 @@ They're stated of the scheme and the season's own records, mostly in the terms o
   `dated_leaf` those are the days of their spans. Without it, a `suspended` standing covers the whole
   season. No other leaf is certified.
 - **Spans.** A member's spans have exactly the days that the rules give, and a forgiven finding gives
-  none. No inspection can shorten a span that comes from the auditor's finding.
+  none. No inspection can shorten a span that comes from the auditor's finding, or close or forgive
+  a lapse on a day when the auditor found it at that farm.
 - **The ledger's** three weights add up exactly to the report's, for each member and for the group.
   A member's row has the weights that the records give for its farm and day, with nothing certified
   if the member was suspended on that day.

@@ -181,29 +181,33 @@ fn find_for_farm(
 // it. Its visits on the same day are read together.
 data VisitDays { found: List<DayNumber>, clean: List<DayNumber> }
 
+fn audit_findings(farm: FarmDossier, lapse: Id) -> List<DayNumber> {
+  claim every day: DayNumber {
+    result.has(day)
+      == farm.audits.any(audit => epoch_day(audit.date) == day and audit.lapses.has(lapse))
+  }
+
+  claim every season: Season {
+    every day: DayNumber {
+      if dossiers.is_filed(farm, season) {
+        result.has(day) == rulebook.auditor_found(season.audits, farm.farm, lapse, day)
+      }
+    }
+  }
+
+  farm.audits.filter(audit => audit.lapses.has(lapse)).map(audit => audit.date.day_number())
+}
+
 fn audit_days(farm: FarmDossier, lapse: Id) -> VisitDays {
   claim every season: Season {
     if dossiers.is_filed(farm, season) { are_audit_days(result, season.audits, farm.farm, lapse) }
   }
 
-  found = farm.audits.filter(audit => audit.lapses.has(lapse)).map(audit => audit.date.day_number())
+  found = audit_findings(farm, lapse)
   clean = farm.audits.map(audit => audit.date.day_number()).filter(day => not found.has(day))
-  prove every day: DayNumber {
-    found.has(day)
-      == farm.audits.any(audit => epoch_day(audit.date) == day and audit.lapses.has(lapse))
-  }
-
   prove every day: DayNumber {
     clean.has(day)
       == (not found.has(day) and farm.audits.any(audit => epoch_day(audit.date) == day))
-  }
-
-  prove every season: Season {
-    every day: DayNumber {
-      if dossiers.is_filed(farm, season) {
-        found.has(day) == rulebook.auditor_found(season.audits, farm.farm, lapse, day)
-      }
-    }
   }
 
   prove every audit in farm.audits {
@@ -214,7 +218,8 @@ fn audit_days(farm: FarmDossier, lapse: Id) -> VisitDays {
   VisitDays { found, clean }
 }
 
-// An unreliable inspector's findings count, but their clean visits don't.
+// An unreliable inspector's findings count, but their clean visits don't. Nor does anyone's on a
+// day when the auditor found the lapse.
 fn inspection_days(farm: FarmDossier, lapse: Id, unreliable: Set<Text>) -> VisitDays {
   claim every scheme: Scheme {
     every season: Season {
@@ -226,10 +231,11 @@ fn inspection_days(farm: FarmDossier, lapse: Id, unreliable: Set<Text>) -> Visit
 
   found =
     farm.inspections.filter(visit => visit.lapses.has(lapse)).map(visit => visit.date.day_number())
+  contradicted = audit_findings(farm, lapse)
   clean = farm.inspections
     .filter(visit => not unreliable.has(visit.inspector))
     .map(visit => visit.date.day_number())
-    .filter(day => not found.has(day))
+    .filter(day => not found.has(day) and not contradicted.has(day))
   prove every day: DayNumber {
     found.has(day)
       == farm.inspections.any(visit => epoch_day(visit.date) == day and visit.lapses.has(lapse))
@@ -238,6 +244,7 @@ fn inspection_days(farm: FarmDossier, lapse: Id, unreliable: Set<Text>) -> Visit
   prove every day: DayNumber {
     clean.has(day)
       == (not found.has(day)
+        and not contradicted.has(day)
         and farm.inspections.any(
           visit => epoch_day(visit.date) == day and not unreliable.has(visit.inspector)
         ))
@@ -247,6 +254,7 @@ fn inspection_days(farm: FarmDossier, lapse: Id, unreliable: Set<Text>) -> Visit
     (if visit.lapses.has(lapse) { found.has(epoch_day(visit.date)) })
       and (unreliable.has(visit.inspector)
         or found.has(epoch_day(visit.date))
+        or contradicted.has(epoch_day(visit.date))
         or clean.has(epoch_day(visit.date)))
   }
 
@@ -269,7 +277,8 @@ fn inspection_days(farm: FarmDossier, lapse: Id, unreliable: Set<Text>) -> Visit
           rulebook.is_clean_inspection(scheme, season, farm.farm, lapse, visit)
             == (farm.inspections.has(visit)
               and not unreliable.has(visit.inspector)
-              and not found.has(epoch_day(visit.date)))
+              and not found.has(epoch_day(visit.date))
+              and not contradicted.has(epoch_day(visit.date)))
         }
       }
     }

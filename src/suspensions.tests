@@ -92,11 +92,9 @@ test "however long the grace, only a later visit to that farm forgives a finding
   expect spans([audit("a", 365, ["pesticide"])], [], grace) == "A 355-365 pesticide"
 }
 
-test "a visit forgives nothing if another by the same side found the lapse on its day" {
+test "a visit forgives nothing if any other found the lapse on its day" {
   visits = [inspection("a", 50, "ann", ["pesticide"]), inspection("a", 52, "ann")]
   expect spans([], visits, 3) == ""
   expect spans([], visits + [inspection("a", 52, "ben", ["pesticide"])], 3) == "A 40-365 pesticide"
-
-  // The auditor's finding has a span of its own, which starts later.
-  expect spans([audit("a", 52, ["pesticide"])], visits, 3) == "A 42-365 pesticide"
+  expect spans([audit("a", 52, ["pesticide"])], visits, 3) == "A 40-365 pesticide"
 }
