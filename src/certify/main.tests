@@ -1,8 +1,8 @@
 // These tests run the real main on a simulated machine.
 import certification/scheme { Criterion, Kind, Quota }
 import server/scenarios { CommandResult, run_command, start_command, write_file }
-import ../fixtures { farm }
-import ../year { audited, clean_year, forgiving }
+import ../fixtures { farm, farm_ids }
+import ../year { audited, clean_year, forgiving, inspected, with_bare_river }
 
 const example_scheme: Str = embed "../../example/scheme.json"
 const example_season: Str = embed "../../example/season.json"
@@ -323,6 +323,63 @@ test "ids are otherwise compared exactly" with scenarios {
 
     season.inspectors[2] = "A"
     expect run_on(forgiving(), season) == refusal(`inspectors[2]: "A" is listed twice`)
+  })
+}
+
+// A lists river-buffer everywhere on the day before the auditor finds it, and passes it a day
+// after.
+fn listed_everywhere() -> Season {
+  var season = clean_year()
+  for edit audit in season.audits { audit.lapses = ["river-buffer"] }
+  for id in farm_ids(5) {
+    season.inspections += [
+      inspected(id, "09-06", "A", ["river-buffer"]),
+      inspected(id, "09-08", "A"),
+    ]
+  }
+
+  season
+}
+
+test "the printed report lists the forgiven findings after the spans" with scenarios {
+  with_example(() => {
+    printed = run_on(forgiving(), listed_everywhere()).stdout
+    expect printed.contains("Audited members with a missed lapse        0 of 3\n")
+    expect printed.contains("30,000.00  22,500.00     7,500.00\n")
+    expect printed.contains("""
+
+      Suspended  From        To          Lapses
+      M1         2026-08-08  2026-12-31  river-buffer
+      M2         2026-08-08  2026-12-31  river-buffer
+      M3         2026-08-08  2026-12-31  river-buffer
+
+      Forgiven  Farm  Lapse         Found       By         Closed
+      M1        F1    river-buffer  2026-09-06  inspector  2026-09-08
+      M2        F2    river-buffer  2026-09-06  inspector  2026-09-08
+      M3        F3    river-buffer  2026-09-06  inspector  2026-09-08
+      M4        F4    river-buffer  2026-09-06  inspector  2026-09-08
+      M5        F5    river-buffer  2026-09-06  inspector  2026-09-08
+
+      Visit again
+      """)
+    expect not run_on(forgiving(), clean_year()).stdout.contains("Forgiven")
+  })
+}
+
+test "the JSON report lists them exactly when it lists the spans" with scenarios {
+  with_example(() => {
+    var season = with_bare_river([inspected("F4", "05-18", "B")])
+    season.audits += [audited("F4", "05-18", ["river-buffer"]), audited("F4", "06-01")]
+    expect run_on(forgiving(), season, "--json").stdout
+      .words()
+      .list()
+      .join("")
+      .contains(
+        `"forgiven":[{"member":"M4","farm":"F4","lapse":"river-buffer","found":"2026-05-18",`
+          + `"found_by":"auditor","closed":"2026-06-01"}]`
+      )
+    expect run_on(forgiving(), clean_year(), "--json").stdout.contains(`"forgiven": []`)
+    expect not run_command("--json scheme season").stdout.contains("forgiven")
   })
 }
 
