@@ -11,6 +11,7 @@ import ./scheme { Criterion, Id, Limits, Scheme }
 import ./season { Audit, Farm, Member, Season }
 import ./src/consistency
 import ./src/dossiers
+import ./src/forgiven
 import ./src/harvest
 import ./src/inspectors
 import ./src/lapses
@@ -30,6 +31,7 @@ import ./src/verdict
 pub type Problem = consistency.Problem
 pub type ProblemReason = consistency.Reason
 pub type Outsider = dossiers.Outsider
+pub type ForgivenFinding = forgiven.ForgivenFinding
 pub type Yield = harvest.Yield
 pub type Comparison = inspectors.Comparison
 pub type Review = inspectors.Review
@@ -61,7 +63,8 @@ pub data Report {
   leaf: Leaf,
   outsiders: List<Outsider>,
   members: List<MemberReport>,
-  suspensions: List<Suspension>? = none,  // It's none unless the scheme has `dated_leaf`.
+  suspensions: List<Suspension>? = none,    // It's none unless the scheme has `dated_leaf`.
+  forgiven: List<ForgivenFinding>? = none,  // So is this.
   revisits: List<Revisit>,
 }
 
@@ -201,6 +204,48 @@ spec fn cover_lingering_lapses(
         }
       }
     }
+  }
+}
+
+// Each of the member's findings that's worse than a warning is either listed as forgiven, and has
+// no day in its span, or else suspends the member on its own day.
+spec fn account_for_findings(
+  spans: [Suspension],
+  listed: [ForgivenFinding],
+  scheme: Scheme,
+  season: Season,
+  member: Member,
+) -> Bool {
+  every farm in member.farms {
+    every criterion in scheme.criteria {
+      every by: Visitor {
+        every found: DayNumber {
+          if criterion.consequence is not :warns
+              and rulebook.is_finding(season, farm, criterion.id, by, found) {
+            if forgiven.has_finding(listed, farm.id, criterion.id, by, found) {
+              gives_no_span(scheme, season, farm, criterion, by, found)
+            } else {
+              suspensions.has_day(spans, member.id, found)
+            }
+          }
+        }
+      }
+    }
+  }
+}
+
+spec fn gives_no_span(
+  scheme: Scheme,
+  season: Season,
+  farm: Farm,
+  criterion: Criterion,
+  by: Visitor,
+  found: Int,
+) -> Bool {
+  not any day: DayNumber {
+    rulebook.audits_leave_in_span(scheme, season.audits, farm, criterion, found, day)
+      and (by is :auditor
+        or rulebook.inspections_leave_in_span(scheme, season, farm, criterion, found, day))
   }
 }
 
@@ -344,6 +389,15 @@ pub fn assess(scheme: Scheme, season: Season) -> Report fails Problem {
   // No inspection closes or forgives a lapse on a day when the auditor found it at that farm.
   claim if succeeds and result.suspensions is some(listed) {
     every member in season.members { cover_lingering_lapses(listed, scheme, season, member) }
+  }
+
+  // With `dated_leaf`, just the findings that the records forgive are listed as forgiven.
+  claim if succeeds { forgiven.are_all_true(result.forgiven, scheme, season) }
+
+  // Every finding that's worse than a warning either gives a span or is listed, and never both.
+  claim if succeeds and result.suspensions is some(spans) {
+    result.forgiven is some(listed)
+      and season.members.all(member => account_for_findings(spans, listed, scheme, season, member))
   }
 
   // No leaf is certified for a member with a farm that nobody who can be trusted has seen.

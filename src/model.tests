@@ -1,7 +1,9 @@
 // Compares `assess` with a slow, plain reading of the rules, on small generated cooperatives. The
 // model fills in the library's records, and calls none of its code.
 import time { Date }
-import ../certification { LedgerReason, LedgerRow, MemberReport, Report, Suspension }
+import ../certification {
+  ForgivenFinding, LedgerReason, LedgerRow, MemberReport, Report, Suspension,
+}
 import ./dossiers { Outsider }
 import ./fixtures { audit, day, delivery, farm, inspection, lenient_scheme, season_of }
 import ./harvest { Yield }
@@ -461,6 +463,32 @@ fn Model.suspensions(self, member: Member) -> List<Suspension> {
   })
 }
 
+fn Model.forgiven(self, member: Member) -> List<ForgivenFinding> {
+  calendar = @season.from.through(@season.to)
+  var listed = List<ForgivenFinding>()
+  for farm in member.farms {
+    for at, found in calendar {
+      for criterion in @scheme.criteria {
+        grace = calendar[at + 1..].first_items(criterion.grace_days)
+        for found_by in [Visitor.auditor, :inspector] {
+          if @found(found_by, farm, criterion, found) != true { continue }
+          closed = grace.first_where(next => @closes(found_by, farm, criterion, next)) else continue
+          listed.push(ForgivenFinding {
+            member: member.id,
+            farm: farm.id,
+            lapse: criterion.id,
+            found,
+            found_by,
+            closed,
+          })
+        }
+      }
+    }
+  }
+
+  listed
+}
+
 fn leaf_of(delivered: Int, certified: Int) -> Leaf {
   Leaf {
     delivered: Kg.units(delivered),
@@ -648,6 +676,9 @@ fn expect_same_report(model: Model) {
   expect certification.ledger_rows(model.scheme, model.season) == model.ledger(decision.verdict)
   expect report.suspensions == model.scheme.dated_leaf.map(
     _ => model.season.members.flat_map(member => model.suspensions(member))
+  )
+  expect report.forgiven == model.scheme.dated_leaf.map(
+    _ => model.season.members.flat_map(member => model.forgiven(member))
   )
 }
 
@@ -848,6 +879,34 @@ test "no grace forgives a lapse that's still open" (rules: Rules, dating: Dating
   spans = report.suspensions else panic("it has dated leaf")
   for member in report.members.filter(member => member.standing == :suspended) {
     expect spans.any(span => span.member == member.id and span.to == season.to)
+  }
+}
+
+test "a serious finding gives a span or is listed as forgiven, and never both" (
+  rules: Rules,
+  dating: Dating,
+  events: Moved,
+) {
+  (scheme, season) = (dated_with(rules, dating), short_season(events))
+  report = certification.assess(scheme, season)
+  spans = report.suspensions else panic("it has dated leaf")
+  findings = season.audits.map(visit => (visit.farm, visit.date, Visitor.auditor, visit.lapses))
+    + season.inspections.map(visit => (visit.farm, visit.date, Visitor.inspector, visit.lapses))
+  for member in season.members {
+    for criterion in scheme.criteria.filter(criterion => criterion.consequence != :warns) {
+      listed = (report.forgiven else [])
+        .filter(entry => entry.member == member.id and entry.lapse == criterion.id)
+        .map(entry => (entry.farm, entry.found, entry.found_by))
+      unlisted = findings
+        .filter(
+          ((at, _, _, lapses)) => member.farms.any(own => own.id == at) and lapses.has(criterion.id)
+        )
+        .filter(((at, date, by, _)) => not listed.has((at, date, by)))
+        .map(((_, date, _, _)) => date)
+      own = spans.filter(span => span.member == member.id and span.lapses.has(criterion.id))
+      expect unlisted.all(date => own.any(span => span.from <= date <= span.to))
+      expect own.all(span => unlisted.any(date => span.from <= date <= span.to))
+    }
   }
 }
 

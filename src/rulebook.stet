@@ -1,6 +1,6 @@
 // The rules of NOTES.md, stated of a season's records as they're supplied. `assess` is proved to
 // follow them. None of this runs, and it must call none of the code that it judges.
-import time { Date, epoch_day }
+import time { Date, DayNumber, epoch_day }
 import ./harvest { Yield }
 import ./lapses { Visitor }
 import ../scheme { Criterion, Kind, Scheme }
@@ -297,6 +297,22 @@ pub spec fn is_in_audit_span(
   }
 }
 
+// No clean inspection forgives the finding or takes the day out of its span.
+pub spec fn inspections_leave_in_span(
+  scheme: Scheme,
+  season: Season,
+  farm: Farm,
+  criterion: Criterion,
+  found: Int,
+  day: Int,
+) -> Bool {
+  not any later in season.inspections {
+    is_clean_inspection(scheme, season, farm, criterion.id, later)
+      and (forgives(criterion, found, epoch_day(later.date))
+        or is_served(criterion, found, epoch_day(later.date), day))
+  }
+}
+
 pub spec fn is_in_inspection_span(
   scheme: Scheme,
   season: Season,
@@ -308,11 +324,7 @@ pub spec fn is_in_inspection_span(
     visit.farm == farm.id
       and visit.lapses.has(criterion.id)
       and audits_leave_in_span(scheme, season.audits, farm, criterion, epoch_day(visit.date), day)
-      and not any later in season.inspections {
-        is_clean_inspection(scheme, season, farm, criterion.id, later)
-          and (forgives(criterion, epoch_day(visit.date), epoch_day(later.date))
-            or is_served(criterion, epoch_day(visit.date), epoch_day(later.date), day))
-      }
+      and inspections_leave_in_span(scheme, season, farm, criterion, epoch_day(visit.date), day)
   }
 }
 
@@ -334,6 +346,61 @@ pub spec fn is_suspended_on(scheme: Scheme, season: Season, member: Member, day:
   if scheme.dated_leaf is none { return standing_of(scheme, season, member) is :suspended }
   any farm in member.farms {
     scheme.criteria.any(criterion => is_in_span(scheme, season, farm, criterion, day))
+  }
+}
+
+// Forgiven findings. A finding is known by its farm, its lapse, its side and its day.
+
+pub spec fn is_finding(season: Season, farm: Farm, lapse: Text, by: Visitor, day: Int) -> Bool {
+  if by is :auditor { return auditor_found(season.audits, farm, lapse, day) }
+  season.inspections.any(
+    visit => visit.farm == farm.id and epoch_day(visit.date) == day and visit.lapses.has(lapse)
+  )
+}
+
+// A visit on this day would close an earlier finding by that side.
+pub spec fn closes(
+  scheme: Scheme,
+  season: Season,
+  farm: Farm,
+  lapse: Text,
+  by: Visitor,
+  day: Int,
+) -> Bool {
+  season.audits.any(
+    audit => epoch_day(audit.date) == day and is_clean_audit(season.audits, farm, lapse, audit)
+  )
+    or (by is :inspector
+      and season.inspections.any(
+        visit => epoch_day(visit.date) == day
+          and is_clean_inspection(scheme, season, farm, lapse, visit)
+      ))
+}
+
+pub spec fn is_first_closed_on(
+  scheme: Scheme,
+  season: Season,
+  farm: Farm,
+  lapse: Text,
+  by: Visitor,
+  found: Int,
+  closed: Int,
+) -> Bool {
+  found < closed and closes(scheme, season, farm, lapse, by, closed) and not any day: DayNumber {
+    found < day < closed and closes(scheme, season, farm, lapse, by, day)
+  }
+}
+
+pub spec fn is_forgiven(
+  scheme: Scheme,
+  season: Season,
+  farm: Farm,
+  criterion: Criterion,
+  by: Visitor,
+  found: Int,
+) -> Bool {
+  is_finding(season, farm, criterion.id, by, found) and any day: DayNumber {
+    forgives(criterion, found, day) and closes(scheme, season, farm, criterion.id, by, day)
   }
 }
 
