@@ -24,6 +24,8 @@
 12. `grace_days` never changes the verdict, a standing or the farms to visit again.
 13. A longer grace never leaves a member with less certified leaf.
 14. No inspection closes or forgives a lapse on a day when the auditor found it at that farm.
+15. With `dated_leaf`, every finding that's worse than a warning either gives a span or is listed as
+    forgiven, and never both.
 
 ## Other rules
 Visits:
@@ -87,6 +89,10 @@ Forgiven findings:
 - Each finding is judged from its own day, and any number can be forgiven. One that isn't has its
   whole span, even if a later finding of that lapse is forgiven.
 - Only a visit within the season forgives, even if the grace would run past its end.
+- The list has one entry for each farm, day, lapse and side, whatever the verdict. It's in the
+  register's order of farms, then by the day found, then in the scheme's order of lapses, with the
+  auditor's first.
+- The JSON report has `forgiven`, even if it's empty, exactly when it has `suspensions`.
 
 Leaf:
 - Each farm has its own ceiling, which rounds down to 0.01 kg. A member's farms don't share one.

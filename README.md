@@ -89,7 +89,10 @@ forgives a lapse that the auditor found at that farm on the same day.
 Leaf that's delivered within a span is uncertified, even if the member's standing is `good`. The rest
 is certified, even if it's `suspended`, so long as the group keeps its certificate and all of the
 member's farms are verified. A farm's deliveries use up its ceiling in date order, certified or not.
-The report lists the spans under "Suspended", or as `suspensions` in JSON.
+The report lists the spans under "Suspended", or as `suspensions` in JSON. After them come the
+forgiven findings, under "Forgiven" or as `forgiven`. Each has its `member`, `farm` and `lapse`, the
+day that it was `found`, whether it was `found_by` the `auditor` or an `inspector`, and the day of the
+first visit that `closed` it.
 
 ### The ledger
 

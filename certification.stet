@@ -473,6 +473,7 @@ pub fn assess(scheme: Scheme, season: Season) -> Report fails Problem {
     outsiders: files.outsiders,
     members,
     suspensions: spans,
+    forgiven: forgiven.find_all(scheme, files.members, unreliable),
     revisits: revisits.plan(scheme, findings, coverage, Rota(season.inspectors, files.members)),
   }
 }

@@ -2,10 +2,12 @@
 // span.
 import json { Json }
 import time { Date, DayNumber, epoch_day }
+import ./dossiers { Dossier, FarmDossier }
 import ./lapses { Visitor }
 import ./rulebook
 import ../scheme { Criterion, Id, Scheme }
 import ../season { Farm, Season }
+import ./suspensions
 
 // It stands for all of one side's visits that found this lapse on this farm and day.
 pub data ForgivenFinding {
@@ -90,4 +92,70 @@ pub spec fn are_all_true(findings: List<ForgivenFinding>?, scheme: Scheme, seaso
           }
         }
     }
+}
+
+// In the register's order of farms, then by the day found, then in the scheme's order of lapses,
+// with the auditor's first. It's none without `dated_leaf`.
+pub fn find_all(
+  scheme: Scheme,
+  members: [Dossier],
+  unreliable: Set<Text>,
+) -> List<ForgivenFinding>? {
+  if scheme.dated_leaf is none { return none }
+  members.flat_map(member => {
+    member.farms.flat_map(farm => find_for_farm(scheme, member.id, farm, unreliable))
+  })
+}
+
+fn find_for_farm(
+  scheme: Scheme,
+  member: Id,
+  farm: FarmDossier,
+  unreliable: Set<Text>,
+) -> List<ForgivenFinding> {
+  scheme.criteria
+    .flat_map(criterion => find_for_lapse(member, farm, criterion, unreliable))
+    .sorted_by(entry => entry.found)
+}
+
+fn find_for_lapse(
+  member: Id,
+  farm: FarmDossier,
+  criterion: Criterion,
+  unreliable: Set<Text>,
+) -> List<ForgivenFinding> {
+  if criterion.grace_days == 0 { return [] }
+  audits = suspensions.audit_days(farm, criterion.id)
+  inspections = suspensions.inspection_days(farm, criterion.id, unreliable)
+  find_for_side(member, farm.farm, criterion, :auditor, audits.found, audits.clean) + find_for_side(
+    member,
+    farm.farm,
+    criterion,
+    :inspector,
+    inspections.found,
+    audits.clean + inspections.clean,
+  )
+}
+
+// `findings` has a day for each of the side's visits that found the lapse, so days can repeat.
+fn find_for_side(
+  member: Id,
+  farm: Farm,
+  criterion: Criterion,
+  found_by: Visitor,
+  findings: [DayNumber],
+  closers: [DayNumber],
+) -> List<ForgivenFinding> {
+  Set.of(findings).keys().filter_map(found => {
+    closed = try suspensions.first_closer(found, closers)
+    if not suspensions.is_within_grace(criterion, found, closed) { return none }
+    ForgivenFinding {
+      member,
+      farm: farm.id,
+      lapse: criterion.id,
+      found: Date.from_day_number(found),
+      found_by,
+      closed: Date.from_day_number(closed),
+    }
+  })
 }

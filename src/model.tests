@@ -851,7 +851,7 @@ test "no inspection shortens the auditor's spans" (rules: Rules, dating: Dating,
   }
 }
 
-test "a longer grace costs no member any leaf, and changes nothing but the spans and the leaf" (
+test "a longer grace costs no member any leaf, and changes only the leaf and what it forgives" (
   rules: Rules,
   dating: Dating,
   more: (Shift, Shift),
@@ -870,7 +870,13 @@ test "a longer grace costs no member any leaf, and changes nothing but the spans
     after.members[i].leaf = member.leaf
   }
 
-  expect Report { ..after, leaf: before.leaf, suspensions: before.suspensions } == before
+  expect (before.forgiven else []).all(entry => (after.forgiven else []).has(entry))
+  expect Report {
+    ..after,
+    leaf: before.leaf,
+    suspensions: before.suspensions,
+    forgiven: before.forgiven,
+  } == before
 }
 
 test "no grace forgives a lapse that's still open" (rules: Rules, dating: Dating, events: Moved) {

@@ -179,7 +179,7 @@ fn find_for_farm(
 
 // The days on which one side found a lapse on a farm, and those on which it found the farm free of
 // it. Its visits on the same day are read together.
-data VisitDays { found: List<DayNumber>, clean: List<DayNumber> }
+pub data VisitDays { found: List<DayNumber>, clean: List<DayNumber> }
 
 fn audit_findings(farm: FarmDossier, lapse: Id) -> List<DayNumber> {
   claim every day: DayNumber {
@@ -198,7 +198,7 @@ fn audit_findings(farm: FarmDossier, lapse: Id) -> List<DayNumber> {
   farm.audits.filter(audit => audit.lapses.has(lapse)).map(audit => audit.date.day_number())
 }
 
-fn audit_days(farm: FarmDossier, lapse: Id) -> VisitDays {
+pub fn audit_days(farm: FarmDossier, lapse: Id) -> VisitDays {
   claim every season: Season {
     if dossiers.is_filed(farm, season) { are_audit_days(result, season.audits, farm.farm, lapse) }
   }
@@ -220,7 +220,7 @@ fn audit_days(farm: FarmDossier, lapse: Id) -> VisitDays {
 
 // An unreliable inspector's findings count, but their clean visits don't. Nor does anyone's on a
 // day when the auditor found the lapse.
-fn inspection_days(farm: FarmDossier, lapse: Id, unreliable: Set<Text>) -> VisitDays {
+pub fn inspection_days(farm: FarmDossier, lapse: Id, unreliable: Set<Text>) -> VisitDays {
   claim every scheme: Scheme {
     every season: Season {
       if dossiers.is_filed(farm, season) and lapses.are_the_unreliable(unreliable, scheme, season) {
@@ -326,20 +326,28 @@ fn span_of(
     }
   }
 
-  first_closer = closers.filter(day => day > found).min()
-  if first_closer is some(closed) and closed - found <= criterion.grace_days { return none }
+  closing = first_closer(found, closers)
+  if closing is some(closed) and is_within_grace(criterion, found, closed) { return none }
 
   last_clean = clean_audits.filter(day => day < found).max()
   earliest = if last_clean is some(day) { day + 1 } else { reach.first_day }
   from = found - min(reach.look_back_days, found - earliest)
 
-  to = match first_closer {
+  to = match closing {
     some(closed) if criterion.consequence is not :fails_group =>
       closed + min(criterion.wait_days, reach.last_day - closed)
     else => reach.last_day
   }
 
   Span { from, to, lapses: [criterion.id] }
+}
+
+pub fn first_closer(found: DayNumber, closers: [DayNumber]) -> DayNumber? {
+  closers.filter(day => day > found).min()
+}
+
+pub fn is_within_grace(criterion: Criterion, found: DayNumber, closed: DayNumber) -> Bool {
+  closed - found <= criterion.grace_days
 }
 
 // Joins the spans that overlap or have no day between them, and returns them by date.

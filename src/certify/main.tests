@@ -383,6 +383,15 @@ test "the JSON report lists them exactly when it lists the spans" with scenarios
   })
 }
 
+test "a JSON report that has spans and no list of forgiven findings can still be read"
+    with scenarios {
+  with_example(() => {
+    older = run_on(forgiving(), clean_year(), "--json").stdout.replace(`"forgiven": [],`, "")
+    expect json.decode_strict<certification.Report>(older)
+      == certification.Report { ..certification.assess(forgiving(), clean_year()), forgiven: none }
+  })
+}
+
 test "a missing file or operand exits with 2" with scenarios {
   with_example(() => {
     expect run_command("scheme x")

@@ -1,7 +1,7 @@
 // Words a report for people to read.
 import certification {
-  Coverage, Decision, FarmFindings, Ground, Leaf, MemberReport, Report, Review, Revisit,
-  RevisitReason, Sample, Suspension, Tally, UnblamedAudit, Verdict,
+  Coverage, Decision, FarmFindings, ForgivenFinding, Ground, Leaf, MemberReport, Report, Review,
+  Revisit, RevisitReason, Sample, Suspension, Tally, UnblamedAudit, Verdict,
 }
 import unicode
 import certification/scheme { spell_out }
@@ -16,6 +16,7 @@ pub fn text(report: Report) -> Text {
     unblamed_section(report.unblamed_audits),
     members_section(report),
     suspensions_section(report.suspensions else []),
+    forgiven_section(report.forgiven else []),
     revisits_section(report.revisits),
   ]
   sections.filter(section => not section.is_empty()).join("\n")
@@ -134,6 +135,21 @@ fn kilograms(kg: Kg) -> Text { kg.text().with_commas() }
 fn suspensions_section(spans: [Suspension]) -> Text {
   rows = spans.map(span => row([span.member, "{span.from}", "{span.to}", span.lapses.join(", ")]))
   section(["Suspended", "From", "To", "Lapses"], rows)
+}
+
+fn forgiven_section(findings: [ForgivenFinding]) -> Text {
+  rows = findings.map(entry => {
+    row([
+      entry.member,
+      entry.farm,
+      entry.lapse,
+      "{entry.found}",
+      entry.found_by.name,
+      "{entry.closed}",
+    ])
+  })
+
+  section(["Forgiven", "Farm", "Lapse", "Found", "By", "Closed"], rows)
 }
 
 table explanation(reason: RevisitReason) -> Str {
