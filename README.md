@@ -142,6 +142,9 @@ They're stated of the scheme and the season's own records, mostly in the terms o
 - **Spans.** A member's spans have exactly the days that the rules give, and a forgiven finding gives
   none. No inspection can shorten a span that comes from the auditor's finding, or close or forgive
   a lapse on a day when the auditor found it at that farm.
+- **Forgiven findings.** The list has every finding that the rules forgive and no other, each with the
+  day of the first visit that closed it. With `dated_leaf`, every finding that's worse than a warning
+  either gives a span or is listed, and never both.
 - **The ledger's** three weights add up exactly to the report's, for each member and for the group.
   A member's row has the weights that the records give for its farm and day, with nothing certified
   if the member was suspended on that day.
@@ -180,6 +183,7 @@ calls that finish, and don't rule out a panic. Overflow is checked at run time. 
   members, that they'd complete the sample, and that `dated_leaf` and `grace_days` don't change them.
 - That the listed spans are joined and in order, and the lapses that each one names, such as that a
   forgiven finding adds none.
+- The order of the forgiven findings, and that none is listed twice.
 - The ledger's order and reasons, that it has just one row for each farm and day, and how unregistered
   leaf is split among its rows.
 - The reasons given for losing the certificate, and the list of unregistered farms.

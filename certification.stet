@@ -438,6 +438,8 @@ pub fn assess(scheme: Scheme, season: Season) -> Report fails Problem {
   spans = suspensions.find_all(scheme, season, files.members, unreliable)
   proof auditors_days_are_kept(spans, scheme, season)
   proof lingering_lapses_are_covered(spans, scheme, season)
+  forgiven_findings = forgiven.find_all(scheme, files.members, unreliable)
+  proof findings_are_accounted_for(spans, forgiven_findings, scheme, season)
   book = if spans is none { none } else { Book(decision.verdict, spans, season.deliveries) }
   prove if book is some(by_day) { by_day.is_of(scheme, season, decision.verdict) }
   members = findings.map(member => report_member(member, decision.verdict, book))
@@ -473,7 +475,7 @@ pub fn assess(scheme: Scheme, season: Season) -> Report fails Problem {
     outsiders: files.outsiders,
     members,
     suspensions: spans,
-    forgiven: forgiven.find_all(scheme, files.members, unreliable),
+    forgiven: forgiven_findings,
     revisits: revisits.plan(scheme, findings, coverage, Rota(season.inspectors, files.members)),
   }
 }

@@ -1,12 +1,15 @@
-// Lists the findings that a grace forgave, so that an auditor can see them though they give no
-// span.
+// Lists the findings that a grace forgave. They give no span, but an auditor needs to see them.
+
+part proofs/forgiven
+
 import json { Json }
 import time { Date, DayNumber, epoch_day }
+import ./consistency
 import ./dossiers { Dossier, FarmDossier }
 import ./lapses { Visitor }
 import ./rulebook
 import ../scheme { Criterion, Id, Scheme }
-import ../season { Farm, Season }
+import ../season { Farm, Member, Season }
 import ./suspensions
 
 // It stands for all of one side's visits that found this lapse on this farm and day.
@@ -59,6 +62,21 @@ spec fn is_true_of(
     )
 }
 
+spec fn has_side_of(
+  listed: [ForgivenFinding],
+  scheme: Scheme,
+  season: Season,
+  farm: Farm,
+  criterion: Criterion,
+  by: Visitor,
+) -> Bool {
+  every found: DayNumber {
+    if rulebook.is_forgiven(scheme, season, farm, criterion, by, found) {
+      has_finding(listed, farm.id, criterion.id, by, found)
+    }
+  }
+}
+
 spec fn has_all_of(
   listed: [ForgivenFinding],
   scheme: Scheme,
@@ -66,12 +84,26 @@ spec fn has_all_of(
   farm: Farm,
   criterion: Criterion,
 ) -> Bool {
-  every by: Visitor {
-    every found: DayNumber {
-      if rulebook.is_forgiven(scheme, season, farm, criterion, by, found) {
-        has_finding(listed, farm.id, criterion.id, by, found)
-      }
-    }
+  has_side_of(listed, scheme, season, farm, criterion, :auditor)
+    and has_side_of(listed, scheme, season, farm, criterion, :inspector)
+}
+
+spec fn is_own(entry: ForgivenFinding, scheme: Scheme, season: Season, member: Member) -> Bool {
+  opaque
+  entry.member == member.id and any farm in member.farms {
+    scheme.criteria.any(criterion => is_true_of(entry, scheme, season, farm, criterion))
+  }
+}
+
+spec fn has_all_own(
+  listed: [ForgivenFinding],
+  scheme: Scheme,
+  season: Season,
+  member: Member,
+) -> Bool {
+  opaque
+  every farm in member.farms {
+    scheme.criteria.all(criterion => has_all_of(listed, scheme, season, farm, criterion))
   }
 }
 
@@ -79,18 +111,8 @@ spec fn has_all_of(
 pub spec fn are_all_true(findings: List<ForgivenFinding>?, scheme: Scheme, season: Season) -> Bool {
   (findings is none) == (scheme.dated_leaf is none)
     and if findings is some(listed) {
-      every entry in listed {
-        any member in season.members {
-          entry.member == member.id and any farm in member.farms {
-            scheme.criteria.any(criterion => is_true_of(entry, scheme, season, farm, criterion))
-          }
-        }
-      }
-        and every member in season.members {
-          every farm in member.farms {
-            scheme.criteria.all(criterion => has_all_of(listed, scheme, season, farm, criterion))
-          }
-        }
+      listed.all(entry => season.members.any(member => is_own(entry, scheme, season, member)))
+        and season.members.all(member => has_all_own(listed, scheme, season, member))
     }
 }
 
@@ -101,10 +123,64 @@ pub fn find_all(
   members: [Dossier],
   unreliable: Set<Text>,
 ) -> List<ForgivenFinding>? {
+  claim every season: Season {
+    if dossiers.are_dossiers_of(members, season)
+        and lapses.are_the_unreliable(unreliable, scheme, season) {
+      are_all_true(result, scheme, season)
+    }
+  }
+
   if scheme.dated_leaf is none { return none }
-  members.flat_map(member => {
-    member.farms.flat_map(farm => find_for_farm(scheme, member.id, farm, unreliable))
-  })
+  listed = members.flat_map(member => find_for_member(scheme, member, unreliable))
+  prove every season: Season {
+    every i, record in season.members {
+      if dossiers.are_dossiers_of(members, season)
+          and lapses.are_the_unreliable(unreliable, scheme, season) {
+        has_all_own(listed, scheme, season, record)
+      }
+    }
+  } by {
+    more_has_all_own(
+      find_for_member(scheme, members[i], unreliable),
+      listed,
+      scheme,
+      season,
+      record,
+    )
+  }
+
+  listed
+}
+
+fn find_for_member(
+  scheme: Scheme,
+  member: Dossier,
+  unreliable: Set<Text>,
+) -> List<ForgivenFinding> {
+  claim every season: Season {
+    every record: Member {
+      if dossiers.is_dossier_of(member, record, season)
+          and lapses.are_the_unreliable(unreliable, scheme, season) {
+        result.all(entry => is_own(entry, scheme, season, record))
+          and has_all_own(result, scheme, season, record)
+      }
+    }
+  }
+
+  listed = member.farms.flat_map(farm => find_for_farm(scheme, member.id, farm, unreliable))
+  prove every farm in member.farms {
+    find_for_farm(scheme, member.id, farm, unreliable).all(entry => listed.has(entry))
+  }
+
+  prove every season: Season {
+    every farm in member.farms {
+      if dossiers.is_filed(farm, season) and lapses.are_the_unreliable(unreliable, scheme, season) {
+        scheme.criteria.all(criterion => has_all_of(listed, scheme, season, farm.farm, criterion))
+      }
+    }
+  }
+
+  listed
 }
 
 fn find_for_farm(
@@ -113,6 +189,20 @@ fn find_for_farm(
   farm: FarmDossier,
   unreliable: Set<Text>,
 ) -> List<ForgivenFinding> {
+  claim every entry in result { entry.member == member }
+  claim every season: Season {
+    if dossiers.is_filed(farm, season) and lapses.are_the_unreliable(unreliable, scheme, season) {
+      result.all(
+        entry => scheme.criteria.any(
+          criterion => is_true_of(entry, scheme, season, farm.farm, criterion)
+        )
+      )
+        and scheme.criteria.all(
+          criterion => has_all_of(result, scheme, season, farm.farm, criterion)
+        )
+    }
+  }
+
   scheme.criteria
     .flat_map(criterion => find_for_lapse(member, farm, criterion, unreliable))
     .sorted_by(entry => entry.found)
@@ -124,6 +214,16 @@ fn find_for_lapse(
   criterion: Criterion,
   unreliable: Set<Text>,
 ) -> List<ForgivenFinding> {
+  claim every entry in result { entry.member == member }
+  claim every scheme: Scheme {
+    every season: Season {
+      if dossiers.is_filed(farm, season) and lapses.are_the_unreliable(unreliable, scheme, season) {
+        result.all(entry => is_true_of(entry, scheme, season, farm.farm, criterion))
+          and has_all_of(result, scheme, season, farm.farm, criterion)
+      }
+    }
+  }
+
   if criterion.grace_days == 0 { return [] }
   audits = suspensions.audit_days(farm, criterion.id)
   inspections = suspensions.inspection_days(farm, criterion.id, unreliable)
@@ -146,16 +246,64 @@ fn find_for_side(
   findings: [DayNumber],
   closers: [DayNumber],
 ) -> List<ForgivenFinding> {
-  Set.of(findings).keys().filter_map(found => {
-    closed = try suspensions.first_closer(found, closers)
-    if not suspensions.is_within_grace(criterion, found, closed) { return none }
-    ForgivenFinding {
-      member,
-      farm: farm.id,
-      lapse: criterion.id,
-      found: Date.from_day_number(found),
-      found_by,
-      closed: Date.from_day_number(closed),
+  claim every entry in result { entry.member == member }
+  claim every scheme: Scheme {
+    every season: Season {
+      if are_findings(findings, season, farm, criterion.id, found_by)
+          and are_closers(closers, scheme, season, farm, criterion.id, found_by) {
+        result.all(entry => is_true_of(entry, scheme, season, farm, criterion))
+          and has_side_of(result, scheme, season, farm, criterion, found_by)
+      }
     }
-  })
+  }
+
+  days = Set.of(findings).keys()
+  listed = days.filter_map(found => forgive(member, farm, criterion, found_by, found, closers))
+  prove every day: DayNumber { days.has(day) == findings.has(day) }
+  prove every found in days {
+    forgive(member, farm, criterion, found_by, found, closers) is none
+      or has_finding(listed, farm.id, criterion.id, found_by, found)
+  }
+
+  listed
+}
+
+fn forgive(
+  member: Id,
+  farm: Farm,
+  criterion: Criterion,
+  found_by: Visitor,
+  found: DayNumber,
+  closers: [DayNumber],
+) -> ForgivenFinding? {
+  claim if result is some(entry) {
+    entry.member == member
+      and entry.farm == farm.id
+      and entry.lapse == criterion.id
+      and entry.found_by == found_by
+      and epoch_day(entry.found) == found
+  }
+
+  claim every scheme: Scheme {
+    every season: Season {
+      if rulebook.is_finding(season, farm, criterion.id, found_by, found)
+          and are_closers(closers, scheme, season, farm, criterion.id, found_by) {
+        match result {
+          some(entry) => is_true_of(entry, scheme, season, farm, criterion)
+          none => not rulebook.is_forgiven(scheme, season, farm, criterion, found_by, found)
+        }
+      }
+    }
+  }
+
+  closed = try suspensions.first_closer(found, closers)
+  if not suspensions.is_within_grace(criterion, found, closed) { return none }
+  ForgivenFinding {
+    member,
+    farm: farm.id,
+    lapse: criterion.id,
+    found: Date.from_day_number(found),
+    found_by,
+    closed: Date.from_day_number(closed),
+  }
 }

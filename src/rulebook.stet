@@ -386,6 +386,7 @@ pub spec fn is_first_closed_on(
   found: Int,
   closed: Int,
 ) -> Bool {
+  opaque
   found < closed and closes(scheme, season, farm, lapse, by, closed) and not any day: DayNumber {
     found < day < closed and closes(scheme, season, farm, lapse, by, day)
   }
@@ -399,6 +400,7 @@ pub spec fn is_forgiven(
   by: Visitor,
   found: Int,
 ) -> Bool {
+  opaque
   is_finding(season, farm, criterion.id, by, found) and any day: DayNumber {
     forgives(criterion, found, day) and closes(scheme, season, farm, criterion.id, by, day)
   }

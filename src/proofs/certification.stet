@@ -41,6 +41,79 @@ proof fn lingering_lapses_are_covered(spans: List<Suspension>?, scheme: Scheme, 
   }
 }
 
+proof fn findings_are_accounted_for(
+  suspended: List<Suspension>?,
+  findings: List<ForgivenFinding>?,
+  scheme: Scheme,
+  season: Season,
+) {
+  require consistency.is_consistent(scheme, season)
+  require suspensions.are_all_true(suspended, scheme, season)
+  require forgiven.are_all_true(findings, scheme, season)
+
+  claim if suspended is some(spans) {
+    findings is some(listed)
+      and season.members.all(member => account_for_findings(spans, listed, scheme, season, member))
+  }
+
+  if suspended is some(spans) and findings is some(listed) {
+    prove every member in season.members {
+      every farm in member.farms {
+        every criterion in scheme.criteria {
+          every by: Visitor {
+            every found: DayNumber {
+              if criterion.consequence is not :warns
+                  and rulebook.is_finding(season, farm, criterion.id, by, found) {
+                if forgiven.has_finding(listed, farm.id, criterion.id, by, found) {
+                  gives_no_span(scheme, season, farm, criterion, by, found)
+                } else {
+                  suspensions.has_day(spans, member.id, found)
+                }
+              }
+            }
+          }
+        }
+      }
+    } by {
+      forgiven.is_listed_if_forgiven(listed, scheme, season, member, farm, criterion, by, found)
+      span_unless_forgiven(scheme, season, farm, criterion, by, found)
+    }
+  }
+}
+
+proof fn span_unless_forgiven(
+  scheme: Scheme,
+  season: Season,
+  farm: Farm,
+  criterion: Criterion,
+  by: Visitor,
+  found: DayNumber,
+) {
+  require consistency.is_consistent(scheme, season), scheme.dated_leaf is not none
+  require criterion.consequence is not :warns,
+    rulebook.is_finding(season, farm, criterion.id, by, found)
+
+  claim rulebook.is_in_season(season, found)
+  claim if rulebook.is_forgiven(scheme, season, farm, criterion, by, found) {
+    gives_no_span(scheme, season, farm, criterion, by, found)
+  } else {
+    rulebook.is_in_span(scheme, season, farm, criterion, found)
+  }
+
+  prove every audit in season.audits {
+    if rulebook.is_clean_audit(season.audits, farm, criterion.id, audit) {
+      rulebook.closes(scheme, season, farm, criterion.id, by, audit.date.day_number())
+    }
+  }
+
+  prove every visit in season.inspections {
+    if by is :inspector
+        and rulebook.is_clean_inspection(scheme, season, farm, criterion.id, visit) {
+      rulebook.closes(scheme, season, farm, criterion.id, by, visit.date.day_number())
+    }
+  }
+}
+
 proof fn verified_farms_were_seen(
   scheme: Scheme,
   season: Season,

@@ -54,7 +54,7 @@ spec fn any_reaches(
     )
 }
 
-spec fn are_audit_days(days: VisitDays, audits: [Audit], farm: Farm, lapse: Text) -> Bool {
+pub spec fn are_audit_days(days: VisitDays, audits: [Audit], farm: Farm, lapse: Text) -> Bool {
   days.found.all(
     day => audits.any(
       audit => epoch_day(audit.date) == day and audit.farm == farm.id and audit.lapses.has(lapse)
@@ -76,7 +76,7 @@ spec fn are_audit_days(days: VisitDays, audits: [Audit], farm: Farm, lapse: Text
     }
 }
 
-spec fn are_inspection_days(
+pub spec fn are_inspection_days(
   days: VisitDays,
   scheme: Scheme,
   season: Season,
