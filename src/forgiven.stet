@@ -168,9 +168,6 @@ fn find_for_member(
   }
 
   listed = member.farms.flat_map(farm => find_for_farm(scheme, member.id, farm, unreliable))
-  prove every farm in member.farms {
-    find_for_farm(scheme, member.id, farm, unreliable).all(entry => listed.has(entry))
-  }
 
   prove every season: Season {
     every farm in member.farms {

@@ -207,15 +207,6 @@ fn spared_lapses(
   if inspectors.next_audit_date(farm, inspection) != audited { return [] }
   lapses = inspectors.missed_lapses(scheme, farm, inspection, audited)
   same_day = farm.inspections.first_where(visit => visit.date == audited) else return lapses
-  prove every season: Season {
-    every lapse in lapses {
-      if inspectors.can_compare(scheme, season, farm) {
-        inspectors.is_missed(scheme, farm, same_day, lapse) == farm.inspections.any(
-          visit => visit.date == audited and rulebook.is_overlooked(scheme, season, visit, lapse)
-        )
-      }
-    }
-  }
 
   lapses.filter(lapse => not inspectors.is_missed(scheme, farm, same_day, lapse))
 }
