@@ -95,3 +95,5 @@ tr -s ' ' < report > out
 [ "$(grep -c '^M[0-9]* 2026-' out)" = 4952 ]
 [ "$(grep -cx 'M[0-9]*[13579] 2026-04-01 2026-05-16 river-buffer' out)" = 4950 ]
 grep -qx 'Total 20,805,200.00 19,417,253.10 1,387,946.90' out
+[ "$(grep -c ' inspector 2026-' out)" = 4950 ]
+[ "$(grep -cx 'M[0-9]*[02468] F[0-9]* river-buffer 2026-05-01 inspector 2026-05-15' out)" = 4950 ]
