@@ -180,6 +180,7 @@ fn find_for_member(
   listed
 }
 
+// The sort is stable, so a day's findings stay in the order of their lapses and sides.
 fn find_for_farm(
   scheme: Scheme,
   member: Id,
@@ -205,6 +206,7 @@ fn find_for_farm(
     .sorted_by(entry => entry.found)
 }
 
+// Only the auditor forgives the auditor's findings.
 fn find_for_lapse(
   member: Id,
   farm: FarmDossier,
@@ -224,14 +226,9 @@ fn find_for_lapse(
   if criterion.grace_days == 0 { return [] }
   audits = suspensions.audit_days(farm, criterion.id)
   inspections = suspensions.inspection_days(farm, criterion.id, unreliable)
-  find_for_side(member, farm.farm, criterion, :auditor, audits.found, audits.clean) + find_for_side(
-    member,
-    farm.farm,
-    criterion,
-    :inspector,
-    inspections.found,
-    audits.clean + inspections.clean,
-  )
+  clean_visits = audits.clean + inspections.clean
+  find_for_side(member, farm.farm, criterion, :auditor, audits.found, audits.clean)
+    + find_for_side(member, farm.farm, criterion, :inspector, inspections.found, clean_visits)
 }
 
 // `findings` has a day for each of the side's visits that found the lapse, so days can repeat.
@@ -265,6 +262,7 @@ fn find_for_side(
   listed
 }
 
+// `closers` are the days of the clean visits that could close this finding, if they came later.
 fn forgive(
   member: Id,
   farm: Farm,
