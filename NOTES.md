@@ -1,11 +1,5 @@
 # Notes
 
-## Open question
-- May an inspector's visit forgive the auditor's finding? The ticket for `grace_days` lets any visit
-  forgive but an unreliable inspector's. That would let the cooperative wipe out the auditor's span,
-  against rule 7, which the ticket doesn't name. So for now only the auditor's own return does, and a
-  member who puts such a lapse right at once still loses leaf if the auditor comes back late.
-
 ## Rules that must always hold
 1. A farm visited twice counts once toward the required sample.
 2. One member's lapse fails the group only when the supplied rules say so.

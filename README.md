@@ -116,6 +116,15 @@ or is undecided), `suspended`, `unverified` and `ceiling`.
 - **The cooperative can foresee the suggested farms.** They're shared among the inspectors and the
   members, but they follow from its own records, with nothing random. So an auditor should choose
   some of their own.
+- **The suggested farms can still be one member's,** since kinds, doubt and inspectors come first.
+- **A member who mends the auditor's finding at once still loses leaf if the auditor returns late.**
+  Only the auditor closes or forgives it.
+- **An inspector can escape a miss** by listing a lapse everywhere, or through a colleague's later
+  pass, which is then the one that's compared with the audit.
+- **An audit counts toward the sample even if no inspection came before it,** so a sample can be
+  complete with no inspector's work checked.
+- **Areas, owners, kinds and deliveries are taken on trust,** including a delivery's date and one
+  that's entered twice.
 - **A first inspection dated on the audit's day can copy the auditor's findings,** so that they don't
   count as missed. The lapses still count against the member.
 - **Hidden characters in the register's own ids aren't shown.** If the register's "F1" has one, a

@@ -118,3 +118,10 @@ and season as the first review's, and the numbers carry on from its list.
     `river-buffer` at F5 on 4 May, and B passes it on the 10th, so M5 has 6,000 kg. If A also lists it
     on the 10th, M5 is suspended, with 1,500. NOTES.md says so, but the ticket says that any visit
     forgives except an unreliable inspector's.
+
+## What the owner decided
+
+None of the questions above is still open. The ticket "Spread the sample among members, and stop
+lapses slipping from view" changed the program for 1 (forgiven findings are listed), 9, 10 (the stray
+space) and 12. The rest are settled as the program behaves, and README.md gives the limits that the
+owner asked for.
