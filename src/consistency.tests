@@ -1,6 +1,6 @@
 import ./fixtures { audit, day, delivery, farm, inspection, lenient_scheme, season_of }
 import ../scheme { Criterion, DatedLeaf, Kind, Quota }
-import ../season { Delivery, Member }
+import ../season { Member }
 
 fn complaint(season: Season, scheme: Scheme = lenient_scheme()) -> Text {
   check(scheme, season) catch problem { return problem.text() }
@@ -117,8 +117,7 @@ test "a record from another season is refused" {
   expect complaint(Season { ..one, inspections: [inspection("a", on, "ann")] })
     == "inspections{outside}"
   expect complaint(Season { ..one, audits: [audit("a", on)] }) == "audits{outside}"
-  expect complaint(Season { ..one, deliveries: [Delivery { farm: "a", date: day(on), kg: 1 }] })
-    == "deliveries{outside}"
+  expect complaint(Season { ..one, deliveries: [delivery("a", 1, on)] }) == "deliveries{outside}"
 }
 
 test "weights that would overflow are refused" {

@@ -34,9 +34,14 @@ pub fn dated_scheme(look_back_days: Days, wait_days: Days) -> Scheme {
   scheme
 }
 
-// Day 1 is the season's first.
+// A test gives a day by its number in the season, which is 2026. Day 1 is 1 January.
 pub fn day(number: Int) -> Date {
   Date.of(2025, 12, 31)?.plus_days(number) else panic("a test's days are near 2026")
+}
+
+// The number of a day such as "05-04", for a test in which the calendar matters.
+pub fn on(month_and_day: Str) -> Int {
+  time.days_between(day(0), Date.read("2026-{month_and_day}") else panic("it's a date"))
 }
 
 pub fn farm(id: Id, hectares: Hectares = 1, kinds: List<Id> = []) -> Farm {
@@ -60,14 +65,21 @@ pub fn season_of(member_count: Int) -> Season {
   }
 }
 
-pub fn delivery(farm_id: Id, kg: Kg) -> Delivery { Delivery { farm: farm_id, date: day(1), kg } }
-
-pub fn inspection(farm_id: Id, on: Int, inspector: Id, lapses: List<Id> = []) -> Inspection {
-  Inspection { farm: farm_id, date: day(on), inspector, lapses }
+pub fn delivery(farm_id: Id, kg: Kg, when: Int = 1) -> Delivery {
+  Delivery { farm: farm_id, date: day(when), kg }
 }
 
-pub fn audit(farm_id: Id, on: Int, lapses: List<Id> = []) -> Audit {
-  Audit { farm: farm_id, date: day(on), lapses }
+// A delivery on the 15th of every month.
+pub fn monthly(farm_id: Id, kg: Kg) -> List<Delivery> {
+  List.filled_by(12, i => delivery(farm_id, kg, on("{(i + 1).zero_pad(2)}-15")))
+}
+
+pub fn inspection(farm_id: Id, when: Int, inspector: Id, lapses: List<Id> = []) -> Inspection {
+  Inspection { farm: farm_id, date: day(when), inspector, lapses }
+}
+
+pub fn audit(farm_id: Id, when: Int, lapses: List<Id> = []) -> Audit {
+  Audit { farm: farm_id, date: day(when), lapses }
 }
 
 const example_scheme_json: Str = embed "../example/scheme.json"
@@ -75,13 +87,6 @@ const example_scheme_json: Str = embed "../example/scheme.json"
 pub fn example_scheme() -> Scheme {
   json.decode_strict<Scheme>(example_scheme_json) catch _ { panic("the example is a scheme") }
 }
-
-pub const january_15 = 15
-pub const may_4 = 124
-pub const june_1 = 152
-pub const september_7 = 250
-pub const september_8 = 251
-pub const october_19 = 292
 
 // F1, F2 and so on.
 pub fn farm_ids(count: Int) -> List<Id> { List.filled_by(count, i => "F{i + 1}") }
@@ -97,6 +102,32 @@ pub fn numbered_season(member_count: Int) -> Season {
       farms: [farm(ids[i], 0.5)],
     }),
     inspectors: ["A", "B", "C"],
-    deliveries: ids.map(id => Delivery { farm: id, date: day(june_1), kg: 2000 }),
+    deliveries: ids.map(id => delivery(id, 2000, on("06-01"))),
   }
+}
+
+// Five farms deliver 500 kg a month. A passes them all, and the auditor passes the first three.
+pub fn clean_year() -> Season {
+  Season {
+    ..numbered_season(5),
+    inspectors: ["A", "B"],
+    deliveries: farm_ids(5).flat_map(id => monthly(id, 500)),
+    inspections: farm_ids(5).map(id => inspection(id, on("05-04"), "A")),
+    audits: farm_ids(3).map(id => audit(id, on("09-07"))),
+  }
+}
+
+pub fn forgiving(wait_days: Days = 0) -> Scheme {
+  var scheme = Scheme { ..example_scheme(), dated_leaf: DatedLeaf { look_back_days: 30 } }
+  scheme.criteria[2].grace_days = 14  // river-buffer
+  scheme.criteria[2].wait_days = wait_days
+  scheme
+}
+
+// A finds river-buffer at F4 on 4 May, and these inspections follow.
+pub fn with_bare_river(later: List<Inspection>) -> Season {
+  var season = clean_year()
+  season.inspections[3].lapses = ["river-buffer"]
+  season.inspections += later
+  season
 }

@@ -1,6 +1,5 @@
 import ../certification { Report }
-import ./fixtures { farm }
-import ./year { audited, clean_year, forgiving, inspected, with_bare_river }
+import ./fixtures { audit, clean_year, farm, forgiving, inspection, on, with_bare_river }
 
 fn listed(report: Report) -> List<Text> {
   (report.forgiven else panic("the scheme has dated leaf")).map(entry => {
@@ -9,8 +8,8 @@ fn listed(report: Report) -> List<Text> {
 }
 
 test "each side's finding is listed with the first visit that could close it" {
-  var season = with_bare_river([inspected("F4", "05-18", "B")])
-  season.audits += [audited("F4", "05-17", ["river-buffer"]), audited("F4", "05-31")]
+  var season = with_bare_river([inspection("F4", on("05-18"), "B")])
+  season.audits += [audit("F4", on("05-17"), ["river-buffer"]), audit("F4", on("05-31"))]
   expect listed(certification.assess(forgiving(), season)) == [
     "M4 F4 river-buffer 2026-05-04 inspector 2026-05-18",
     "M4 F4 river-buffer 2026-05-17 auditor 2026-05-31",
@@ -18,8 +17,9 @@ test "each side's finding is listed with the first visit that could close it" {
 }
 
 test "a pass that the auditor contradicts isn't the one that closed a finding" {
-  var season = with_bare_river([inspected("F4", "05-10", "B"), inspected("F4", "05-12", "B")])
-  season.audits += [audited("F4", "05-10", ["river-buffer"]), audited("F4", "05-24")]
+  var season =
+    with_bare_river([inspection("F4", on("05-10"), "B"), inspection("F4", on("05-12"), "B")])
+  season.audits += [audit("F4", on("05-10"), ["river-buffer"]), audit("F4", on("05-24"))]
   expect listed(certification.assess(forgiving(), season)) == [
     "M4 F4 river-buffer 2026-05-04 inspector 2026-05-12",
     "M4 F4 river-buffer 2026-05-10 auditor 2026-05-24",
@@ -29,11 +29,11 @@ test "a pass that the auditor contradicts isn't the one that closed a finding" {
 test "a day's findings are listed once for each side, with the auditor's first" {
   var season = clean_year()
   season.audits[0].lapses = ["river-buffer"]
-  season.audits.push(audited("F1", "09-21"))
+  season.audits.push(audit("F1", on("09-21")))
   season.inspections += [
-    inspected("F1", "09-07", "A", ["river-buffer"]),
-    inspected("F1", "09-07", "B", ["river-buffer"]),
-    inspected("F1", "09-10", "B"),
+    inspection("F1", on("09-07"), "A", ["river-buffer"]),
+    inspection("F1", on("09-07"), "B", ["river-buffer"]),
+    inspection("F1", on("09-10"), "B"),
   ]
   report = certification.assess(forgiving(), season)
   expect report.suspensions == []
@@ -47,12 +47,12 @@ test "they go by farm, then by day, then by the scheme's lapses, whatever the ve
   var scheme = forgiving(), season = clean_year()
   scheme.criteria[3].grace_days = 14  // banned-pesticide
   season.members[0].farms.push(farm("F0"))
-  season.audits = [audited("F1", "06-02", ["banned-pesticide"]), audited("F1", "06-03")]
+  season.audits = [audit("F1", on("06-02"), ["banned-pesticide"]), audit("F1", on("06-03"))]
   season.inspections += [
-    inspected("F0", "02-01", "B", ["river-buffer"]),
-    inspected("F0", "02-02", "B"),
-    inspected("F1", "06-02", "B", ["river-buffer"]),
-    inspected("F1", "06-01", "B", ["banned-pesticide"]),
+    inspection("F0", on("02-01"), "B", ["river-buffer"]),
+    inspection("F0", on("02-02"), "B"),
+    inspection("F1", on("06-02"), "B", ["river-buffer"]),
+    inspection("F1", on("06-01"), "B", ["banned-pesticide"]),
   ]
   is_fatal = each(true, false)
   if is_fatal { season.inspections[4].lapses = ["child-labour"] }

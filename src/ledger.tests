@@ -1,8 +1,6 @@
-import ./fixtures { audit, day, farm, inspection, lenient_scheme, season_of }
+import ./fixtures { audit, delivery, farm, inspection, lenient_scheme, season_of }
 import ../scheme { Quota, Scheme }
 import ../season { Season }
-
-fn load(farm_id: Id, on: Int, kg: Kg) -> Delivery { Delivery { farm: farm_id, date: day(on), kg } }
 
 // Each row's day in January, member, farm, delivered and certified leaf, and reason.
 fn lines(season: Season, scheme: Scheme = lenient_scheme()) -> List<Text> {
@@ -16,13 +14,13 @@ test "a farm has a row a day, by date, then in the register's order, and then th
   var season = Season { ..season_of(2), audits: [audit("a", 1), audit("b", 1), audit("z", 1)] }
   season.members[0].farms = [farm("z"), farm("a")]
   season.deliveries = [
-    load("y", 2, 1),
-    load("b", 2, 2),
-    load("A", 2, 3),
-    load("a", 2, 4),
-    load("z", 2, 5),
-    load("y", 1, 6),
-    load("b", 2, 0.5),
+    delivery("y", 1, 2),
+    delivery("b", 2, 2),
+    delivery("A", 3, 2),
+    delivery("a", 4, 2),
+    delivery("z", 5, 2),
+    delivery("y", 6, 1),
+    delivery("b", 0.5, 2),
   ]
   expect lines(season) == [
     "1 - y 6.00 0.00 unregistered",
@@ -35,18 +33,18 @@ test "a farm has a row a day, by date, then in the register's order, and then th
 }
 
 test "the excess over a ceiling is the latest leaf" {
-  deliveries = [load("a", 3, 7), load("a", 2, 400.01), load("a", 1, 600)]
+  deliveries = [delivery("a", 7, 3), delivery("a", 400.01, 2), delivery("a", 600, 1)]
   expect lines(Season { ..season_of(1), audits: [audit("a", 1)], deliveries })
     == ["1 A a 600.00 600.00 -", "2 A a 400.01 400.00 ceiling", "3 A a 7.00 0.00 ceiling"]
 }
 
 test "a delivery of nothing has a row, and no reason" {
-  expect lines(Season { ..season_of(1), deliveries: [load("a", 1, 0), load("y", 1, 0)] })
+  expect lines(Season { ..season_of(1), deliveries: [delivery("a", 0, 1), delivery("y", 0, 1)] })
     == ["1 A a 0.00 0.00 -", "1 - y 0.00 0.00 -"]
 }
 
 test "a row has the first reason that fits" {
-  var season = Season { ..season_of(1), deliveries: [load("a", 1, 2000), load("y", 1, 1)] }
+  var season = Season { ..season_of(1), deliveries: [delivery("a", 2000, 1), delivery("y", 1, 1)] }
   season.members[0].farms.push(farm("a2"))
   season.inspections = [inspection("a", 1, "ann")]
   expect lines(season)[0] == "1 A a 2000.00 0.00 unverified"

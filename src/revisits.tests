@@ -1,11 +1,10 @@
 import ../certification
 import ./fixtures {
-  audit, delivery, example_scheme, farm_ids, inspection, lenient_scheme, may_4, numbered_season,
-  october_19, season_of, september_7,
+  audit, clean_year, delivery, example_scheme, farm_ids, forgiving, inspection, lenient_scheme,
+  numbered_season, on, season_of,
 }
 import ../scheme { Kind, Quota }
 import ../season { Member, Season }
-import ./year { audited, clean_year, forgiving }
 
 fn planned(scheme: Scheme, season: Season) -> List<Text> {
   certification.assess(scheme, season).revisits.map(revisit => {
@@ -96,7 +95,7 @@ test "any one doubt puts a farm ahead of those before it in the register" {
 fn by_area(inspectors: List<Id>, area_size: Int) -> Season {
   var season = Season { ..numbered_season(inspectors.size * area_size), inspectors }
   for i, id in farm_ids(season.members.size) {
-    season.inspections.push(inspection(id, may_4, inspectors[i / area_size]))
+    season.inspections.push(inspection(id, on("05-04"), inspectors[i / area_size]))
   }
 
   season
@@ -116,18 +115,17 @@ test "the suggested farms check every inspector" {
 
 test "an audited farm is one check of its inspector, however many visits it had" {
   var season = three_areas()
-  season.audits = [audit("F1", september_7), audit("F1", october_19)]
+  season.audits = [audit("F1", on("09-07")), audit("F1", on("10-19"))]
   expect sampled(example_scheme(), season) == ["F4", "F7"]
 
   // With each inspector checked once, the register decides.
-  season.audits += [audit("F4", september_7), audit("F7", september_7)]
+  season.audits += [audit("F4", on("09-07")), audit("F7", on("09-07"))]
   expect sampled(Scheme { ..example_scheme(), sample: Quota { at_least: 4 } }, season) == ["F2"]
 }
 
 test "a farm's inspector is whoever came last, and then the first in the season's list" {
-  june_10 = 161
   var season = three_areas()
-  season.inspections += [inspection("F1", june_10, "C"), inspection("F1", june_10, "B")]
+  season.inspections += [inspection("F1", on("06-10"), "C"), inspection("F1", on("06-10"), "B")]
   expect sampled(example_scheme(), season) == ["F1", "F2", "F7"]
 
   season.inspectors = ["C", "B", "A"]
@@ -148,7 +146,7 @@ test "the farms of a kind are shared among the inspectors too" {
 
 test "the farms that were never inspected count as one more inspector's" {
   var season = three_areas()
-  season.inspections = [inspection("F9", may_4, "A", ["spray-records"])]
+  season.inspections = [inspection("F9", on("05-04"), "A", ["spray-records"])]
   expect sampled(example_scheme(), season) == ["F1", "F2", "F9"]
 }
 
@@ -164,7 +162,7 @@ test "the suggested farms are spread among members, so one's warning doesn't fai
   var season = with_large_member()
   expect sampled(forgiving(), season) == ["F1", "F4", "F5"]
 
-  season.audits = sampled(forgiving(), season).map(id => audited(id, "09-07"))
+  season.audits = sampled(forgiving(), season).map(id => audit(id, on("09-07")))
   season.audits[0].lapses = ["spray-records"]
   report = certification.assess(forgiving(), season)
   expect (report.decision.tally.missed, report.decision.tally.audited) == (1, 3)
@@ -172,7 +170,7 @@ test "the suggested farms are spread among members, so one's warning doesn't fai
 }
 
 test "a member with an audited farm waits for the others" {
-  season = Season { ..with_large_member(), audits: [audited("F2", "09-07")] }
+  season = Season { ..with_large_member(), audits: [audit("F2", on("09-07"))] }
   expect sampled(forgiving(), season) == ["F4", "F5"]
 }
 
@@ -213,7 +211,7 @@ test "of farms that are alike, no inspector gets two more checks than one who ha
 
   scheme.harvest.max_kg_per_hectare = 4000
   for i, id in farm_ids(areas.size) {
-    season.inspections.push(inspection(id, may_4, areas[i].name.upper_ascii()))
+    season.inspections.push(inspection(id, on("05-04"), areas[i].name.upper_ascii()))
   }
 
   picks = sampled(scheme, season)
@@ -248,8 +246,8 @@ test "of farms that are alike, no inspector's pick repeats a member while they h
   for i, id in farm_ids(plots.size) {
     plot_of[id] = plots[i]
     farms.get_or_insert(plots[i].owner, []).push(Farm { id, hectares: 1 })
-    season.inspections.push(inspection(id, may_4, plots[i].inspector.name.upper_ascii()))
-    if plots[i].is_audited { season.audits.push(audit(id, september_7)) }
+    season.inspections.push(inspection(id, on("05-04"), plots[i].inspector.name.upper_ascii()))
+    if plots[i].is_audited { season.audits.push(audit(id, on("09-07"))) }
   }
 
   season.members = farms.map((owner, own) => Member { id: owner.name, farms: own })

@@ -5,7 +5,7 @@ fn plot(inspections: List<Inspection>, audits: List<Audit> = [], delivered: Kg =
   FarmDossier { farm: farm("a"), delivered, inspections, audits }
 }
 
-fn inspected(lapses: List<Id> = []) -> FarmDossier { plot([inspection("a", 1, "ann", lapses)]) }
+fn seen_by_ann(lapses: List<Id> = []) -> FarmDossier { plot([inspection("a", 1, "ann", lapses)]) }
 
 // Ann is reliable, and ben isn't.
 fn standing_of(farms: List<FarmDossier>) -> Standing {
@@ -13,9 +13,9 @@ fn standing_of(farms: List<FarmDossier>) -> Standing {
 }
 
 test "a lapse costs what its criterion says" {
-  expect standing_of([inspected()]) == :good
-  expect standing_of([inspected(["records"])]) == :warned
-  expect standing_of([inspected(["records", each("pesticide", "child-labour")])]) == :suspended
+  expect standing_of([seen_by_ann()]) == :good
+  expect standing_of([seen_by_ann(["records"])]) == :warned
+  expect standing_of([seen_by_ann(["records", each("pesticide", "child-labour")])]) == :suspended
 }
 
 test "a farm needs a visit from someone who can be trusted" {
@@ -32,7 +32,7 @@ test "an implausible harvest is a warning" {
 }
 
 test "a member stands as the worst of their farms does" {
-  expect standing_of([inspected(), inspected(["records"])]) == :warned
-  expect standing_of([inspected(["records"]), plot([])]) == :unverified
-  expect standing_of([plot([]), inspected(["pesticide"]), inspected()]) == :suspended
+  expect standing_of([seen_by_ann(), seen_by_ann(["records"])]) == :warned
+  expect standing_of([seen_by_ann(["records"]), plot([])]) == :unverified
+  expect standing_of([plot([]), seen_by_ann(["pesticide"]), seen_by_ann()]) == :suspended
 }

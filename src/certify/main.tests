@@ -1,8 +1,7 @@
 // These tests run the real main on a simulated machine.
 import certification/scheme { Criterion, Kind, Quota }
 import server/scenarios { CommandResult, run_command, start_command, write_file }
-import ../fixtures { farm, farm_ids }
-import ../year { audited, clean_year, forgiving, inspected, with_bare_river }
+import ../fixtures { audit, clean_year, farm, farm_ids, forgiving, inspection, on, with_bare_river }
 
 const example_scheme: Str = embed "../../example/scheme.json"
 const example_season: Str = embed "../../example/season.json"
@@ -284,7 +283,7 @@ test "a stray space can't split an inspector's misses" with scenarios {
   with_example(() => {
     var scheme = forgiving(), season = clean_year()
     scheme.limits.unreliable_inspectors = 0
-    season.audits.push(audited("F4", "09-07"))
+    season.audits.push(audit("F4", on("09-07")))
     for edit audit in season.audits[..2] { audit.lapses = ["spray-records"] }
     expect run_on(scheme, season).stdout.starts_with("The group loses its certificate.")
 
@@ -333,8 +332,8 @@ fn listed_everywhere() -> Season {
   for edit audit in season.audits { audit.lapses = ["river-buffer"] }
   for id in farm_ids(5) {
     season.inspections += [
-      inspected(id, "09-06", "A", ["river-buffer"]),
-      inspected(id, "09-08", "A"),
+      inspection(id, on("09-06"), "A", ["river-buffer"]),
+      inspection(id, on("09-08"), "A"),
     ]
   }
 
@@ -368,8 +367,8 @@ test "the printed report lists the forgiven findings after the spans" with scena
 
 test "the JSON report lists them exactly when it lists the spans" with scenarios {
   with_example(() => {
-    var season = with_bare_river([inspected("F4", "05-18", "B")])
-    season.audits += [audited("F4", "05-18", ["river-buffer"]), audited("F4", "06-01")]
+    var season = with_bare_river([inspection("F4", on("05-18"), "B")])
+    season.audits += [audit("F4", on("05-18"), ["river-buffer"]), audit("F4", on("06-01"))]
     expect run_on(forgiving(), season, "--json").stdout
       .words()
       .list()
