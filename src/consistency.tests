@@ -1,4 +1,6 @@
-import ./fixtures { audit, day, delivery, farm, inspection, lenient_scheme, season_of }
+import ./fixtures {
+  audit, criterion_of, day, delivery, farm, inspection, lenient_scheme, season_of,
+}
 import ../scheme { Criterion, DatedLeaf, Kind, Quota }
 import ../season { Member }
 
@@ -129,28 +131,28 @@ test "weights that would overflow are refused" {
 
 test "a wait needs dated leaf, and a criterion that suspends" {
   var scheme = lenient_scheme()
-  scheme.criteria[2].wait_days = 1
+  criterion_of(edit scheme, "pesticide").wait_days = 1
   expect complaint(season_of(1), scheme)
     == "criteria[2].wait_days: a wait needs the scheme to have dated_leaf"
 
   scheme.dated_leaf = DatedLeaf { look_back_days: 0 }
   expect complaint(season_of(1), scheme) == "none"
 
-  scheme.criteria[2].consequence = each(:warns, :fails_group)
+  criterion_of(edit scheme, "pesticide").consequence = each(:warns, :fails_group)
   expect complaint(season_of(1), scheme)
     == "criteria[2].wait_days: only a criterion that suspends can have a wait"
 }
 
 test "a grace needs dated leaf, and a criterion that suspends" {
   var scheme = lenient_scheme()
-  scheme.criteria[2].grace_days = 1
+  criterion_of(edit scheme, "pesticide").grace_days = 1
   expect complaint(season_of(1), scheme)
     == "criteria[2].grace_days: a grace needs the scheme to have dated_leaf"
 
   scheme.dated_leaf = DatedLeaf { look_back_days: 0 }
   expect complaint(season_of(1), scheme) == "none"
 
-  scheme.criteria[2].consequence = each(:warns, :fails_group)
+  criterion_of(edit scheme, "pesticide").consequence = each(:warns, :fails_group)
   expect complaint(season_of(1), scheme)
     == "criteria[2].grace_days: only a criterion that suspends can have a grace"
 }

@@ -27,12 +27,34 @@ pub fn lenient_scheme() -> Scheme {
   }
 }
 
-// The same with `dated_leaf`, and a wait on pesticide.
-pub fn dated_scheme(look_back_days: Days, wait_days: Days) -> Scheme {
-  var scheme = Scheme { ..lenient_scheme(), dated_leaf: DatedLeaf { look_back_days } }
-  scheme.criteria[2].wait_days = wait_days
+const example_scheme_json: Str = embed "../example/scheme.json"
+
+pub fn example_scheme() -> Scheme {
+  json.decode_strict<Scheme>(example_scheme_json) catch _ { panic("the example is a scheme") }
+}
+
+// To change the criterion, write `criterion_of(edit scheme, "pesticide").wait_days = 1`.
+pub fn criterion_of(scheme: Scheme, id: Str) -> edit Criterion {
+  scheme.criteria.first_where(criterion => criterion.id == id) else panic("the scheme lists it")
+}
+
+// The scheme with `dated_leaf`, and with this wait and grace on one of its criteria.
+pub fn dated(
+  take scheme: Scheme,
+  id: Str,
+  look_back_days: Days = 30,
+  wait_days: Days = 0,
+  grace_days: Days = 0,
+) -> Scheme {
+  scheme.dated_leaf = DatedLeaf { look_back_days }
+  criterion_of(edit scheme, id).wait_days = wait_days
+  criterion_of(edit scheme, id).grace_days = grace_days
   scheme
 }
+
+// The example's scheme with a month's look-back, and a fortnight's grace or wait.
+pub fn forgiving() -> Scheme { dated(example_scheme(), "river-buffer", grace_days: 14) }
+pub fn waiting() -> Scheme { dated(example_scheme(), "banned-pesticide", wait_days: 14) }
 
 // A test gives a day by its number in the season, which is 2026. Day 1 is 1 January.
 pub fn day(number: Int) -> Date {
@@ -82,12 +104,6 @@ pub fn audit(farm_id: Id, when: Int, lapses: List<Id> = []) -> Audit {
   Audit { farm: farm_id, date: day(when), lapses }
 }
 
-const example_scheme_json: Str = embed "../example/scheme.json"
-
-pub fn example_scheme() -> Scheme {
-  json.decode_strict<Scheme>(example_scheme_json) catch _ { panic("the example is a scheme") }
-}
-
 // F1, F2 and so on.
 pub fn farm_ids(count: Int) -> List<Id> { List.filled_by(count, i => "F{i + 1}") }
 
@@ -115,13 +131,6 @@ pub fn clean_year() -> Season {
     inspections: farm_ids(5).map(id => inspection(id, on("05-04"), "A")),
     audits: farm_ids(3).map(id => audit(id, on("09-07"))),
   }
-}
-
-pub fn forgiving(wait_days: Days = 0) -> Scheme {
-  var scheme = Scheme { ..example_scheme(), dated_leaf: DatedLeaf { look_back_days: 30 } }
-  scheme.criteria[2].grace_days = 14  // river-buffer
-  scheme.criteria[2].wait_days = wait_days
-  scheme
 }
 
 // A finds river-buffer at F4 on 4 May, and these inspections follow.

@@ -1,5 +1,7 @@
 import ../certification { Report }
-import ./fixtures { audit, clean_year, farm, forgiving, inspection, on, with_bare_river }
+import ./fixtures {
+  audit, clean_year, criterion_of, farm, forgiving, inspection, on, with_bare_river,
+}
 
 fn listed(report: Report) -> List<Text> {
   (report.forgiven else panic("the scheme has dated leaf")).map(entry => {
@@ -45,7 +47,7 @@ test "a day's findings are listed once for each side, with the auditor's first" 
 
 test "they go by farm, then by day, then by the scheme's lapses, whatever the verdict" {
   var scheme = forgiving(), season = clean_year()
-  scheme.criteria[3].grace_days = 14  // banned-pesticide
+  criterion_of(edit scheme, "banned-pesticide").grace_days = 14
   season.members[0].farms.push(farm("F0"))
   season.audits = [audit("F1", on("06-02"), ["banned-pesticide"]), audit("F1", on("06-03"))]
   season.inspections += [

@@ -1,17 +1,11 @@
 // A year of monthly deliveries, under the example's scheme with `dated_leaf`.
 import ../certification { LedgerRow, Report }
 import ./fixtures {
-  audit, clean_year, day, delivery, example_scheme, farm, forgiving, inspection, monthly, on,
-  with_bare_river,
+  audit, clean_year, dated, day, delivery, example_scheme, farm, forgiving, inspection, monthly, on,
+  waiting, with_bare_river,
 }
-import ../scheme { DatedLeaf, Days, Scheme }
+import ../scheme { Scheme }
 import ../season { Season }
-
-fn dated(look_back_days: Days = 30) -> Scheme {
-  var scheme = Scheme { ..example_scheme(), dated_leaf: DatedLeaf { look_back_days } }
-  scheme.criteria[3].wait_days = 14  // banned-pesticide
-  scheme
-}
 
 fn with_open_pesticide() -> Season {
   var season = clean_year()
@@ -46,7 +40,7 @@ fn lines_of_f1(scheme: Scheme, season: Season) -> List<Text> {
 
 test "a lapse that was closed still costs the leaf of its span, both ends included" {
   var season = with_closed_pesticide()
-  report = certification.assess(dated(), season)
+  report = certification.assess(waiting(), season)
   expect report.decision.verdict == :keeps and report.leaf.certified == 28_500
   expect spans(report) == ["M1 2026-08-08 2026-11-03 banned-pesticide"]
   expect outcome(report, 1) == "good 4500.00 of 6000.00"
@@ -58,14 +52,14 @@ test "a lapse that was closed still costs the leaf of its span, both ends includ
     season.deliveries.push(delivery("F1", 10, on(date)))
   }
 
-  expect outcome(certification.assess(dated(), season), 1) == "good 4520.00 of 6040.00"
+  expect outcome(certification.assess(waiting(), season), 1) == "good 4520.00 of 6040.00"
 }
 
 test "a suspended member keeps the leaf from before the span" {
   (found, from, certified) = each(("12-28", "11-28", "5500.00"), ("09-20", "09-08", "4000.00"))
   var season = clean_year()
   season.audits.push(audit("F1", on(found), ["river-buffer"]))
-  report = certification.assess(dated(), season)
+  report = certification.assess(waiting(), season)
   expect spans(report) == ["M1 2026-{from} 2026-12-31 river-buffer"]
   expect outcome(report, 1) == "suspended {certified} of 6000.00"
 }
@@ -74,7 +68,8 @@ test "inspections on either side of the auditor's finding win no leaf back" {
   var season = with_open_pesticide()
   season.inspections += [inspection("F1", on("09-06"), "B"), inspection("F1", on("10-01"), "B")]
   (days, from, certified) = each((30, "08-08", "3500.00"), (9_999_999, "01-01", "0.00"))
-  report = certification.assess(dated(days), season)
+  report =
+    certification.assess(dated(example_scheme(), "banned-pesticide", days, wait_days: 14), season)
   expect report.decision.verdict == :keeps
   expect spans(report) == ["M1 2026-{from} 2026-12-31 banned-pesticide"]
   expect outcome(report, 1) == "suspended {certified} of 6000.00"
@@ -84,7 +79,7 @@ test "an inspector's findings make spans, which are joined if no day lies betwee
   var season = clean_year()
   season.inspections[3].lapses = ["river-buffer"]
   season.inspections.push(inspection("F4", on("06-20"), "B"))
-  one = certification.assess(dated(), season)
+  one = certification.assess(waiting(), season)
   expect spans(one) == ["M4 2026-04-04 2026-06-20 river-buffer"]
   expect outcome(one, 4) == "good 4500.00 of 6000.00"
 
@@ -92,12 +87,12 @@ test "an inspector's findings make spans, which are joined if no day lies betwee
     inspection("F4", on("07-21"), "B", ["banned-pesticide"]),
     inspection("F4", on("08-01"), "B"),
   ]
-  joined = certification.assess(dated(), season)
+  joined = certification.assess(waiting(), season)
   expect spans(joined) == ["M4 2026-04-04 2026-08-15 river-buffer banned-pesticide"]
   expect outcome(joined, 4) == "good 3500.00 of 6000.00"
 
   season.inspections[6].date = day(on("07-22"))
-  expect spans(certification.assess(dated(), season))
+  expect spans(certification.assess(waiting(), season))
     == ["M4 2026-04-04 2026-06-20 river-buffer", "M4 2026-06-22 2026-08-15 banned-pesticide"]
 }
 
@@ -110,11 +105,11 @@ fn with_second_farm(take season: Season) -> Season {
 test "a span covers all of the member's farms" {
   var season = with_second_farm(with_closed_pesticide())
   season.inspections.push(inspection("F6", on("05-04"), "A"))
-  expect outcome(certification.assess(dated(), season), 1) == "good 9000.00 of 12000.00"
+  expect outcome(certification.assess(waiting(), season), 1) == "good 9000.00 of 12000.00"
 }
 
 test "a suspended member with an unverified farm has no leaf certified outside the span either" {
-  var scheme = dated()
+  var scheme = waiting()
   scheme.limits.uninspected_percent = 20
   season = with_second_farm(with_open_pesticide())
   report = certification.assess(scheme, season)
@@ -126,18 +121,18 @@ test "a suspended member with an unverified farm has no leaf certified outside t
 test "leaf in a span uses up the ceiling too, and none is certified without the certificate" {
   var season = with_closed_pesticide()
   season.deliveries = monthly("F1", 700) + season.deliveries[12..]
-  expect outcome(certification.assess(dated(), season), 1) == "warned 5400.00 of 8400.00"
-  expect lines_of_f1(dated(), season)[9..] == [
+  expect outcome(certification.assess(waiting(), season), 1) == "warned 5400.00 of 8400.00"
+  expect lines_of_f1(waiting(), season)[9..] == [
     "2026-10-15 0.00 700.00 suspended",
     "2026-11-15 500.00 200.00 ceiling",
     "2026-12-15 0.00 700.00 ceiling",
   ]
 
   season.audits.retain(audit => audit.farm != "F3")
-  report = certification.assess(dated(), season)
+  report = certification.assess(waiting(), season)
   expect report.decision.verdict == :undecided and report.leaf.certified == 0
   expect spans(report) == ["M1 2026-08-08 2026-11-03 banned-pesticide"]
-  expect certification.ledger_rows(dated(), season).map(row => row.reason?.name else "-")
+  expect certification.ledger_rows(waiting(), season).map(row => row.reason?.name else "-")
     == List.filled(60, "group")
 }
 
@@ -195,11 +190,11 @@ test "no inspection forgives the auditor's finding" {
 }
 
 test "a forgiven finding has no wait" {
-  in_time =
-    certification.assess(forgiving(30), with_bare_river([inspection("F4", on("05-18"), "B")]))
+  scheme = dated(example_scheme(), "river-buffer", wait_days: 30, grace_days: 14)
+  in_time = certification.assess(scheme, with_bare_river([inspection("F4", on("05-18"), "B")]))
   expect in_time.decision.verdict == :keeps and spans(in_time) == []
 
-  late = certification.assess(forgiving(30), with_bare_river([inspection("F4", on("05-19"), "B")]))
+  late = certification.assess(scheme, with_bare_river([inspection("F4", on("05-19"), "B")]))
   expect late.decision.verdict == :keeps
   expect spans(late) == ["M4 2026-04-04 2026-06-18 river-buffer"]
   expect outcome(late, 4) == "good 4500.00 of 6000.00"

@@ -5,7 +5,9 @@ import ../certification {
   ForgivenFinding, LedgerReason, LedgerRow, MemberReport, Report, Suspension,
 }
 import ./dossiers { Outsider }
-import ./fixtures { audit, day, delivery, farm, inspection, lenient_scheme, season_of }
+import ./fixtures {
+  audit, criterion_of, day, delivery, farm, inspection, lenient_scheme, season_of,
+}
 import ./harvest { Yield }
 import ./inspectors { Comparison, Review }
 import ./lapses { Lapse, Visitor }
@@ -54,7 +56,10 @@ fn percent(quarters: Quarters) -> Percent { Percent.units(quarters * 2500) }
 
 fn scheme_with(rules: Rules) -> Scheme {
   var scheme = lenient_scheme()
-  if rules.is_pesticide_fatal { scheme.criteria[2].consequence = :fails_group }
+  if rules.is_pesticide_fatal {
+    criterion_of(edit scheme, "pesticide").consequence = :fails_group
+  }
+
   scheme.sample = Quota { at_least: rules.sample_at_least, square_root: rules.has_square_root }
   scheme.kinds = [
     Kind { id: "new", sample: Quota { at_least: 0, percent: percent(rules.new_share) } },
@@ -349,12 +354,13 @@ fn Model.standing(self, member: Member) -> Standing {
 
 fn Model.tally(self) -> Tally {
   members = @season.members
-  is_fatal = @scheme.criteria[2].consequence == :fails_group
+  pesticide = criterion_of(@scheme, "pesticide")
+  is_fatal = pesticide.consequence == :fails_group
   Tally {
     members: members.size,
     audited: members.count(member => member.farms.any(farm => @is_audited(farm))),
     fatal_lapse: members.count(member => {
-      is_fatal and member.farms.any(farm => @is_open(farm, @scheme.criteria[2]))
+      is_fatal and member.farms.any(farm => @is_open(farm, pesticide))
     }),
     missed: @members_missed(),
     uninspected: members.count(member => not member.farms.all(farm => @is_inspected(farm))),
@@ -803,14 +809,17 @@ fn dated_with(rules: Rules, dating: Dating) -> Scheme {
   }
 
   scheme.dated_leaf = DatedLeaf { look_back_days: dating.look_back }
-  if scheme.criteria[2].consequence == :suspends {
-    scheme.criteria[2].wait_days = dating.pesticide_wait
-    scheme.criteria[2].grace_days = dating.pesticide_grace
+  edit pesticide = criterion_of(edit scheme, "pesticide")
+  if pesticide.consequence == :suspends {
+    pesticide.wait_days = dating.pesticide_wait
+    pesticide.grace_days = dating.pesticide_grace
   }
 
   if dating.records_wait is some(wait_days) {
-    scheme.criteria[0] = Criterion { id: "records", consequence: :suspends, wait_days }
-    scheme.criteria[0].grace_days = dating.records_grace
+    edit records = criterion_of(edit scheme, "records")
+    records.consequence = :suspends
+    records.wait_days = wait_days
+    records.grace_days = dating.records_grace
   }
 
   scheme
@@ -859,8 +868,9 @@ test "a longer grace costs no member any leaf, and changes only the leaf and wha
 ) {
   (scheme, season) = (dated_with(rules, dating), short_season(events))
   var longer = copy scheme
-  for (at, days) in [(0, more.0), (2, more.1)] {
-    if longer.criteria[at].consequence == :suspends { longer.criteria[at].grace_days += days }
+  for (id, days) in [("records", more.0), ("pesticide", more.1)] {
+    edit criterion = criterion_of(edit longer, id)
+    if criterion.consequence == :suspends { criterion.grace_days += days }
   }
 
   before = certification.assess(scheme, season)

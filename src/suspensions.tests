@@ -1,5 +1,5 @@
 import ../certification
-import ./fixtures { audit, dated_scheme, day, farm, inspection, lenient_scheme, season_of }
+import ./fixtures { audit, dated, day, farm, inspection, lenient_scheme, season_of }
 import ../season { Audit, Inspection }
 
 fn day_of_season(date: Date) -> Int { time.days_between(day(0), date) }
@@ -17,9 +17,10 @@ fn listed(scheme: Scheme, season: Season) -> Text {
 fn spans(audits: List<Audit>, inspections: List<Inspection> = [], grace_days: Days = 0) -> Text {
   var season = Season { ..season_of(3), audits, inspections }
   season.members[0].farms.push(farm("a2"))
-  var scheme = dated_scheme(10, 5)
-  scheme.criteria[2].grace_days = grace_days
-  listed(scheme, season)
+  listed(
+    dated(lenient_scheme(), "pesticide", look_back_days: 10, wait_days: 5, grace_days: grace_days),
+    season,
+  )
 }
 
 test "without dated leaf, there's no list of spans" {
@@ -70,8 +71,10 @@ test "a lapse that fails the group runs to the season's end" {
 test "spans are cut to the season, however many days the scheme gives" {
   days = each(365, 9_999_999, Int.max_value())
   season = Season { ..season_of(1), audits: [audit("a", 50, ["pesticide"]), audit("a", 60)] }
-  expect listed(dated_scheme(days, 0), season) == "A 1-60 pesticide"
-  expect listed(dated_scheme(0, days), season) == "A 50-365 pesticide"
+  expect listed(dated(lenient_scheme(), "pesticide", look_back_days: days), season)
+    == "A 1-60 pesticide"
+  expect listed(dated(lenient_scheme(), "pesticide", look_back_days: 0, wait_days: days), season)
+    == "A 50-365 pesticide"
 }
 
 test "a member's spans are joined across their farms, unless a day lies between" {
