@@ -1,18 +1,13 @@
-import ../certification { Report }
+import ../certification
 import ./fixtures {
   audit, clean_year, criterion_of, farm, forgiving, inspection, on, with_bare_river,
 }
-
-fn listed(report: Report) -> List<Text> {
-  (report.forgiven else panic("the scheme has dated leaf")).map(entry => {
-    "{entry.member} {entry.farm} {entry.lapse} {entry.found} {entry.found_by.name} {entry.closed}"
-  })
-}
+import ./summaries { forgiven_findings }
 
 test "each side's finding is listed with the first visit that could close it" {
   var season = with_bare_river([inspection("F4", on("05-18"), "B")])
   season.audits += [audit("F4", on("05-17"), ["river-buffer"]), audit("F4", on("05-31"))]
-  expect listed(certification.assess(forgiving(), season)) == [
+  expect forgiven_findings(certification.assess(forgiving(), season)) == [
     "M4 F4 river-buffer 2026-05-04 inspector 2026-05-18",
     "M4 F4 river-buffer 2026-05-17 auditor 2026-05-31",
   ]
@@ -22,7 +17,7 @@ test "a pass that the auditor contradicts isn't the one that closed a finding" {
   var season =
     with_bare_river([inspection("F4", on("05-10"), "B"), inspection("F4", on("05-12"), "B")])
   season.audits += [audit("F4", on("05-10"), ["river-buffer"]), audit("F4", on("05-24"))]
-  expect listed(certification.assess(forgiving(), season)) == [
+  expect forgiven_findings(certification.assess(forgiving(), season)) == [
     "M4 F4 river-buffer 2026-05-04 inspector 2026-05-12",
     "M4 F4 river-buffer 2026-05-10 auditor 2026-05-24",
   ]
@@ -39,7 +34,7 @@ test "a day's findings are listed once for each side, with the auditor's first" 
   ]
   report = certification.assess(forgiving(), season)
   expect report.suspensions == []
-  expect listed(report) == [
+  expect forgiven_findings(report) == [
     "M1 F1 river-buffer 2026-09-07 auditor 2026-09-21",
     "M1 F1 river-buffer 2026-09-07 inspector 2026-09-10",
   ]
@@ -60,7 +55,7 @@ test "they go by farm, then by day, then by the scheme's lapses, whatever the ve
   if is_fatal { season.inspections[4].lapses = ["child-labour"] }
   report = certification.assess(scheme, season)
   expect report.decision.verdict == if is_fatal { :loses } else { :undecided }
-  expect listed(report) == [
+  expect forgiven_findings(report) == [
     "M1 F1 banned-pesticide 2026-06-01 inspector 2026-06-03",
     "M1 F1 river-buffer 2026-06-02 inspector 2026-06-03",
     "M1 F1 banned-pesticide 2026-06-02 auditor 2026-06-03",
