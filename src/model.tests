@@ -1,114 +1,25 @@
-// Compares `assess` with a slow, plain reading of the rules, on small generated cooperatives. The
-// model fills in the library's records, and calls none of its code.
+// A slow, plain reading of the rules, for the cooperatives of generators.tests. It fills in the
+// library's records, and calls none of its code. agreement.tests compares the two.
 import time { Date }
 import ../certification {
   ForgivenFinding, LedgerReason, LedgerRow, MemberReport, Report, Suspension,
 }
 import ./dossiers { Outsider }
-import ./fixtures {
-  audit, criterion_of, day, delivery, farm, inspection, lenient_scheme, season_of,
-}
+import ./fixtures { audit, criterion_of, day }
 import ./harvest { Yield }
 import ./inspectors { Comparison, Review }
 import ./lapses { Lapse, Visitor }
 import ./leaf { Leaf }
 import ./revisits { Revisit }
 import ./sample { Coverage, KindCoverage, Sample }
-import ../scheme { Criterion, DatedLeaf, Hundredths, Id, Kind, Limits, Percent, Quota, Scheme }
+import ../scheme { Criterion, Id, Percent, Quota, Scheme }
 import ../season { Farm, Kg, Member, Season }
 import ./standing { FarmFindings, Standing }
 import ./unblamed { UnblamedAudit }
 import ./verdict { Decision, Ground, Tally, Verdict }
 
-// There are few farms and days, so that visits often meet.
-type Plot = a | a2 | b | c
-type Inspector = ann | ben
-type Day = Int where 1 <= it <= 4
-type Quarters = Int where 0 <= it <= 4
-type Few = Int where 0 <= it <= 2
-type Threshold = Int where 2 <= it <= 3
-type Weight = Hundredths where 0 <= it <= 1200
-
-data Seen { records: Bool, gloves: Bool, pesticide: Bool }
-
-type Event =
-  | inspected(Plot, Day, Inspector, Seen)
-  | audited(Plot, Day, Seen)
-  | delivered(Plot?, Weight)
-  | overlooked(Plot, Inspector)  // A miss takes two visits, and repeats would be rare without this.
-
-data Rules {
-  is_pesticide_fatal: Bool,
-  sample_at_least: Few,
-  has_square_root: Bool,
-  new_share: Quarters,
-  large_at_least: Few,
-  has_minimum_harvest: Bool,  // With one, most farms are in doubt for having delivered nothing.
-  compare_within_days: Few?,
-  unreliable_at_members: Threshold,
-  unreliable_inspectors: Few,
-  missed: Quarters,
-  uninspected: Quarters,
-  overdelivering: Quarters,
-}
-
-fn percent(quarters: Quarters) -> Percent { Percent.units(quarters * 2500) }
-
-fn scheme_with(rules: Rules) -> Scheme {
-  var scheme = lenient_scheme()
-  if rules.is_pesticide_fatal {
-    criterion_of(edit scheme, "pesticide").consequence = :fails_group
-  }
-
-  scheme.sample = Quota { at_least: rules.sample_at_least, square_root: rules.has_square_root }
-  scheme.kinds = [
-    Kind { id: "new", sample: Quota { at_least: 0, percent: percent(rules.new_share) } },
-    Kind { id: "large", from_hectares: 1, sample: Quota { at_least: rules.large_at_least } },
-  ]
-  if rules.has_minimum_harvest { scheme.harvest.min_kg_per_hectare = 1 }
-  scheme.inspectors.compare_within_days = rules.compare_within_days.map(days => Size(days))
-  scheme.inspectors.unreliable_at_members = rules.unreliable_at_members
-  scheme.limits = Limits {
-    unreliable_inspectors: rules.unreliable_inspectors,
-    missed_percent: percent(4 - rules.missed),
-    uninspected_percent: percent(4 - rules.uninspected),
-    overdelivering_percent: percent(4 - rules.overdelivering),
-  }
-
-  scheme
-}
-
-fn lapses_in(seen: Seen) -> List<Id> {
-  var lapses = List<Id>()
-  if seen.records { lapses.push("records") }
-  if seen.gloves { lapses.push("gloves") }
-  if seen.pesticide { lapses.push("pesticide") }
-  lapses
-}
-
-fn season_with(events: [Event]) -> Season {
-  var season = season_of(3)
-  season.members[0].farms.push(farm("a2", 0.25, ["new"]))
-  season.members[1].name = "Wanjiru"
-  season.members[1].farms[0].kinds = ["new"]
-  season.members[2].farms[0].hectares = 0.5
-  for event in events {
-    match event {
-      :inspected(plot, on, who, seen) =>
-        season.inspections.push(inspection(plot.name, on, who.name, lapses_in(seen)))
-      :audited(plot, on, seen) => season.audits.push(audit(plot.name, on, lapses_in(seen)))
-      :delivered(plot, kg) => season.deliveries.push(delivery(plot?.name else "outsider", kg))
-      :overlooked(plot, who) => {
-        season.inspections.push(inspection(plot.name, 2, who.name))
-        season.audits.push(audit(plot.name, 2, ["records"]))
-      }
-    }
-  }
-
-  season
-}
-
-data Model { scheme: Scheme, season: Season, busy_days: Size = 4 }
+// Nothing happens after the first `busy_days` days of the season.
+pub data Model { scheme: Scheme, season: Season, busy_days: Size = 4 }
 
 fn Model.is_audited(self, farm: Farm) -> Bool { @season.audits.any(visit => visit.farm == farm.id) }
 
@@ -145,7 +56,7 @@ fn Model.sample(self) -> Sample {
 
 fn is_short(coverage: Coverage) -> Bool { coverage.audited < coverage.required }
 
-fn Model.is_sample_complete(self) -> Bool {
+pub fn Model.is_sample_complete(self) -> Bool {
   sample = @sample()
   not is_short(sample.overall) and not sample.kinds.any(kind => is_short(kind.coverage))
 }
@@ -534,7 +445,7 @@ fn Model.member_row(self, member: Member, farm: Farm, date: Date, verdict: Verdi
   }
 }
 
-fn Model.ledger(self, verdict: Verdict) -> List<LedgerRow> {
+pub fn Model.ledger(self, verdict: Verdict) -> List<LedgerRow> {
   var rows = List<LedgerRow>()
   for date in @days() {
     for member in @season.members {
@@ -611,11 +522,16 @@ fn Model.to_sample(self) -> List<Id> {
     needed = unaudited.filter(farm => later.gaps(farm) > 0)
     best = if needed.is_empty() {
       unaudited.min_by(
-        farm => (@is_trusted(farm), later.checks(farm), later.is_owner_audited(farm))
+        farm => (@is_beyond_doubt(farm), later.checks(farm), later.is_owner_audited(farm))
       )
     } else {
       needed.min_by(
-        farm => (-@gaps(farm), @is_trusted(farm), later.checks(farm), later.is_owner_audited(farm))
+        farm => (
+          -@gaps(farm),
+          @is_beyond_doubt(farm),
+          later.checks(farm),
+          later.is_owner_audited(farm),
+        )
       )
     }
 
@@ -627,7 +543,7 @@ fn Model.to_sample(self) -> List<Id> {
   picks
 }
 
-fn Model.is_trusted(self, farm: Farm) -> Bool {
+fn Model.is_beyond_doubt(self, farm: Farm) -> Bool {
   @is_in_order(farm) and not @trusted_days(farm).is_empty()
 }
 
@@ -635,7 +551,7 @@ fn Model.has_open_finding(self, farm: Farm, visitor: Visitor) -> Bool {
   @scheme.criteria.any(criterion => @finder(farm, criterion) == visitor)
 }
 
-fn Model.revisits(self) -> List<Revisit> {
+pub fn Model.revisits(self) -> List<Revisit> {
   to_sample = @to_sample()
   var by_auditor = List<Revisit>(), by_inspector = List<Revisit>()
   for member in @season.members {
@@ -662,285 +578,24 @@ fn Model.revisits(self) -> List<Revisit> {
   (by_auditor + by_inspector).filter(visit => visit.reasons.size > 0)
 }
 
-fn expect_same_report(model: Model) {
-  report = certification.assess(model.scheme, model.season)
-  decision = model.decision()
-  members = model.season.members.map(member => model.member_report(member, decision.verdict))
-  expect report.decision == decision
-  expect report.sample == model.sample()
-  expect report.sample.is_complete() == model.is_sample_complete()
-  expect report.inspectors == model.season.inspectors.map(inspector => model.review(inspector))
-  expect report.unblamed_audits
-    == model.season.members.flat_map(member => model.unblamed_audits(member))
-  expect report.members == members
-  expect report.outsiders == model.outsiders()
-  expect report.leaf == leaf_of(
-    model.season.deliveries.sum(load => load.kg.units),
-    members.sum(member => member.leaf.certified.units),
-  )
-  expect report.revisits == model.revisits()
-  expect certification.ledger_rows(model.scheme, model.season) == model.ledger(decision.verdict)
-  expect report.suspensions == model.scheme.dated_leaf.map(
-    _ => model.season.members.flat_map(member => model.suspensions(member))
-  )
-  expect report.forgiven == model.scheme.dated_leaf.map(
-    _ => model.season.members.flat_map(member => model.forgiven(member))
-  )
-}
-
-test "a report agrees with the model" (rules: Rules, events: List<Event>) {
-  expect_same_report(Model { scheme: scheme_with(rules), season: season_with(events) })
-}
-
-test "auditing the suggested farms completes the sample" (rules: Rules, events: List<Event>) {
-  var model = Model { scheme: scheme_with(rules), season: season_with(events) }
-  picks = certification.assess(model.scheme, model.season).revisits
-    .filter(visit => visit.reasons.has(:sample))
-  expect picks.is_empty() == model.is_sample_complete()
-  for pick in picks {
-    expect model.season.audits.all(visit => visit.farm != pick.farm)
-    model.season.audits.push(audit(pick.farm, 9))
-  }
-
-  expect model.is_sample_complete()
-}
-
-test "the order of the records changes nothing" (rules: Rules, events: List<Event>) {
-  forward = certification.assess(scheme_with(rules), season_with(events))
-  expect certification.assess(scheme_with(rules), season_with(events.reversed())) == forward
-}
-
-test "a visit that's recorded twice changes nothing" (rules: Rules, events: List<Event>) {
-  once = certification.assess(scheme_with(rules), season_with(events))
-  again = events.filter(event => event is not :delivered(_, _))
-  expect certification.assess(scheme_with(rules), season_with(events + again)) == once
-}
-
-// The events have too few farms for many to tie for a place in the sample, so this draws a longer
-// register.
-data Holding {
-  has_same_owner: Bool,  // as the farm before it
-  is_new: Bool,
-  is_large: Bool,
-  inspected: (Day, Inspector),
-  inspected_again: (Day, Inspector)?,
-  condition: Condition,
-}
-
-type Condition = passed | audited | lapsed | uninspected
-type Register = List<Holding> where 1 <= it.size <= 10
-type SampleSize = Int where 0 <= it <= 10
-
-fn season_from(register: Register) -> Season {
-  var season = Season { ..season_of(0), inspectors: ["ben", "ann"] }
-  for i, holding in register {
-    id: Id = "F{i + 1}"
-    plot =
-      farm(id, if holding.is_large { 1 } else { 0.5 }, if holding.is_new { ["new"] } else { [] })
-    if holding.has_same_owner and edit season.members.last() is some(owner) {
-      owner.farms.push(plot)
-    } else {
-      season.members.push(Member { id: "M{i + 1}", farms: [plot] })
-    }
-
-    if holding.condition is :uninspected { continue }
-    if holding.condition is :audited { season.audits.push(audit(id, 2)) }
-    lapses: List<Id> = if holding.condition is :lapsed { ["records"] } else { [] }
-    season.inspections.push(inspection(id, holding.inspected.0, holding.inspected.1.name, lapses))
-    if holding.inspected_again is some((on, who)) {
-      season.inspections.push(inspection(id, on, who.name))
-    }
-  }
-
-  season
-}
-
-test "the farms suggested from a longer register are the model's, and complete the sample" (
-  rules: Rules,
-  register: Register,
-  at_least: SampleSize,
-) {
-  var model = Model { scheme: scheme_with(rules), season: season_from(register) }
-  model.scheme.sample.at_least = at_least
-  revisits = certification.assess(model.scheme, model.season).revisits
-  expect revisits == model.revisits()
-  for pick in revisits.filter(visit => visit.reasons.has(:sample)) {
-    model.season.audits.push(audit(pick.farm, 9))
-  }
-
-  expect model.is_sample_complete()
-}
-
-// Spans need more days than the events have, so these tests move each event within a season of 12.
-type Shift = Int where 0 <= it <= 11
-type Moved = List<(Event, Shift)> where it.size <= 30
-
-data Dating {
-  look_back: Quarters,
-  pesticide_wait: Few,
-  records_wait: Few?,  // With one, that lapse suspends too.
-  pesticide_grace: Quarters,
-  records_grace: Shift,
-  is_lenient: Bool,  // Otherwise few groups would keep their certificate.
-}
-
-fn moved(date: Date, shift: Shift) -> Date { day((date.day - 1 + shift) % 12 + 1) }
-
-fn short_season(events: Moved) -> Season {
-  var season = Season { ..season_with([]), to: day(12) }
-  for (event, shift) in events {
-    var records = season_with([event])
-    for edit visit in records.inspections { visit.date = moved(visit.date, shift) }
-    for edit visit in records.audits { visit.date = moved(visit.date, shift) }
-    for edit load in records.deliveries { load.date = moved(load.date, shift) }
-    season.inspections += records.inspections
-    season.audits += records.audits
-    season.deliveries += records.deliveries
-  }
-
-  season
-}
-
-fn dated_with(rules: Rules, dating: Dating) -> Scheme {
-  var scheme = scheme_with(rules)
-  if dating.is_lenient {
-    scheme = Scheme { ..lenient_scheme(), kinds: scheme.kinds }
-    for edit kind in scheme.kinds { kind.sample = Quota { at_least: 0 } }
-  }
-
-  scheme.dated_leaf = DatedLeaf { look_back_days: dating.look_back }
-  edit pesticide = criterion_of(edit scheme, "pesticide")
-  if pesticide.consequence == :suspends {
-    pesticide.wait_days = dating.pesticide_wait
-    pesticide.grace_days = dating.pesticide_grace
-  }
-
-  if dating.records_wait is some(wait_days) {
-    edit records = criterion_of(edit scheme, "records")
-    records.consequence = :suspends
-    records.wait_days = wait_days
-    records.grace_days = dating.records_grace
-  }
-
-  scheme
-}
-
-fn undated(scheme: Scheme) -> Scheme {
-  criteria =
-    scheme.criteria.map(criterion => Criterion { ..criterion, wait_days: 0, grace_days: 0 })
-  Scheme { ..scheme, criteria, dated_leaf: none }
-}
-
-test "a dated report agrees with the model" (rules: Rules, dating: Dating, events: Moved) {
-  season = short_season(events)
-  expect_same_report(Model { scheme: dated_with(rules, dating), season, busy_days: 12 })
-}
-
-test "dated leaf changes no verdict, standing or farm to visit again" (
-  rules: Rules,
-  dating: Dating,
-  events: Moved,
-) {
-  (scheme, season) = (dated_with(rules, dating), short_season(events))
-  dated = certification.assess(scheme, season)
-  plain = certification.assess(undated(scheme), season)
-  expect dated.decision == plain.decision and dated.revisits == plain.revisits
-  expect dated.members.map(member => member.standing)
-    == plain.members.map(member => member.standing)
-}
-
-test "no inspection shortens the auditor's spans" (rules: Rules, dating: Dating, events: Moved) {
-  (scheme, season) = (dated_with(rules, dating), short_season(events))
-  spans = certification.assess(scheme, season).suspensions else panic("it has dated leaf")
-  audited = certification.assess(scheme, Season { ..season, inspections: [] })
-  for own in audited.suspensions else panic("it has dated leaf") {
-    expect spans.any(
-      span => span.member == own.member and span.from <= own.from and own.to <= span.to
-    )
-  }
-}
-
-test "a longer grace costs no member any leaf, and changes only the leaf and what it forgives" (
-  rules: Rules,
-  dating: Dating,
-  more: (Shift, Shift),
-  events: Moved,
-) {
-  (scheme, season) = (dated_with(rules, dating), short_season(events))
-  var longer = copy scheme
-  for (id, days) in [("records", more.0), ("pesticide", more.1)] {
-    edit criterion = criterion_of(edit longer, id)
-    if criterion.consequence == :suspends { criterion.grace_days += days }
-  }
-
-  before = certification.assess(scheme, season)
-  var after = certification.assess(longer, season)
-  for i, member in before.members {
-    expect after.members[i].leaf.certified >= member.leaf.certified
-    after.members[i].leaf = member.leaf
-  }
-
-  expect (before.forgiven else []).all(entry => (after.forgiven else []).has(entry))
-  expect Report {
-    ..after,
-    leaf: before.leaf,
-    suspensions: before.suspensions,
-    forgiven: before.forgiven,
-  } == before
-}
-
-test "no grace forgives a lapse that's still open" (rules: Rules, dating: Dating, events: Moved) {
-  season = short_season(events)
-  report = certification.assess(dated_with(rules, dating), season)
-  spans = report.suspensions else panic("it has dated leaf")
-  for member in report.members.filter(member => member.standing == :suspended) {
-    expect spans.any(span => span.member == member.id and span.to == season.to)
-  }
-}
-
-test "a serious finding gives a span or is listed as forgiven, and never both" (
-  rules: Rules,
-  dating: Dating,
-  events: Moved,
-) {
-  (scheme, season) = (dated_with(rules, dating), short_season(events))
-  report = certification.assess(scheme, season)
-  spans = report.suspensions else panic("it has dated leaf")
-  findings = season.audits.map(visit => (visit.farm, visit.date, Visitor.auditor, visit.lapses))
-    + season.inspections.map(visit => (visit.farm, visit.date, Visitor.inspector, visit.lapses))
-  for member in season.members {
-    for criterion in scheme.criteria.filter(criterion => criterion.consequence != :warns) {
-      listed = (report.forgiven else [])
-        .filter(entry => entry.member == member.id and entry.lapse == criterion.id)
-        .map(entry => (entry.farm, entry.found, entry.found_by))
-      unlisted = findings
-        .filter(
-          ((at, _, _, lapses)) => member.farms.any(own => own.id == at) and lapses.has(criterion.id)
-        )
-        .filter(((at, date, by, _)) => not listed.has((at, date, by)))
-        .map(((_, date, _, _)) => date)
-      own = spans.filter(span => span.member == member.id and span.lapses.has(criterion.id))
-      expect unlisted.all(date => own.any(span => span.from <= date <= span.to))
-      expect own.all(span => unlisted.any(date => span.from <= date <= span.to))
-    }
-  }
-}
-
-fn total(rows: [LedgerRow]) -> Leaf {
-  Leaf {
-    delivered: rows.sum(row => row.leaf.delivered),
-    certified: rows.sum(row => row.leaf.certified),
-    uncertified: rows.sum(row => row.leaf.uncertified),
-  }
-}
-
-test "the ledger adds up to the report" (rules: Rules, dating: Dating, events: Moved) {
-  dated = dated_with(rules, dating)
-  (scheme, season) = (each(dated, undated(dated)), short_season(events))
-  report = certification.assess(scheme, season)
-  rows = certification.ledger_rows(scheme, season)
-  expect total(rows) == report.leaf
-  for member in report.members {
-    expect total(rows.filter(row => row.member == member.id)) == member.leaf
+pub fn Model.report(self) -> Report {
+  decision = @decision()
+  members = @season.members.map(member => @member_report(member, decision.verdict))
+  Report {
+    decision,
+    sample: @sample(),
+    inspectors: @season.inspectors.map(inspector => @review(inspector)),
+    unblamed_audits: @season.members.flat_map(member => @unblamed_audits(member)),
+    leaf: leaf_of(
+      @season.deliveries.sum(load => load.kg.units),
+      members.sum(member => member.leaf.certified.units),
+    ),
+    outsiders: @outsiders(),
+    members,
+    suspensions: @scheme.dated_leaf.map(
+      _ => @season.members.flat_map(member => @suspensions(member))
+    ),
+    forgiven: @scheme.dated_leaf.map(_ => @season.members.flat_map(member => @forgiven(member))),
+    revisits: @revisits(),
   }
 }
