@@ -40,7 +40,7 @@ test "a day's findings are listed once for each side, with the auditor's first" 
   ]
 }
 
-test "they go by farm, then by day, then by the scheme's lapses, whatever the verdict" {
+test "forgiven findings go by farm, then by day, then by the scheme's lapses, whatever the verdict" {
   var scheme = forgiving(), season = clean_year()
   criterion_of(edit scheme, "banned-pesticide").grace_days = 14
   season.members[0].farms.push(farm("F0"))

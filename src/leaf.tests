@@ -76,7 +76,7 @@ test "a span covers all of the member's farms" {
   expect outcome(certification.assess(waiting(), season), "M1") == "good 9000.00 of 12000.00"
 }
 
-test "a suspended member with an unverified farm has no leaf certified outside the span either" {
+test "a suspended member with an unverified farm has no leaf certified outside the span" {
   var scheme = waiting()
   scheme.limits.uninspected_percent = 20
   season = with_second_farm(with_open_pesticide())

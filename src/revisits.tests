@@ -138,7 +138,7 @@ test "farms in doubt come before an unchecked inspector's" {
   expect sampled(example_scheme(), season) == ["F2", "F3", "F4"]
 }
 
-test "the farms of a kind are shared among the inspectors too" {
+test "the farms of a kind are shared among the inspectors" {
   var season = three_areas()
   for i in [0, 1, 3, 4] { season.members[i].farms[0].kinds = ["riverside"] }
   expect sampled(example_scheme(), season) == ["F1", "F4", "F7"]
@@ -186,7 +186,7 @@ test "an unchecked inspector comes before the spread among members" {
   expect sampled(forgiving(), season) == ["F1", "F2", "F4"]
 }
 
-test "the farms of a kind are spread among members too" {
+test "the farms of a kind are spread among members" {
   var season = with_large_member()
   for edit farm in season.members[0].farms[..2] { farm.kinds = ["riverside"] }
   season.members[1].farms[0].kinds = ["riverside"]

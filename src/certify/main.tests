@@ -294,7 +294,7 @@ test "a stray space can't split an inspector's misses" with scenarios {
   })
 }
 
-test "nor can one repeat a member, a farm, a criterion or a kind" with scenarios {
+test "a stray space can't repeat a member, a farm, a criterion or a kind" with scenarios {
   with_example(() => {
     var scheme = forgiving(), season = clean_year()
     season.members[1].id = "M1 "
@@ -314,7 +314,7 @@ test "nor can one repeat a member, a farm, a criterion or a kind" with scenarios
   })
 }
 
-test "ids are otherwise compared exactly" with scenarios {
+test "ids that differ by more than spaces at their ends are different ids" with scenarios {
   with_example(() => {
     var season = clean_year()
     season.inspectors.push(each("a", "C ", "A\t", "A\u{a0}"))
@@ -365,7 +365,7 @@ test "the printed report lists the forgiven findings after the spans" with scena
   })
 }
 
-test "the JSON report lists them exactly when it lists the spans" with scenarios {
+test "the JSON report lists the forgiven findings exactly when it lists the spans" with scenarios {
   with_example(() => {
     var season = with_bare_river([inspection("F4", on("05-18"), "B")])
     season.audits += [audit("F4", on("05-18"), ["river-buffer"]), audit("F4", on("06-01"))]
