@@ -1,9 +1,11 @@
 // Which visits close or forgive a finding, under the example's scheme with a grace.
-import ../certification { Leaf, LedgerRow }
+import ../certification { Leaf, LedgerRow, Revisit }
+import ./certify/sheet
 import ./fixtures {
-  audit, clean_year, dated, day, example_scheme, forgiving, inspection, on, with_bare_river,
+  audit, clean_year, dated, day, delivery, example_scheme, forgiving, inspection, on,
+  with_bare_river,
 }
-import ./summaries { outcome, spans }
+import ./summaries { forgiven_findings, outcome, spans }
 
 test "an inspector's finding is forgiven from the next day until the last of its grace" {
   season = with_bare_river([inspection("F4", on(each("05-05", "05-18")), "B")])
@@ -141,4 +143,44 @@ test "a pass still forgives if the auditor found another lapse that day, or at a
     each(audit("F4", on("05-18"), ["spray-records"]), audit("F1", on("05-18"), ["river-buffer"]))
   )
   expect not spans(certification.assess(forgiving(), season)).any(span => span.starts_with("M4"))
+}
+
+test "a clean audit forgives an earlier finding, but not an inspector's on its own day" {
+  var season = with_bare_river([inspection("F4", on("05-18"), "B", ["river-buffer"])])
+  season.audits.push(audit("F4", on("05-18")))
+  report = certification.assess(forgiving(), season)
+  expect forgiven_findings(report) == ["M4 F4 river-buffer 2026-05-04 inspector 2026-05-18"]
+  expect spans(report) == ["M4 2026-04-18 2026-12-31 river-buffer"]
+  expect outcome(report, "M4") == "suspended 2000.00 of 6000.00"
+  expect report.revisits
+    == [Revisit { farm: "F4", member: "M4", by: :inspector, reasons: [:inspector_lapse] }]
+}
+
+test "a reliable inspector's visit forgives an unreliable one's finding" {
+  var season = clean_year()
+  season.audits.push(audit("F4", on("09-07")))
+  for edit visit in season.audits[..2] { visit.lapses = ["spray-records"] }
+  season.inspections[4].lapses = ["river-buffer"]
+  season.inspections.push(inspection("F5", on("05-10"), "B"))
+  report = certification.assess(forgiving(), season)
+  expect report.inspectors[0].is_unreliable
+  expect forgiven_findings(report) == ["M5 F5 river-buffer 2026-05-04 inspector 2026-05-10"]
+  expect spans(report) == [] and outcome(report, "M5") == "good 6000.00 of 6000.00"
+  expect report.decision.verdict == :keeps and report.leaf.certified == 30_000
+}
+
+test "of two lapses that one visit closes, only the one with a grace is forgiven" {
+  var season = with_bare_river([inspection("F4", on("05-10"), "B")])
+  season.inspections[3].lapses.push("banned-pesticide")
+  season.deliveries.push(delivery("F4", 2000, on("01-15")))
+  report = certification.assess(forgiving(), season)
+  expect forgiven_findings(report) == ["M4 F4 river-buffer 2026-05-04 inspector 2026-05-10"]
+  expect spans(report) == ["M4 2026-04-04 2026-05-10 banned-pesticide"]
+  expect outcome(report, "M4") == "warned 7000.00 of 8000.00"
+
+  rows = certification.ledger_rows(forgiving(), season).map(row => sheet.line(row))
+  expect rows.has("2026-04-15,M4,F4,500.00,0.00,500.00,suspended\n")
+  expect rows.has("2026-05-15,M4,F4,500.00,500.00,0.00,\n")
+  expect rows.has("2026-11-15,M4,F4,500.00,500.00,0.00,\n")
+  expect rows.has("2026-12-15,M4,F4,500.00,0.00,500.00,ceiling\n")
 }

@@ -174,6 +174,16 @@ test "a member with an audited farm waits for the others" {
   expect sampled(forgiving(), season) == ["F4", "F5"]
 }
 
+test "once every member has a farm in the sample, the register decides" {
+  var scheme = forgiving(), season = with_large_member()
+  season.members[1].farms += season.members[2].farms
+  season.members.truncate(2)
+  expect sampled(scheme, season) == ["F1", "F2", "F4"]
+
+  scheme.sample.at_least = 4
+  expect sampled(scheme, season) == ["F1", "F2", "F3", "F4"]
+}
+
 test "doubt comes before the spread among members" {
   var season = with_large_member()
   for edit visit in season.inspections[1..3] { visit.lapses = ["spray-records"] }

@@ -1,7 +1,9 @@
 // These tests run the real main on a simulated machine.
 import certification/scheme { Criterion, Kind, Quota }
 import server/scenarios { CommandResult, run_command, start_command, write_file }
-import ../fixtures { audit, clean_year, farm, farm_ids, forgiving, inspection, on, with_bare_river }
+import ../fixtures {
+  audit, clean_year, criterion_of, farm, farm_ids, forgiving, inspection, on, with_bare_river,
+}
 
 const example_scheme: Str = embed "../../example/scheme.json"
 const example_season: Str = embed "../../example/season.json"
@@ -322,6 +324,47 @@ test "ids that differ by more than spaces at their ends are different ids" with 
 
     season.inspectors[2] = "A"
     expect run_on(forgiving(), season) == refusal(`inspectors[2]: "A" is listed twice`)
+  })
+}
+
+test "a wrong wait is refused before a wrong grace, even one on an earlier criterion"
+    with scenarios {
+  with_example(() => {
+    var scheme = forgiving()
+    criterion_of(edit scheme, "spray-records").grace_days = 7
+    criterion_of(edit scheme, "child-labour").wait_days = 7
+    expect run_on(scheme, clean_year())
+      == refusal("criteria[4].wait_days: only a criterion that suspends can have a wait")
+
+    criterion_of(edit scheme, "child-labour").wait_days = 0
+    scheme.dated_leaf = none
+    expect run_on(scheme, clean_year())
+      == refusal("criteria[0].grace_days: a grace needs the scheme to have dated_leaf")
+  })
+}
+
+test "the register's members are checked first, and then each farm in turn" with scenarios {
+  with_example(() => {
+    var season = clean_year()
+    season.members[0].farms[0].kinds = ["hill"]
+    season.members[1].farms[0].id = "F1 "
+    season.members[4].id = "M4"
+    expect run_on(forgiving(), season) == refusal(`members[4]: "M4" is listed twice`)
+
+    season.members[4].id = "M5"
+    expect run_on(forgiving(), season) == refusal(`members[0].farms[0].kinds: "hill" isn't listed`)
+  })
+}
+
+test "an id that's listed with a space at its end has to be named with it" with scenarios {
+  with_example(() => {
+    var season = Season { ..clean_year(), inspectors: ["A ", "B"] }
+    expect run_on(forgiving(), season) == refusal(`inspections[0].inspector: "A" isn't listed`)
+
+    for edit visit in season.inspections { visit.inspector = "A " }
+    printed = run_on(forgiving(), season).stdout
+    expect printed.starts_with("The group keeps its certificate.")
+    expect printed.contains("30,000.00  30,000.00         0.00\n")
   })
 }
 
