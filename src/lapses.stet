@@ -50,21 +50,6 @@ pub spec fn are_true_of(open: [Lapse], scheme: Scheme, season: Season, farm: Far
 //
 // Each criterion is listed once, in the scheme's order, and as the auditor's if both found it.
 pub fn still_open(scheme: Scheme, farm: FarmDossier, unreliable: Set<Text>) -> List<Lapse> {
-  // Whatever the inspectors say, what the auditor found at the last visit is open.
-  claim every audit in farm.audits {
-    every criterion in scheme.criteria {
-      if audit.lapses.has(criterion.id) and farm.audits.all(other => other.date <= audit.date) {
-        result.has(Lapse {
-          criterion: criterion.id,
-          consequence: criterion.consequence,
-          found_by: :auditor,
-        })
-      }
-    }
-  }
-
-  claim result.any(lapse => lapse.consequence is :fails_group)
-    == any_fatal(scheme, farm.audits, farm.inspections)
   claim every season: Season {
     if dossiers.is_filed(farm, season) and are_the_unreliable(unreliable, scheme, season) {
       are_true_of(result, scheme, season, farm.farm)

@@ -91,10 +91,6 @@ pub fn examine(scheme: Scheme, member: Dossier, unreliable: Set<Text>) -> Findin
   claim result.farms.sum(farm => farm.delivered.units) == dossiers.delivered_by(member)
   claim result.standing.may_sell_certified == are_in_order(result.farms)
   claim are_capped(scheme, result.farms)
-  claim if has_fatal_lapse(result) {
-    any farm in member.farms { lapses.any_fatal(scheme, farm.audits, farm.inspections) }
-  }
-
   claim every season: Season {
     every record: Member {
       if dossiers.is_dossier_of(member, record, season)

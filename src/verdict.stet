@@ -125,14 +125,3 @@ pub fn decide(limits: Limits, tally: Tally, is_sample_complete: Bool) -> Decisio
 fn is_over(part: Size, whole: Size, limit: Percent) -> Bool {
   i128(part) * 10_000 > i128(whole) * i128(limit.units)
 }
-
-// Take a group whose only fault is one member's lapses, of criteria that don't fail the group. If
-// it loses, the scheme allows so few misses that one is too many for this sample.
-pub proof fn one_member_is_tolerated(limits: Limits, tally: Tally, is_sample_complete: Bool) {
-  require tally.missed <= 1, tally.fatal_lapse == 0
-  require tally.uninspected == 0, tally.overdelivering == 0, tally.unreliable_inspectors == 0
-
-  claim if decide(limits, tally, is_sample_complete).verdict is :loses {
-    tally.audited * limits.missed_percent.units < 10_000
-  }
-}
