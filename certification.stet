@@ -10,18 +10,20 @@ import time { Date, DayNumber, epoch_day }
 import ./scheme { Criterion, Id, Limits, Scheme }
 import ./season { Audit, Farm, Member, Season }
 import ./src/consistency
+import ./src/daily_leaf { Book }
 import ./src/dossiers
 import ./src/forgiven
 import ./src/harvest
 import ./src/inspectors
 import ./src/lapses
 import ./src/leaf
-import ./src/ledger { Book }
+import ./src/ledger
+import ./src/member_report
 import ./src/revisits
 import ./src/rota { Rota }
 import ./src/rulebook
 import ./src/sample
-import ./src/standing { Findings }
+import ./src/standing
 import ./src/suspensions
 import ./src/unblamed
 import ./src/verdict
@@ -38,8 +40,9 @@ pub type Review = inspectors.Review
 pub type Lapse = lapses.Lapse
 pub type Visitor = lapses.Visitor
 pub type Leaf = leaf.Leaf
-pub type LedgerRow = ledger.Row
-pub type LedgerReason = ledger.Reason
+pub type LedgerRow = daily_leaf.Row
+pub type LedgerReason = daily_leaf.Reason
+pub type MemberReport = member_report.MemberReport
 pub type Revisit = revisits.Revisit
 pub type RevisitReason = revisits.Reason
 pub type Coverage = sample.Coverage
@@ -70,14 +73,6 @@ pub data Report {
 
 pub Report is Json
 
-pub data MemberReport {
-  id: Id,
-  name: Text,
-  standing: Standing,
-  leaf: Leaf,
-  farms: List<FarmFindings>,
-}
-
 spec fn is_earned(member: MemberReport, scheme: Scheme, group_verdict: Verdict) -> Bool {
   plausible = member.farms.sum(farm => farm.plausible.units)
   member.leaf.certified == 0
@@ -88,32 +83,6 @@ spec fn is_earned(member: MemberReport, scheme: Scheme, group_verdict: Verdict) 
       } else {
         member.farms.all(farm => farm.is_verified) and member.leaf.certified.units <= plausible
       })
-}
-
-// The member has the standing that the records show, is credited with their own farms' leaf, and
-// gets all that they've earned.
-spec fn is_true_of(
-  report: MemberReport,
-  scheme: Scheme,
-  season: Season,
-  member: Member,
-  group_verdict: Verdict,
-) -> Bool {
-  may_certify = group_verdict is :keeps and report.standing is :good | :warned
-  report.id == member.id
-    and report.name == member.name
-    and report.standing == rulebook.standing_of(scheme, season, member)
-    and standing.are_true_of(report.farms, scheme, season, member)
-    and report.leaf.delivered.units
-      == member.farms.sum(farm => rulebook.delivered(season.deliveries, farm.id))
-    and report.leaf.certified.units
-      == if group_verdict is :keeps and scheme.dated_leaf is not none {
-        rulebook.certified(scheme, season, member)
-      } else if may_certify {
-        member.farms.sum(farm => rulebook.plausible(scheme, season, farm))
-      } else {
-        0
-      }
 }
 
 // Whatever the inspectors recorded, what the auditor found at the last visit to a farm is open. If
@@ -366,9 +335,7 @@ pub fn assess(scheme: Scheme, season: Season) -> Report fails Problem {
 
   // Each member's standing and leaf are what the records of their own farms show.
   claim if succeeds {
-    result.members.size == season.members.size and every i, member in result.members {
-      is_true_of(member, scheme, season, season.members[i], result.decision.verdict)
-    }
+    member_report.are_all_true(result.members, scheme, season, result.decision.verdict)
   }
 
   // The cooperative can't clear a lapse that the auditor found.
@@ -440,15 +407,7 @@ pub fn assess(scheme: Scheme, season: Season) -> Report fails Problem {
   proof lingering_lapses_are_covered(spans, scheme, season)
   forgiven_findings = forgiven.find_all(scheme, files.members, unreliable)
   proof findings_are_accounted_for(spans, forgiven_findings, scheme, season)
-  book = if spans is none { none } else { Book(decision.verdict, spans, season.deliveries) }
-  prove if book is some(by_day) { by_day.is_of(scheme, season, decision.verdict) }
-  members = findings.map(member => report_member(member, decision.verdict, book))
-  prove every i, member in members {
-    is_true_of(member, scheme, season, season.members[i], decision.verdict)
-  } by {
-    standing.leaf_is_own(findings[i].farms, scheme, season, season.members[i])
-  }
-
+  members = member_report.list_all(findings, decision.verdict, spans, season.deliveries)
   prove every i, member in members {
     upholds_the_auditor(member, scheme, season.audits, season.members[i])
       and (member.leaf.certified == 0
@@ -508,7 +467,9 @@ pub fn ledger_rows(scheme: Scheme, season: Season) -> List<LedgerRow> fails Prob
   claim succeeds == consistency.is_consistent(scheme, season)
 
   // The three weights add up exactly to the report's, for the group and for each member.
-  claim if succeeds { ledger.add_up_to_report(result, assess(scheme, season)) }
+  claim if succeeds {
+    ledger.add_up_for_all(result, assess(scheme, season).leaf, assess(scheme, season).members)
+  }
 
   // A member's rows have the weights that the records give for the farm and the day.
   claim if succeeds {
@@ -546,7 +507,11 @@ pub fn ledger_rows(scheme: Scheme, season: Season) -> List<LedgerRow> fails Prob
     days_make_the_season(scheme, season, season.members[i])
   }
 
-  rows = ledger.compile(report, season.deliveries)
+  book = Book(report.decision.verdict, report.suspensions, season.deliveries)
+  rows = ledger.compile(book, report.members, report.outsiders)
+  prove ledger.can_compile(
+    report.members, report.outsiders, report.leaf, scheme, season, report.decision.verdict,
+  )
   proof suspended_days_are_uncertified(rows, scheme, season, report.decision.verdict)
   rows
 }
@@ -625,18 +590,5 @@ pub proof fn longer_grace_costs_no_leaf(scheme: Scheme, longer: Scheme, season: 
     }
   } by {
     if scheme.dated_leaf is not none { grace_adds_to_member(scheme, longer, season, member) }
-  }
-}
-
-fn report_member(member: Findings, group_verdict: Verdict, book: Book?) -> MemberReport {
-  claim leaf.adds_up(result.leaf)
-  claim result.leaf.delivered.units == member.farms.sum(farm => farm.delivered.units)
-
-  MemberReport {
-    id: member.id,
-    name: member.name,
-    standing: member.standing,
-    leaf: leaf.of_member(member, group_verdict, book),
-    farms: member.farms,
   }
 }

@@ -1,10 +1,7 @@
 // Splits the delivered leaf into what may be sold as certified and what may not.
 import json { Json }
 import ./dossiers { Outsider }
-import ./ledger { Book }
-import ./rulebook
-import ../scheme { Scheme }
-import ../season { Kg, Season }
+import ../season { Kg }
 import ./standing { Findings }
 import ./verdict { Verdict }
 
@@ -16,42 +13,31 @@ pub spec fn adds_up(leaf: Leaf) -> Bool {
   leaf.certified.units + leaf.uncertified.units == leaf.delivered.units
 }
 
-// `book` is given if leaf is certified by the day of its delivery.
-pub fn of_member(member: Findings, verdict: Verdict, book: Book?) -> Leaf {
-  claim adds_up(result)
-  claim result.delivered.units == member.farms.sum(farm => farm.delivered.units)
-  claim if book is none {
-    result.certified.units
-      == if verdict is :keeps and member.standing is :good | :warned {
-        member.farms.sum(farm => farm.plausible.units)
-      } else {
-        0
-      }
-  }
+// It's all that the member's farms delivered, however that's split.
+pub spec fn is_all_of(leaf: Leaf, member: Findings) -> Bool {
+  adds_up(leaf) and leaf.delivered.units == member.farms.sum(farm => farm.delivered.units)
+}
 
-  claim every scheme: Scheme {
-    every season: Season {
-      every record in season.members {
-        if book is some(by_day)
-            and by_day.is_of(scheme, season, verdict)
-            and ledger.can_list(member.id, member.standing, member.farms, scheme, season, record) {
-          result.certified.units
-            == if verdict is :keeps { rulebook.certified(scheme, season, record) } else { 0 }
-        }
-      }
-    }
-  }
+// What the member delivered, of which this much is certified.
+pub fn split(member: Findings, certified: Kg) -> Leaf {
+  claim is_all_of(result, member) and result.certified == certified
 
   delivered = member.farms.sum(farm => farm.delivered)
-  certified: Kg = if book is some(by_day) {
-    by_day.rows_of(member.id, member.standing, member.farms).sum(row => row.leaf.certified)
-  } else if verdict is :keeps and member.standing.may_sell_certified {
-    member.farms.sum(farm => farm.plausible)
-  } else {
-    0
-  }
-
   Leaf { delivered, certified, uncertified: delivered - certified }
+}
+
+// Without `dated_leaf`, a member's standing decides for the whole season.
+pub fn by_standing(member: Findings, verdict: Verdict) -> Leaf {
+  claim is_all_of(result, member)
+  claim result.certified.units
+    == if verdict is :keeps and member.standing is :good | :warned {
+      member.farms.sum(farm => farm.plausible.units)
+    } else {
+      0
+    }
+
+  may_sell = verdict is :keeps and member.standing.may_sell_certified
+  split(member, if may_sell { member.farms.sum(farm => farm.plausible) } else { 0 })
 }
 
 // An outsider's leaf is never certified.

@@ -1,31 +1,16 @@
-// Splits each farm's leaf day by day, and says why any of it is uncertified.
+// Lists every farm's leaf by day, for `certification.ledger_rows`.
 
 part proofs/ledger
 
-import time { Date, DayNumber, epoch_day }
-import ../certification { MemberReport, Report }
 import ./consistency
-import ./daybook { Daybook, Load }
-import ./dossiers
+import ./daily_leaf { Book, Row }
+import ./dossiers { Outsider }
 import ./leaf { Leaf }
+import ./member_report { MemberReport }
 import ./rulebook
 import ../scheme { Id, Scheme }
-import ../season { Delivery, Farm, Kg, Member, Season }
-import ./standing { FarmFindings, Standing }
-import ./suspensions { Suspension }
+import ../season { Member, Season }
 import ./verdict { Verdict }
-
-// All that one farm delivered on one day.
-pub data Row {
-  date: Date,
-  member: Id?,  // It's none if the farm isn't in the register.
-  farm: Text,
-  leaf: Leaf,
-  reason: Reason?,  // It's none if nothing is uncertified.
-}
-
-// A row has the first of these that fits.
-pub type Reason = unregistered | group | suspended | unverified | ceiling
 
 pub spec fn add_up_to(rows: [Row], total: Leaf) -> Bool {
   rows.sum(row => row.leaf.delivered.units) == total.delivered.units
@@ -33,31 +18,10 @@ pub spec fn add_up_to(rows: [Row], total: Leaf) -> Bool {
     and rows.sum(row => row.leaf.uncertified.units) == total.uncertified.units
 }
 
-pub spec fn add_up_to_report(rows: [Row], report: Report) -> Bool {
-  add_up_to(rows, report.leaf) and every member in report.members {
+// The rows add up to the group's leaf, and each member's rows to that member's.
+pub spec fn add_up_for_all(rows: [Row], total: Leaf, members: [MemberReport]) -> Bool {
+  add_up_to(rows, total) and every member in members {
     add_up_to(rows.filter(row => row.member == member.id), member.leaf)
-  }
-}
-
-// The row has the weights that the records give for one of the member's farms on its day.
-pub spec fn is_true_of(
-  row: Row,
-  scheme: Scheme,
-  season: Season,
-  member: Member,
-  verdict: Verdict,
-) -> Bool {
-  opaque
-  day = epoch_day(row.date)
-  row.member == member.id and any farm in member.farms {
-    row.farm == farm.id
-      and row.leaf.delivered.units == rulebook.delivered_on(season.deliveries, farm.id, day)
-      and row.leaf.certified.units
-        == if verdict is :keeps {
-          rulebook.certified_on(scheme, season, member, farm, day)
-        } else {
-          0
-        }
   }
 }
 
@@ -66,71 +30,38 @@ pub spec fn are_all_true(rows: [Row], scheme: Scheme, season: Season, verdict: V
     leaf.adds_up(row.leaf)
       and (row.leaf.certified == 0 or season.members.any(member => row.member == member.id))
       and every member in season.members {
-        if row.member == member.id { is_true_of(row, scheme, season, member, verdict) }
+        if row.member == member.id { daily_leaf.is_true_of(row, scheme, season, member, verdict) }
       }
-  }
-}
-
-// What a member's rows depend on, besides what was found on their farms.
-pub type Book {
-  verdict: Verdict,
-  spans: Map<Id, List<Suspension>>?,  // By member. It's none without `dated_leaf`.
-  daybook: Daybook,
-}
-
-pub spec fn Book.is_of(self, scheme: Scheme, season: Season, verdict: Verdict) -> Bool {
-  opaque
-  @verdict == verdict
-    and @daybook.is_of(season.deliveries)
-    and (@spans is none) == (scheme.dated_leaf is none)
-    and if @spans is some(by_member) {
-      every member in season.members {
-        are_own_spans(by_member.get(member.id) else [], scheme, season, member)
-      }
-    }
-}
-
-pub fn Book.new(verdict: Verdict, spans: List<Suspension>?, deliveries: [Delivery]) -> Book {
-  claim every scheme: Scheme {
-    every season: Season {
-      if deliveries == season.deliveries and suspensions.are_all_true(spans, scheme, season) {
-        result.is_of(scheme, season, verdict)
-      }
-    }
-  }
-
-  Book {
-    verdict,
-    spans: spans.map(all => all.group_by(span => span.member)),
-    daybook: Daybook(deliveries),
   }
 }
 
 // By date, and then in the report's order of members and outsiders.
-pub fn compile(report: Report, deliveries: [Delivery]) -> List<Row> {
+pub fn compile(book: Book, members: [MemberReport], outsiders: [Outsider]) -> List<Row> {
   claim every scheme: Scheme {
     every season: Season {
-      if deliveries == season.deliveries and can_compile(report, scheme, season) {
-        add_up_to_report(result, report)
-          and are_all_true(result, scheme, season, report.decision.verdict)
+      every verdict: Verdict {
+        every total: Leaf {
+          if book.is_of(scheme, season, verdict)
+              and can_compile(members, outsiders, total, scheme, season, verdict) {
+            add_up_for_all(result, total, members) and are_all_true(result, scheme, season, verdict)
+          }
+        }
       }
     }
   }
 
-  book = Book(report.decision.verdict, report.suspensions, deliveries)
-  own_rows =
-    report.members.flat_map(member => book.rows_of(member.id, member.standing, member.farms))
-  outside_rows = report.outsiders.flat_map(outsider => book.outsider_rows(outsider.farm))
-  spec own = report.members.map(member => book.rows_of(member.id, member.standing, member.farms))
-  spec outside = report.outsiders.map(outsider => book.outsider_rows(outsider.farm))
+  own_rows = members.flat_map(member => book.rows_of(member.id, member.standing, member.farms))
+  outside_rows = outsiders.flat_map(outsider => book.outsider_rows(outsider.farm))
+  spec own = members.map(member => book.rows_of(member.id, member.standing, member.farms))
+  spec outside = outsiders.map(outsider => book.outsider_rows(outsider.farm))
   proof flat_map_same(
-    report.members,
+    members,
     member => book.rows_of(member.id, member.standing, member.farms),
     own,
     piece => piece,
   )
   proof flat_map_same(
-    report.outsiders,
+    outsiders,
     outsider => book.outsider_rows(outsider.farm),
     outside,
     piece => piece,
@@ -141,162 +72,19 @@ pub fn compile(report: Report, deliveries: [Delivery]) -> List<Row> {
   rows.sort_by_int(row => row.date.day_number())
   prove every scheme: Scheme {
     every season: Season {
-      if deliveries == season.deliveries and can_compile(report, scheme, season) {
-        add_up_to_report(rows, report)
-          and are_all_true(rows, scheme, season, report.decision.verdict)
-      }
-    }
-  } by {
-    prove book.is_of(scheme, season, report.decision.verdict)
-      and book.daybook.is_of(season.deliveries)
-
-    pieces_add_up(own, outside, report, scheme, season)
-    order_is_ignored(rows, unsorted, report, scheme, season)
-  }
-
-  rows
-}
-
-// Farm by farm, and each farm's by date.
-pub fn Book.rows_of(self, member: Id, standing: Standing, farms: [FarmFindings]) -> List<Row> {
-  claim every row in result { row.member == member and leaf.adds_up(row.leaf) }
-  claim every scheme: Scheme {
-    every season: Season {
       every verdict: Verdict {
-        every record in season.members {
-          if @is_of(scheme, season, verdict)
-              and can_list(member, standing, farms, scheme, season, record) {
-            are_rows_of(result, scheme, season, record, verdict)
+        every total: Leaf {
+          if book.is_of(scheme, season, verdict)
+              and can_compile(members, outsiders, total, scheme, season, verdict) {
+            add_up_for_all(rows, total, members) and are_all_true(rows, scheme, season, verdict)
           }
         }
       }
     }
-  }
-
-  terms = Terms {
-    member,
-    verdict: @verdict,
-    standing,
-    spans: @spans.map(by_member => by_member.get(member) else []),
-    is_verified: farms.all(farm => farm.is_verified),
-  }
-
-  prove every scheme: Scheme {
-    every season: Season {
-      every verdict: Verdict {
-        every record in season.members {
-          if @is_of(scheme, season, verdict)
-              and can_list(member, standing, farms, scheme, season, record) {
-            terms.are_true_of(scheme, season, record)
-              and terms.verdict == verdict
-              and @daybook.is_of(season.deliveries)
-          }
-        }
-      }
-    }
-  }
-
-  rows = farms.flat_map(farm => farm_rows(terms, farm, @daybook.days(farm.farm.id)))
-  spec pieces = farms.map(farm => farm_rows(terms, farm, @daybook.days(farm.farm.id)))
-  prove rows == pieces.flat_map(piece => piece)
-  prove every scheme: Scheme {
-    every season: Season {
-      every record: Member {
-        if terms.are_true_of(scheme, season, record)
-            and @daybook.is_of(season.deliveries)
-            and can_list(member, standing, farms, scheme, season, record) {
-          are_rows_of(rows, scheme, season, record, @verdict)
-        }
-      }
-    }
   } by {
-    prove every i, piece in pieces {
-      are_rows_at(piece, record.farms[i], scheme, season, record, @verdict)
-    } by {
-      farm_rows_are_true(
-        piece,
-        terms,
-        farms[i],
-        @daybook.days(farms[i].farm.id),
-        scheme,
-        season,
-        record,
-        i,
-      )
-    }
-
-    farms_add_up(pieces, scheme, season, record, @verdict)
+    pieces_add_up(own, outside, members, outsiders, total, scheme, season, verdict)
+    order_is_ignored(rows, unsorted, members, total, scheme, season, verdict)
   }
 
   rows
-}
-
-fn Book.outsider_rows(self, farm: Text) -> List<Row> {
-  claim every row in result {
-    row.member is none and row.leaf.certified == 0 and leaf.adds_up(row.leaf)
-  }
-
-  claim every season: Season {
-    if @daybook.is_of(season.deliveries) {
-      result.sum(row => row.leaf.delivered.units) == rulebook.delivered(season.deliveries, farm)
-    }
-  }
-
-  @daybook.days(farm).map(load => row_of(none, farm, load, 0, :unregistered))
-}
-
-// The terms on which one member sells.
-data Terms {
-  member: Id,
-  verdict: Verdict,
-  standing: Standing,
-  spans: List<Suspension>?,
-  is_verified: Bool,
-}
-
-fn Terms.is_suspended_on(self, date: Date) -> Bool {
-  match @spans {
-    some(spans) => spans.any(span => span.from <= date <= span.to)
-    none => @standing is :suspended
-  }
-}
-
-// Why none of the member's leaf of that day is certified, if that's so.
-fn Terms.bar(self, date: Date) -> Reason? {
-  claim (result is none) == @allow(epoch_day(date))
-
-  if @verdict is not :keeps { return :group }
-  if @is_suspended_on(date) { return :suspended }
-  if @is_verified { none } else { :unverified }
-}
-
-// Each day's leaf uses up the farm's ceiling, whether or not it's certified.
-fn farm_rows(terms: Terms, farm: FarmFindings, days: [Load]) -> List<Row> {
-  claim result.size == days.size
-    and every i, row in result { is_row_for(row, terms, farm, days, i) }
-
-  var rows = List<Row>(), room = farm.plausible
-  for i, load in days {
-    invariant room.units == farm.plausible.units - used(farm, days[..i])
-
-    plausible = min(load.kg, room)
-    room -= plausible
-    rows.push(match terms.bar(load.date) {
-      some(reason) => row_of(terms.member, farm.farm.id, load, 0, reason)
-      none => row_of(terms.member, farm.farm.id, load, plausible, :ceiling)
-    })
-  }
-
-  rows
-}
-
-// `reason` is for the rest of the load, if there's any.
-fn row_of(take member: Id?, farm: Str, load: Load, certified: Kg, reason: Reason) -> Row {
-  Row {
-    date: load.date,
-    member,
-    farm,
-    leaf: Leaf { delivered: load.kg, certified, uncertified: load.kg - certified },
-    reason: if certified < load.kg { reason } else { none },
-  }
 }

@@ -1,3 +1,4 @@
+import ../certification
 import ./fixtures { audit, delivery, farm, inspection, lenient_scheme, season_of }
 import ../scheme { Quota, Scheme }
 import ../season { Season }

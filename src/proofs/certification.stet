@@ -8,7 +8,7 @@ proof fn auditor_is_upheld(
   member: Member,
   group_verdict: Verdict,
 ) {
-  require is_true_of(report, scheme, season, member, group_verdict)
+  require member_report.is_true_of(report, scheme, season, member, group_verdict)
 
   claim upholds_the_auditor(report, scheme, season.audits, member)
 
@@ -197,7 +197,7 @@ proof fn leaf_is_earned(
   group_verdict: Verdict,
 ) {
   require consistency.is_consistent(scheme, season),
-    is_true_of(report, scheme, season, member, group_verdict)
+    member_report.is_true_of(report, scheme, season, member, group_verdict)
   require standing.are_capped(scheme, report.farms)
   require report.standing.may_sell_certified == standing.are_in_order(report.farms)
 
