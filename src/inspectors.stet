@@ -2,7 +2,9 @@
 // an inspector who keeps missing them.
 import json { Json }
 import time { Date }
+import ./consistency
 import ./dossiers { Dossier, FarmDossier }
+import ./lapses
 import ./rulebook
 import ../scheme { Id, Scheme }
 import ../season { Audit, Inspection, Member, Season }
@@ -74,6 +76,18 @@ pub fn review_all(scheme: Scheme, inspectors: [Id], members: [Dossier]) -> List<
 
   comparisons = compare_all(scheme, members)
   inspectors.map(inspector => review(scheme, inspector, comparisons))
+}
+
+pub fn unreliable_ids(reviews: [Review]) -> Set<Text> {
+  claim every scheme: Scheme {
+    every season: Season {
+      if consistency.is_consistent(scheme, season) and are_all_true(reviews, scheme, season) {
+        lapses.are_the_unreliable(result, scheme, season)
+      }
+    }
+  }
+
+  Set<Text>.of(reviews.filter(review => review.is_unreliable).map(review => review.inspector))
 }
 
 // The comparisons show whether the inspector was checked at this member's farms, and missed a

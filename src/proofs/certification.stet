@@ -1,5 +1,149 @@
-// Lemmas that lead from the rulebook to the claims of `assess` about harm.
+// Lemmas that lead from the rulebook to the claims of certification.stet about harm. `assess` and
+// `ledger_rows` call the first five.
 part of certification
+
+proof fn tally_is_fair(tally: Tally, scheme: Scheme, season: Season) {
+  require consistency.is_consistent(scheme, season), rulebook.is_tally(tally, scheme, season)
+
+  spec at_fault = members_at_fault(scheme, season)
+
+  claim (tally.fatal_lapse > 0) == lapses.any_fatal(scheme, season.audits, season.inspections)
+  claim tally.missed >= season.members.count(member => went_unnoticed(scheme, season, member))
+  claim tally.missed <= at_fault
+    and tally.uninspected <= at_fault
+    and tally.overdelivering <= at_fault
+  claim tally.unreliable_inspectors == 0 or at_fault > 1
+
+  fatal_lapse_is_counted(tally, scheme, season)
+  unnoticed_lapses_are_counted(tally, scheme, season)
+  prove every member in season.members {
+    if rulebook.counts_as_missed(scheme, season, member) { is_at_fault(scheme, season, member) }
+  }
+
+  prove every inspector in season.inspectors {
+    rulebook.members_missed(scheme, season, inspector) <= at_fault
+  }
+}
+
+proof fn spans_are_fair(
+  suspended: List<Suspension>?,
+  findings: List<ForgivenFinding>?,
+  scheme: Scheme,
+  season: Season,
+) {
+  require consistency.is_consistent(scheme, season)
+  require suspensions.are_all_true(suspended, scheme, season)
+  require forgiven.are_all_true(findings, scheme, season)
+
+  claim if suspended is some(spans) {
+    every member in season.members { keep_the_auditors_days(spans, scheme, season, member) }
+  }
+
+  claim if suspended is some(spans) {
+    every member in season.members { cover_lingering_lapses(spans, scheme, season, member) }
+  }
+
+  claim if suspended is some(spans) {
+    findings is some(listed)
+      and season.members.all(member => account_for_findings(spans, listed, scheme, season, member))
+  }
+
+  lingering_lapses_are_covered(suspended, scheme, season)
+  if suspended is some(spans) and findings is some(listed) {
+    prove every member in season.members {
+      every farm in member.farms {
+        every criterion in scheme.criteria {
+          every by: Visitor {
+            every found: DayNumber {
+              if criterion.consequence is not :warns
+                  and rulebook.is_finding(season, farm, criterion.id, by, found) {
+                if forgiven.has_finding(listed, farm.id, criterion.id, by, found) {
+                  gives_no_span(scheme, season, farm, criterion, by, found)
+                } else {
+                  suspensions.has_day(spans, member.id, found)
+                }
+              }
+            }
+          }
+        }
+      }
+    } by {
+      forgiven.is_listed_if_forgiven(listed, scheme, season, member, farm, criterion, by, found)
+      span_unless_forgiven(scheme, season, farm, criterion, by, found)
+    }
+  }
+}
+
+proof fn members_are_fair(
+  members: [MemberReport],
+  reviews: [Review],
+  scheme: Scheme,
+  season: Season,
+  group_verdict: Verdict,
+) {
+  require consistency.is_consistent(scheme, season),
+    inspectors.are_all_true(reviews, scheme, season)
+  require member_report.are_all_true(members, scheme, season, group_verdict)
+  require every member in members {
+    standing.are_capped(scheme, member.farms)
+      and member.standing.may_sell_certified == standing.are_in_order(member.farms)
+  }
+
+  claim every i, member in members {
+    upholds_the_auditor(member, scheme, season.audits, season.members[i])
+      and (member.leaf.certified == 0
+        or season.members[i].farms.all(farm => was_seen(farm, season, reviews)))
+  } by {
+    auditor_is_upheld(member, scheme, season, season.members[i], group_verdict)
+    verified_farms_were_seen(scheme, season, reviews, season.members[i])
+    days_make_the_season(scheme, season, season.members[i])
+  }
+
+  claim every i, member in members { is_earned(member, scheme, group_verdict) } by {
+    leaf_is_earned(member, scheme, season, season.members[i], group_verdict)
+  }
+
+  claim group_verdict is :keeps or members.sum(member => member.leaf.certified.units) == 0
+}
+
+// Even without `dated_leaf`, each member's leaf is what the rules for a day's leaf add up to.
+proof fn report_has_a_ledger(report: Report, scheme: Scheme, season: Season) {
+  require assess(scheme, season) succeeds and report == assess(scheme, season)
+
+  claim ledger.can_compile(
+    report.members, report.outsiders, report.leaf, scheme, season, report.decision.verdict,
+  )
+
+  prove every i, member in report.members {
+    ledger.can_total(member, scheme, season, season.members[i], report.decision.verdict)
+  } by {
+    days_make_the_season(scheme, season, season.members[i])
+  }
+}
+
+proof fn suspended_days_are_uncertified(
+  rows: [LedgerRow],
+  scheme: Scheme,
+  season: Season,
+  group_verdict: Verdict,
+) {
+  require ledger.are_all_true(rows, scheme, season, group_verdict)
+
+  claim every row in rows {
+    every member in season.members {
+      if row.member == member.id
+          and (rulebook.is_suspended_on(scheme, season, member, epoch_day(row.date))
+            or (scheme.dated_leaf is not none
+              and awaits_the_auditor(scheme, season.audits, member, row.date))) {
+        row.leaf.certified == 0
+      }
+    }
+  } by {
+    if not rulebook.is_suspended_on(scheme, season, member, epoch_day(row.date)) {
+      waiting_member_is_suspended(scheme, season, member, row.date)
+    }
+  }
+}
 
 proof fn auditor_is_upheld(
   report: MemberReport,
@@ -25,59 +169,11 @@ proof fn auditor_is_upheld(
   }
 }
 
-proof fn auditors_days_are_kept(spans: List<Suspension>?, scheme: Scheme, season: Season) {
-  require suspensions.are_all_true(spans, scheme, season)
-
-  claim if spans is some(listed) {
-    every member in season.members { keep_the_auditors_days(listed, scheme, season, member) }
-  }
-}
-
 proof fn lingering_lapses_are_covered(spans: List<Suspension>?, scheme: Scheme, season: Season) {
   require suspensions.are_all_true(spans, scheme, season)
 
   claim if spans is some(listed) {
     every member in season.members { cover_lingering_lapses(listed, scheme, season, member) }
-  }
-}
-
-proof fn findings_are_accounted_for(
-  suspended: List<Suspension>?,
-  findings: List<ForgivenFinding>?,
-  scheme: Scheme,
-  season: Season,
-) {
-  require consistency.is_consistent(scheme, season)
-  require suspensions.are_all_true(suspended, scheme, season)
-  require forgiven.are_all_true(findings, scheme, season)
-
-  claim if suspended is some(spans) {
-    findings is some(listed)
-      and season.members.all(member => account_for_findings(spans, listed, scheme, season, member))
-  }
-
-  if suspended is some(spans) and findings is some(listed) {
-    prove every member in season.members {
-      every farm in member.farms {
-        every criterion in scheme.criteria {
-          every by: Visitor {
-            every found: DayNumber {
-              if criterion.consequence is not :warns
-                  and rulebook.is_finding(season, farm, criterion.id, by, found) {
-                if forgiven.has_finding(listed, farm.id, criterion.id, by, found) {
-                  gives_no_span(scheme, season, farm, criterion, by, found)
-                } else {
-                  suspensions.has_day(spans, member.id, found)
-                }
-              }
-            }
-          }
-        }
-      }
-    } by {
-      forgiven.is_listed_if_forgiven(listed, scheme, season, member, farm, criterion, by, found)
-      span_unless_forgiven(scheme, season, farm, criterion, by, found)
-    }
   }
 }
 
@@ -217,25 +313,6 @@ proof fn fatal_lapse_is_counted(tally: Tally, scheme: Scheme, season: Season) {
   )
 }
 
-proof fn only_faults_are_counted(tally: Tally, scheme: Scheme, season: Season) {
-  require rulebook.is_tally(tally, scheme, season)
-
-  spec at_fault = members_at_fault(scheme, season)
-
-  claim tally.missed <= at_fault
-    and tally.uninspected <= at_fault
-    and tally.overdelivering <= at_fault
-  claim tally.unreliable_inspectors == 0 or at_fault > 1
-
-  prove every member in season.members {
-    if rulebook.counts_as_missed(scheme, season, member) { is_at_fault(scheme, season, member) }
-  }
-
-  prove every inspector in season.inspectors {
-    rulebook.members_missed(scheme, season, inspector) <= at_fault
-  }
-}
-
 // What makes a member count toward `missed_percent`, said without the scheme's time limit.
 spec fn slipped_through(scheme: Scheme, season: Season, audit: Audit, lapse: Text) -> Bool {
   season.inspections.any(
@@ -326,30 +403,6 @@ proof fn waiting_member_is_suspended(scheme: Scheme, season: Season, member: Mem
   require scheme.dated_leaf is not none, awaits_the_auditor(scheme, season.audits, member, date)
 
   claim rulebook.is_suspended_on(scheme, season, member, epoch_day(date))
-}
-
-proof fn suspended_days_are_uncertified(
-  rows: [LedgerRow],
-  scheme: Scheme,
-  season: Season,
-  group_verdict: Verdict,
-) {
-  require ledger.are_all_true(rows, scheme, season, group_verdict)
-
-  claim every row in rows {
-    every member in season.members {
-      if row.member == member.id
-          and (rulebook.is_suspended_on(scheme, season, member, epoch_day(row.date))
-            or (scheme.dated_leaf is not none
-              and awaits_the_auditor(scheme, season.audits, member, row.date))) {
-        row.leaf.certified == 0
-      }
-    }
-  } by {
-    if not rulebook.is_suspended_on(scheme, season, member, epoch_day(row.date)) {
-      waiting_member_is_suspended(scheme, season, member, row.date)
-    }
-  }
 }
 
 // Of a criterion, the rules for misses and standings read everything but its wait and its grace.
