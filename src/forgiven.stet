@@ -6,11 +6,11 @@ import json { Json }
 import time { Date, DayNumber, epoch_day }
 import ./consistency
 import ./dossiers { Dossier, FarmDossier }
+import ./fates { Finding }
 import ./lapses { Visitor }
 import ./rulebook
 import ../scheme { Criterion, Id, Scheme }
 import ../season { Farm, Member, Season }
-import ./suspensions
 
 // It stands for all of one side's visits that found this lapse on this farm and day.
 pub data ForgivenFinding {
@@ -206,7 +206,6 @@ fn find_for_farm(
     .sorted_by(entry => entry.found)
 }
 
-// Only the auditor forgives the auditor's findings.
 fn find_for_lapse(
   member: Id,
   farm: FarmDossier,
@@ -224,81 +223,19 @@ fn find_for_lapse(
   }
 
   if criterion.grace_days == 0 { return [] }
-  audits = suspensions.audit_days(farm, criterion.id)
-  inspections = suspensions.inspection_days(farm, criterion.id, unreliable)
-  clean_visits = audits.clean + inspections.clean
-  find_for_side(member, farm.farm, criterion, :auditor, audits.found, audits.clean)
-    + find_for_side(member, farm.farm, criterion, :inspector, inspections.found, clean_visits)
+  fates.trace_all(farm, criterion, unreliable)
+    .filter_map(finding => entry_for(member, farm.farm, criterion, finding))
 }
 
-// `findings` has a day for each of the side's visits that found the lapse, so days can repeat.
-fn find_for_side(
-  member: Id,
-  farm: Farm,
-  criterion: Criterion,
-  found_by: Visitor,
-  findings: [DayNumber],
-  closers: [DayNumber],
-) -> List<ForgivenFinding> {
-  claim every entry in result { entry.member == member }
-  claim every scheme: Scheme {
-    every season: Season {
-      if are_findings(findings, season, farm, criterion.id, found_by)
-          and are_closers(closers, scheme, season, farm, criterion.id, found_by) {
-        result.all(entry => is_true_of(entry, scheme, season, farm, criterion))
-          and has_side_of(result, scheme, season, farm, criterion, found_by)
-      }
-    }
-  }
-
-  days = Set.of(findings).keys()
-  listed = days.filter_map(found => forgive(member, farm, criterion, found_by, found, closers))
-  prove every day: DayNumber { days.has(day) == findings.has(day) }
-  prove every found in days {
-    forgive(member, farm, criterion, found_by, found, closers) is none
-      or has_finding(listed, farm.id, criterion.id, found_by, found)
-  }
-
-  listed
-}
-
-// `closers` are the days of the clean visits that could close this finding, if they came later.
-fn forgive(
-  member: Id,
-  farm: Farm,
-  criterion: Criterion,
-  found_by: Visitor,
-  found: DayNumber,
-  closers: [DayNumber],
-) -> ForgivenFinding? {
-  claim if result is some(entry) {
-    entry.member == member
-      and entry.farm == farm.id
-      and entry.lapse == criterion.id
-      and entry.found_by == found_by
-      and epoch_day(entry.found) == found
-  }
-
-  claim every scheme: Scheme {
-    every season: Season {
-      if rulebook.is_finding(season, farm, criterion.id, found_by, found)
-          and are_closers(closers, scheme, season, farm, criterion.id, found_by) {
-        match result {
-          some(entry) => is_true_of(entry, scheme, season, farm, criterion)
-          none => not rulebook.is_forgiven(scheme, season, farm, criterion, found_by, found)
-        }
-      }
-    }
-  }
-
-  closed = try suspensions.first_closer(found, closers)
-  if not suspensions.is_within_grace(criterion, found, closed) { return none }
+// It's none unless the finding was forgiven.
+fn entry_for(member: Id, farm: Farm, criterion: Criterion, finding: Finding) -> ForgivenFinding? {
+  :forgiven(closed) = finding.fate else return none
   ForgivenFinding {
     member,
     farm: farm.id,
     lapse: criterion.id,
-    found: Date.from_day_number(found),
-    found_by,
+    found: Date.from_day_number(finding.day),
+    found_by: finding.by,
     closed: Date.from_day_number(closed),
   }
 }

@@ -36,6 +36,13 @@ test "a lapse that both found is listed once, as the auditor's" {
     == "records by auditor"
 }
 
+test "a pass that the auditor contradicts leaves the lapse open, until the auditor returns" {
+  visits = [inspection("a", 5, "ann", ["pesticide"]), inspection("a", 6, "ann")]
+  contradiction = audit("a", 6, ["pesticide"])
+  expect open(visits, [contradiction]) == "pesticide by auditor"
+  expect open(visits, [contradiction, audit("a", 7)]) == ""
+}
+
 test "a lapse that fails the group is never closed" {
   expect open([inspection("a", 5, "ann", ["child-labour"])], [audit("a", 6)])
     == "child-labour by inspector"

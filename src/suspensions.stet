@@ -6,10 +6,11 @@ import json { Json }
 import time { Date, DayNumber, epoch_day }
 import ./consistency
 import ./dossiers { Dossier, FarmDossier }
-import ./lapses
+import ./fates { Finding }
+import ./lapses { Visitor }
 import ./rulebook
 import ../scheme { Criterion, Days, Id, Scheme }
-import ../season { Audit, Farm, Member, Season }
+import ../season { Farm, Member, Season }
 
 // Both ends are included. The lapses are in the scheme's order.
 pub data Suspension { member: Id, from: Date, to: Date, lapses: List<Id> }
@@ -155,199 +156,50 @@ fn find_for_farm(
   }
 
   if criterion.consequence is :warns { return [] }
-  audits = audit_days(farm, criterion.id)
-  inspections = inspection_days(farm, criterion.id, unreliable)
-  spans = spans_of(reach, criterion, audits, inspections)
+  findings = fates.trace_all(farm, criterion, unreliable)
   prove every scheme: Scheme {
     every season: Season {
       every day: DayNumber {
         if can_date(reach, scheme, season, unreliable) and dossiers.is_filed(farm, season) {
-          covers(spans, day)
-            == (rulebook.is_in_season(season, day)
-              and rulebook.is_in_span(scheme, season, farm.farm, criterion, day))
+          rulebook.is_in_span(scheme, season, farm.farm, criterion, day) == findings.any(
+            finding => reaches(scheme, season, farm.farm, criterion, finding.by, finding.day, day)
+          )
         }
       }
     }
   } by {
-    findings_reach(
-      reach, scheme, season, unreliable, farm.farm, criterion, audits, inspections, day,
-    )
+    findings_reach(findings, scheme, season, farm.farm, criterion, day)
   }
 
-  spans
+  findings.filter_map(finding => span_of(reach, criterion, finding))
 }
 
-// The days on which one side found a lapse on a farm, and those on which it found the farm free of
-// it. Its visits on the same day are read together.
-pub data VisitDays { found: List<DayNumber>, clean: List<DayNumber> }
-
-fn audit_findings(farm: FarmDossier, lapse: Id) -> List<DayNumber> {
-  claim every day: DayNumber {
-    result.has(day)
-      == farm.audits.any(audit => epoch_day(audit.date) == day and audit.lapses.has(lapse))
-  }
-
-  claim every season: Season {
-    every day: DayNumber {
-      if dossiers.is_filed(farm, season) {
-        result.has(day) == rulebook.auditor_found(season.audits, farm.farm, lapse, day)
-      }
-    }
-  }
-
-  farm.audits.filter(audit => audit.lapses.has(lapse)).map(audit => audit.date.day_number())
-}
-
-pub fn audit_days(farm: FarmDossier, lapse: Id) -> VisitDays {
-  claim every season: Season {
-    if dossiers.is_filed(farm, season) { are_audit_days(result, season.audits, farm.farm, lapse) }
-  }
-
-  found = audit_findings(farm, lapse)
-  clean = farm.audits.map(audit => audit.date.day_number()).filter(day => not found.has(day))
-  prove every day: DayNumber {
-    clean.has(day)
-      == (not found.has(day) and farm.audits.any(audit => epoch_day(audit.date) == day))
-  }
-
-  prove every audit in farm.audits {
-    (if audit.lapses.has(lapse) { found.has(epoch_day(audit.date)) })
-      and (found.has(epoch_day(audit.date)) or clean.has(epoch_day(audit.date)))
-  }
-
-  VisitDays { found, clean }
-}
-
-// An unreliable inspector's findings count, but their clean visits don't. Nor does anyone's on a
-// day when the auditor found the lapse.
-pub fn inspection_days(farm: FarmDossier, lapse: Id, unreliable: Set<Text>) -> VisitDays {
+// A forgiven finding has no span.
+fn span_of(reach: Reach, criterion: Criterion, finding: Finding) -> Span? {
   claim every scheme: Scheme {
     every season: Season {
-      if dossiers.is_filed(farm, season) and lapses.are_the_unreliable(unreliable, scheme, season) {
-        are_inspection_days(result, scheme, season, farm.farm, lapse)
-      }
-    }
-  }
-
-  found =
-    farm.inspections.filter(visit => visit.lapses.has(lapse)).map(visit => visit.date.day_number())
-  contradicted = audit_findings(farm, lapse)
-  clean = farm.inspections
-    .filter(visit => not unreliable.has(visit.inspector))
-    .map(visit => visit.date.day_number())
-    .filter(day => not found.has(day) and not contradicted.has(day))
-  prove every day: DayNumber {
-    found.has(day)
-      == farm.inspections.any(visit => epoch_day(visit.date) == day and visit.lapses.has(lapse))
-  }
-
-  prove every day: DayNumber {
-    clean.has(day)
-      == (not found.has(day)
-        and not contradicted.has(day)
-        and farm.inspections.any(
-          visit => epoch_day(visit.date) == day and not unreliable.has(visit.inspector)
-        ))
-  }
-
-  prove every visit in farm.inspections {
-    (if visit.lapses.has(lapse) { found.has(epoch_day(visit.date)) })
-      and (unreliable.has(visit.inspector)
-        or found.has(epoch_day(visit.date))
-        or contradicted.has(epoch_day(visit.date))
-        or clean.has(epoch_day(visit.date)))
-  }
-
-  prove every season: Season {
-    every day: DayNumber {
-      if dossiers.is_filed(farm, season) {
-        found.has(day) == season.inspections.any(
-          visit => visit.farm == farm.farm.id
-            and epoch_day(visit.date) == day
-            and visit.lapses.has(lapse)
-        )
-      }
-    }
-  }
-
-  prove every scheme: Scheme {
-    every season: Season {
-      if dossiers.is_filed(farm, season) and lapses.are_the_unreliable(unreliable, scheme, season) {
-        every visit in season.inspections {
-          rulebook.is_clean_inspection(scheme, season, farm.farm, lapse, visit)
-            == (farm.inspections.has(visit)
-              and not unreliable.has(visit.inspector)
-              and not found.has(epoch_day(visit.date))
-              and not contradicted.has(epoch_day(visit.date)))
+      every farm: Farm {
+        every day: DayNumber {
+          if reach.is_of(scheme, season)
+              and fates.is_true_of(finding, scheme, season, farm, criterion) {
+            (result is some(span) and span.from <= day <= span.to)
+              == (rulebook.is_in_season(season, day)
+                and reaches(scheme, season, farm, criterion, finding.by, finding.day, day))
+          }
         }
       }
     }
   }
 
-  VisitDays { found, clean }
-}
-
-// Only the auditor closes or forgives the auditor's findings.
-fn spans_of(
-  reach: Reach,
-  criterion: Criterion,
-  audits: VisitDays,
-  inspections: VisitDays,
-) -> List<Span> {
-  claim if reach.has_visits(audits) and reach.has_visits(inspections) {
-    every day: DayNumber {
-      covers(result, day)
-        == (reach.first_day <= day <= reach.last_day
-          and any_reaches(reach, criterion, audits, inspections, day))
-    }
+  to = match finding.fate {
+    :forgiven(_) => return none
+    :closed(closed) => closed + min(criterion.wait_days, reach.last_day - closed)
+    :open => reach.last_day
   }
 
-  clean_visits = audits.clean + inspections.clean
-  audits.found.filter_map(found => span_of(reach, criterion, found, audits.clean, audits.clean))
-    + inspections.found.filter_map(
-      found => span_of(reach, criterion, found, audits.clean, clean_visits)
-    )
-}
-
-// `closers` are the days of the clean visits that could close this finding, if they came later.
-// There's no span if one closes it within the grace.
-fn span_of(
-  reach: Reach,
-  criterion: Criterion,
-  found: DayNumber,
-  clean_audits: [DayNumber],
-  closers: [DayNumber],
-) -> Span? {
-  claim if reach.has_all([found]) and reach.has_all(clean_audits) and reach.has_all(closers) {
-    every day: DayNumber {
-      (result is some(span) and span.from <= day <= span.to)
-        == (reach.first_day <= day <= reach.last_day
-          and reaches(reach, criterion, found, clean_audits, closers, day))
-    }
-  }
-
-  closing = first_closer(found, closers)
-  if closing is some(closed) and is_within_grace(criterion, found, closed) { return none }
-
-  last_clean = clean_audits.filter(day => day < found).max()
-  earliest = if last_clean is some(day) { day + 1 } else { reach.first_day }
-  from = found - min(reach.look_back_days, found - earliest)
-
-  to = match closing {
-    some(closed) if criterion.consequence is not :fails_group =>
-      closed + min(criterion.wait_days, reach.last_day - closed)
-    else => reach.last_day
-  }
-
+  earliest = if finding.last_clean_audit is some(day) { day + 1 } else { reach.first_day }
+  from = finding.day - min(reach.look_back_days, finding.day - earliest)
   Span { from, to, lapses: [criterion.id] }
-}
-
-pub fn first_closer(found: DayNumber, closers: [DayNumber]) -> DayNumber? {
-  closers.filter(day => day > found).min()
-}
-
-pub fn is_within_grace(criterion: Criterion, found: DayNumber, closed: DayNumber) -> Bool {
-  closed - found <= criterion.grace_days
 }
 
 // Joins the spans that overlap or have no day between them, and returns them by date.

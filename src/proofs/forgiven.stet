@@ -1,30 +1,5 @@
-// Terms and lemmas that lead from the days of a farm's visits to the rulebook's forgiven findings.
+// Lemmas about the list of forgiven findings.
 part of forgiven
-
-spec fn are_findings(
-  days: [DayNumber],
-  season: Season,
-  farm: Farm,
-  lapse: Text,
-  by: Visitor,
-) -> Bool {
-  every day: DayNumber {
-    days.has(day) == rulebook.is_finding(season, farm, lapse, by, day)
-  }
-}
-
-spec fn are_closers(
-  days: [DayNumber],
-  scheme: Scheme,
-  season: Season,
-  farm: Farm,
-  lapse: Text,
-  by: Visitor,
-) -> Bool {
-  every day: DayNumber {
-    days.has(day) == rulebook.closes(scheme, season, farm, lapse, by, day)
-  }
-}
 
 proof fn more_has_all_own(
   own: [ForgivenFinding],
