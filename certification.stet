@@ -14,7 +14,7 @@ import time { Date, DayNumber, epoch_day }
 import ./scheme { Criterion, Id, Limits, Scheme }
 import ./season { Audit, Farm, Member, Season }
 import ./src/consistency
-import ./src/daily_leaf { Book }
+import ./src/daily_leaf
 import ./src/dossiers
 import ./src/forgiven
 import ./src/harvest
@@ -261,8 +261,10 @@ pub fn ledger_rows(scheme: Scheme, season: Season) -> List<LedgerRow> fails Prob
   }
 
   report = assess(scheme, season)
-  book = Book(report.decision.verdict, report.suspensions, season.deliveries)
-  rows = ledger.compile(book, report.members, report.outsiders)
+  rows = ledger.compile(
+    report.members, report.outsiders, report.decision.verdict, report.suspensions,
+    season.deliveries,
+  )
 
   proof report_has_a_ledger(report, scheme, season)
   proof suspended_days_are_uncertified(rows, scheme, season, report.decision.verdict)

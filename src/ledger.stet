@@ -9,7 +9,8 @@ import ./leaf { Leaf }
 import ./member_report { MemberReport }
 import ./rulebook
 import ../scheme { Id, Scheme }
-import ../season { Member, Season }
+import ../season { Delivery, Member, Season }
+import ./suspensions { Suspension }
 import ./verdict { Verdict }
 
 pub spec fn add_up_to(rows: [Row], total: Leaf) -> Bool {
@@ -36,20 +37,26 @@ pub spec fn are_all_true(rows: [Row], scheme: Scheme, season: Season, verdict: V
 }
 
 // By date, and then in the report's order of members and outsiders.
-pub fn compile(book: Book, members: [MemberReport], outsiders: [Outsider]) -> List<Row> {
+pub fn compile(
+  members: [MemberReport],
+  outsiders: [Outsider],
+  verdict: Verdict,
+  spans: List<Suspension>?,
+  deliveries: [Delivery],
+) -> List<Row> {
   claim every scheme: Scheme {
     every season: Season {
-      every verdict: Verdict {
-        every total: Leaf {
-          if book.is_of(scheme, season, verdict)
-              and can_compile(members, outsiders, total, scheme, season, verdict) {
-            add_up_for_all(result, total, members) and are_all_true(result, scheme, season, verdict)
-          }
+      every total: Leaf {
+        if deliveries == season.deliveries
+            and suspensions.are_all_true(spans, scheme, season)
+            and can_compile(members, outsiders, total, scheme, season, verdict) {
+          add_up_for_all(result, total, members) and are_all_true(result, scheme, season, verdict)
         }
       }
     }
   }
 
+  book = Book(verdict, spans, deliveries)
   own_rows = members.flat_map(member => book.rows_of(member.id, member.standing, member.farms))
   outside_rows = outsiders.flat_map(outsider => book.outsider_rows(outsider.farm))
   spec own = members.map(member => book.rows_of(member.id, member.standing, member.farms))
@@ -72,16 +79,16 @@ pub fn compile(book: Book, members: [MemberReport], outsiders: [Outsider]) -> Li
   rows.sort_by_int(row => row.date.day_number())
   prove every scheme: Scheme {
     every season: Season {
-      every verdict: Verdict {
-        every total: Leaf {
-          if book.is_of(scheme, season, verdict)
-              and can_compile(members, outsiders, total, scheme, season, verdict) {
-            add_up_for_all(rows, total, members) and are_all_true(rows, scheme, season, verdict)
-          }
+      every total: Leaf {
+        if deliveries == season.deliveries
+            and suspensions.are_all_true(spans, scheme, season)
+            and can_compile(members, outsiders, total, scheme, season, verdict) {
+          add_up_for_all(rows, total, members) and are_all_true(rows, scheme, season, verdict)
         }
       }
     }
   } by {
+    prove book.is_of(scheme, season, verdict)
     pieces_add_up(own, outside, members, outsiders, total, scheme, season, verdict)
     order_is_ignored(rows, unsorted, members, total, scheme, season, verdict)
   }
