@@ -1,7 +1,7 @@
 // Refuses a scheme and records that don't fit together. A misspelled id or a mistyped year would
 // otherwise hide a lapse or shrink the sample, with nothing to show for it.
 import time { Date, epoch_day }
-import ../scheme { Id, Scheme, spell_out }
+import ../scheme { Criterion, Days, Id, Scheme, spell_out }
 import ../season { Audit, Farm, Inspection, Kg, Season }
 
 // `at` says which record is wrong, as in "audits[3]".
@@ -52,8 +52,8 @@ pub spec fn has_distinct_ids(farms: [Farm]) -> Bool {
 
 pub spec fn is_consistent(scheme: Scheme, season: Season) -> Bool {
   scheme.criteria.all_distinct(criterion => as_read(criterion.id))
-    and are_waits_sound(scheme)
-    and are_graces_sound(scheme)
+    and scheme.criteria.all(criterion => may_have(scheme, criterion, criterion.wait_days))
+    and scheme.criteria.all(criterion => may_have(scheme, criterion, criterion.grace_days))
     and scheme.kinds.all_distinct(kind => as_read(kind.id))
     and season.inspectors.all_distinct(id => as_read(id))
     and is_register_sound(season)
@@ -65,18 +65,9 @@ pub spec fn is_consistent(scheme: Scheme, season: Season) -> Bool {
     and are_deliveries_sound(season)
 }
 
-spec fn are_waits_sound(scheme: Scheme) -> Bool {
-  every criterion in scheme.criteria {
-    criterion.wait_days == 0
-      or (scheme.dated_leaf is not none and criterion.consequence is :suspends)
-  }
-}
-
-spec fn are_graces_sound(scheme: Scheme) -> Bool {
-  every criterion in scheme.criteria {
-    criterion.grace_days == 0
-      or (scheme.dated_leaf is not none and criterion.consequence is :suspends)
-  }
+// Whether the criterion may have a wait or a grace of this many days.
+spec fn may_have(scheme: Scheme, criterion: Criterion, days: Int) -> Bool {
+  days == 0 or (scheme.dated_leaf is not none and criterion.consequence is :suspends)
 }
 
 spec fn is_register_sound(season: Season) -> Bool {
@@ -110,8 +101,8 @@ pub fn check(scheme: Scheme, season: Season) fails Problem {
   claim succeeds == is_consistent(scheme, season)
 
   criteria = distinct(scheme.criteria.map(criterion => criterion.id), "criteria")
-  check_waits(scheme)
-  check_graces(scheme)
+  check_period(scheme, :wait)
+  check_period(scheme, :grace)
   kinds = distinct(scheme.kinds.map(kind => kind.id), "kinds")
   inspectors = distinct(season.inspectors, "inspectors")
   farms = check_register(season, kinds)
@@ -140,30 +131,31 @@ pub fn check(scheme: Scheme, season: Season) fails Problem {
   check_deliveries(season)
 }
 
-// A wait that had no effect would certify leaf that the scheme's author meant to hold back.
-fn check_waits(scheme: Scheme) {
-  claim succeeds == are_waits_sound(scheme)
+// The two numbers of days that a criterion can have, and why each can be refused.
+table Period | field: Str   | without_dated_leaf: Reason | without_suspension: Reason {
+  wait       | "wait_days"  | :wait_without_dated_leaf   | :wait_without_suspension
+  grace      | "grace_days" | :grace_without_dated_leaf  | :grace_without_suspension
+}
 
-  for i, criterion in scheme.criteria {
-    if criterion.wait_days == 0 { continue }
-    at = "criteria[{i}].wait_days"
-    if scheme.dated_leaf is none { fail Problem { at, reason: :wait_without_dated_leaf } }
-    if criterion.consequence is not :suspends {
-      fail Problem { at, reason: :wait_without_suspension }
-    }
+fn Period.days(self, criterion: Criterion) -> Days {
+  match self {
+    :wait => criterion.wait_days
+    :grace => criterion.grace_days
   }
 }
 
-// A grace that had no effect would promise members time that they don't get.
-fn check_graces(scheme: Scheme) {
-  claim succeeds == are_graces_sound(scheme)
+// A wait that had no effect would certify leaf that the scheme's author meant to hold back, and
+// such a grace would promise members time that they don't get.
+fn check_period(scheme: Scheme, period: Period) {
+  claim succeeds
+    == scheme.criteria.all(criterion => may_have(scheme, criterion, period.days(criterion)))
 
   for i, criterion in scheme.criteria {
-    if criterion.grace_days == 0 { continue }
-    at = "criteria[{i}].grace_days"
-    if scheme.dated_leaf is none { fail Problem { at, reason: :grace_without_dated_leaf } }
+    if period.days(criterion) == 0 { continue }
+    at = "criteria[{i}].{period.field}"
+    if scheme.dated_leaf is none { fail Problem { at, reason: period.without_dated_leaf } }
     if criterion.consequence is not :suspends {
-      fail Problem { at, reason: :grace_without_suspension }
+      fail Problem { at, reason: period.without_suspension }
     }
   }
 }
