@@ -174,43 +174,34 @@ fn check_register(season: Season, kinds: Set<Text>) -> Set<Text> {
   if season.members.is_empty() { fail Problem { at: "members", reason: :no_members } }
   _ = distinct(season.members.map(member => member.id), "members")
 
-  var farms = Set<Text>(), spellings = Map<Text, Text>()
+  var so_far = IdsSoFar {}
   for i, member in season.members {
     spec earlier = season.members[..i].flat_map(other => other.farms)
 
-    invariant is_registered(earlier, farms, spellings, kinds)
+    invariant is_registered(earlier, so_far, kinds)
 
     prove season.register()
       == earlier + member.farms + season.members[i + 1..].flat_map(other => other.farms)
 
     for j, farm in member.farms {
-      invariant is_registered(earlier + member.farms[..j], farms, spellings, kinds)
+      invariant is_registered(earlier + member.farms[..j], so_far, kinds)
 
       prove season.register()[earlier.size + j] == farm
 
       at = "members[{i}].farms[{j}]"
-      if add_spelling(edit spellings, farm.id) is some(reason) { fail Problem { at, reason } }
-      farms.add(farm.id)
+      if so_far.add(farm.id) is some(reason) { fail Problem { at, reason } }
       for kind in farm.kinds { check_listed(kinds, kind, "{at}.kinds") }
     }
   }
 
-  farms
+  so_far.ids
 }
 
-// These farms have passed, and `ids` and `spellings` hold just theirs.
-spec fn is_registered(
-  farms: [Farm],
-  ids: Set<Text>,
-  spellings: Map<Text, Text>,
-  kinds: Set<Text>,
-) -> Bool {
+// These farms have passed, and `so_far` has just their ids.
+spec fn is_registered(farms: [Farm], so_far: IdsSoFar, kinds: Set<Text>) -> Bool {
   has_distinct_ids(farms)
     and farms.all(farm => farm.kinds.all(id => kinds.has(id)))
-    and every id: Text { ids.has(id) == farms.any(farm => farm.id == id) }
-    and every seen: Text {
-      spellings.has(seen) == farms.any(farm => as_read(farm.id) == seen)
-    }
+    and so_far.is_of(farms.map(farm => farm.id))
 }
 
 // A delivery may name a farm that isn't listed. That leaf did arrive, and has to be accounted for.
@@ -231,35 +222,43 @@ fn distinct(ids: [Id], list_name: Str) -> Set<Text> {
     every id: Text { result.has(id) == ids.any(other => other == id) }
   }
 
-  var spellings = Map<Text, Text>()
+  var so_far = IdsSoFar {}
   for i, id in ids {
-    invariant ids[..i].all_distinct(done => as_read(done))
-    invariant every seen: Text {
-      spellings.has(seen) == ids[..i].any(done => as_read(done) == seen)
-    }
+    invariant ids[..i].all_distinct(done => as_read(done)) and so_far.is_of(ids[..i])
 
-    if add_spelling(edit spellings, id) is some(reason) {
-      fail Problem { at: "{list_name}[{i}]", reason }
-    }
+    if so_far.add(id) is some(reason) { fail Problem { at: "{list_name}[{i}]", reason } }
   }
 
-  Set<Text>.of(ids)
+  so_far.ids
 }
 
-// `spellings` has a list's ids so far, each under what's left of it without the spaces at its ends.
-// Returns why this id can't join them, if it can't.
-fn add_spelling(edit spellings: Map<Text, Text>, id: Id) -> Reason? {
-  claim (result is none) == not (old spellings).has(as_read(id))
+// One list's ids. `spellings` has each under what's left of it without the spaces at its ends.
+type IdsSoFar { ids: Set<Text> = Set(), spellings: Map<Text, Text> = Map() }
+
+spec fn IdsSoFar.is_of(self, listed: [Id]) -> Bool {
+  every id: Text { @ids.has(id) == listed.any(other => other == id) } and every seen: Text {
+    @spellings.has(seen) == listed.any(id => as_read(id) == seen)
+  }
+}
+
+// Returns why this id can't join the others, if it can't.
+fn IdsSoFar.add(edit self, id: Id) -> Reason? {
+  claim (result is none) == not (old @spellings).has(as_read(id))
+  claim if result is none {
+    every other: Text { @ids.has(other) == ((old @ids).has(other) or other == id) }
+  }
+
   claim every seen: Text {
-    spellings.has(seen) == ((old spellings).has(seen) or seen == as_read(id))
+    @spellings.has(seen) == ((old @spellings).has(seen) or seen == as_read(id))
   }
 
   trimmed = id.trim_chars(" ")
-  if spellings.get(trimmed) is some(earlier) {
+  if @spellings.get(trimmed) is some(earlier) {
     return if earlier == id { :repeated_id(id) } else { :stray_spaces(id, earlier) }
   }
 
-  spellings[trimmed] = id
+  @spellings[trimmed] = id
+  @ids.add(id)
   none
 }
 
