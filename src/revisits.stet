@@ -56,9 +56,9 @@ fn applies(reason: Reason, farm: FarmFindings, to_sample: Set<Text>) -> Bool {
   }
 }
 
-// Picks unaudited farms that would complete the sample. It prefers those that fill several gaps,
-// and then those that are in doubt, and the rota breaks the ties. That makes a short list, though
-// not always the shortest.
+// Picks unaudited farms that would complete the sample, first for the kinds and then for the
+// overall quota, in the order of `Rota.comes_first`. That makes a short list, though not always the
+// shortest.
 fn complete_sample(
   scheme: Scheme,
   farms: [FarmFindings],
@@ -70,7 +70,7 @@ fn complete_sample(
   for at, farm in farms {
     filled = gaps_filled(scheme, gaps, farm.farm)
     if farm.is_audited or filled.is_empty() { continue }
-    for_kinds.push(Candidate { farm: at, rank: (-filled.size, not is_in_doubt(farm)) })
+    for_kinds.push(Candidate { farm: at, gaps_filled: filled.size, is_in_doubt: is_in_doubt(farm) })
   }
 
   var picked = Set<Text>()
@@ -83,11 +83,11 @@ fn complete_sample(
   wanted = coverage.overall.shortfall()
   if picked.size >= wanted { return picked }
 
-  // With every kind covered, all that matters is which farms are in doubt.
+  // Every kind is covered now, so no farm fills a gap.
   var others = List<Candidate>()
   for at, farm in farms {
     if farm.is_audited or picked.has(farm.farm.id) { continue }
-    others.push(Candidate { farm: at, rank: (0, not is_in_doubt(farm)) })
+    others.push(Candidate { farm: at, gaps_filled: 0, is_in_doubt: is_in_doubt(farm) })
   }
 
   rota.offer(others, at => picked.size < wanted and picked.add(farms[at].farm.id))

@@ -12,14 +12,12 @@ pub type Rota {
   is_sampled: List<Bool>,    // by member, whether any farm is audited or picked
 }
 
-// A lower rank is preferred.
-pub data Candidate { farm: Size, rank: (Int, Bool) }
+// A farm that could be picked. `gaps_filled` counts its kinds whose sample is short.
+pub data Candidate { farm: Size, gaps_filled: Size, is_in_doubt: Bool }
 
-// A candidate in its inspector's queue, which is ordered by these fields. `is_repeat` is set once
-// its member is seen to be in the sample.
-data Entry { rank: (Int, Bool), is_repeat: Bool, farm: Size }
-
-Entry is Ordered
+// A candidate in its inspector's queue. `is_repeat` is set once its member is seen to be in the
+// sample.
+data Entry { candidate: Candidate, inspector: Size, is_repeat: Bool }
 
 pub fn Rota.new(inspectors: [Id], members: [Dossier]) -> Rota {
   var positions = Map<Text, Size>()
@@ -53,34 +51,57 @@ fn last_inspector(farm: FarmDossier, positions: Map<Text, Size>) -> Size? {
     .min()
 }
 
+// The order of picks. Each of the five preferences only breaks a tie in those before it.
+fn Rota.comes_first(self, entry: Entry, other: Entry) -> Bool {
+  (own, rival) = (entry.candidate, other.candidate)
+
+  // 1. It's of more of the kinds that are short.
+  if own.gaps_filled != rival.gaps_filled { return own.gaps_filled > rival.gaps_filled }
+
+  // 2. It's in doubt.
+  if own.is_in_doubt != rival.is_in_doubt { return own.is_in_doubt }
+
+  // 3. Its inspector has had fewer checks.
+  (checks, rival_checks) = (@checks[entry.inspector], @checks[other.inspector])
+  if checks != rival_checks { return checks < rival_checks }
+
+  // 4. Its member isn't in the sample yet.
+  if entry.is_repeat != other.is_repeat { return not entry.is_repeat }
+
+  // 5. It's earlier in the register.
+  own.farm < rival.farm
+}
+
 // Offers each candidate to `pick`, which says whether it took that farm. The next one is always the
-// first by rank, then by the fewest checks of its inspector so far, then by its member not being in
-// the sample yet, and then by the register.
+// one that comes first, given the picks so far.
 pub fn Rota.offer(edit self, candidates: [Candidate], pick: fn(Size) -> Bool) {
   // A pick changes the turn of all its inspector's farms alike. So each inspector has a queue, and
   // only the queue that was drawn from has to find its place again.
   queues = candidates
-    .map(candidate => Entry { rank: candidate.rank, is_repeat: false, farm: candidate.farm })
-    .group_by(entry => @inspector_of[entry.farm])
-    .map((_, entries) => Heap.of(entries, (a, b) => a < b))
-  var waiting = Heap.of(queues, (a, b) => @turn(a) < @turn(b))
+    .map(candidate => Entry {
+      candidate,
+      inspector: @inspector_of[candidate.farm],
+      is_repeat: false,
+    })
+    .group_by(entry => entry.inspector)
+    .map((_, entries) => Heap.of(entries, (a, b) => @comes_first(a, b)))
+  var waiting = Heap.of(queues, (a, b) => @comes_first(front(a), front(b)))
   loop {
-    var queue = waiting.pop((a, b) => @turn(a) < @turn(b)) else break
-    next = queue.pop((a, b) => a < b) else panic("an empty queue isn't kept")
-    member = @member_of[next.farm]
+    var queue = waiting.pop((a, b) => @comes_first(front(a), front(b))) else break
+    next = queue.pop((a, b) => @comes_first(a, b)) else panic("an empty queue isn't kept")
+    member = @member_of[next.candidate.farm]
     if @is_sampled[member] and not next.is_repeat {
       // Being a repeat only makes a farm's turn later, so it's enough to notice that at the front.
-      queue.push(Entry { ..next, is_repeat: true }, (a, b) => a < b)
-    } else if pick(next.farm) {
-      @checks[@inspector_of[next.farm]] += 1
+      queue.push(Entry { ..next, is_repeat: true }, (a, b) => @comes_first(a, b))
+    } else if pick(next.candidate.farm) {
+      @checks[next.inspector] += 1
       @is_sampled[member] = true
     }
 
-    if not queue.is_empty() { waiting.push(queue, (a, b) => @turn(a) < @turn(b)) }
+    if not queue.is_empty() {
+      waiting.push(queue, (a, b) => @comes_first(front(a), front(b)))
+    }
   }
 }
 
-fn Rota.turn(self, queue: Heap<Entry>) -> ((Int, Bool), Int, Bool, Size) {
-  front = queue.peek() else panic("an empty queue isn't kept")
-  (front.rank, @checks[@inspector_of[front.farm]], front.is_repeat, front.farm)
-}
+fn front(queue: Heap<Entry>) -> Entry { queue.peek() else panic("an empty queue isn't kept") }
