@@ -223,6 +223,7 @@ fn distinct(ids: [Id], list_name: Str) -> Set<Text> {
   }
 
   var so_far = IdsSoFar {}
+  so_far.ids.reserve(ids.size)
   for i, id in ids {
     invariant ids[..i].all_distinct(done => as_read(done)) and so_far.is_of(ids[..i])
 
