@@ -11,18 +11,17 @@ import ./rulebook
 import ../scheme { Criterion, Id, Scheme }
 import ../season { Farm, Season }
 
-// It stands for all of one side's visits that found a lapse on one farm and day.
-pub data Finding {
-  by: Visitor,
-  day: DayNumber,
-  fate: Fate,
-  last_clean_audit: DayNumber?,  // The last earlier day on which the auditor found no such lapse.
-}
+// One lapse on one farm. The auditor's findings come first. `clean_audits` are the days on which
+// the auditor found the farm free of it.
+pub data History { findings: List<Finding>, clean_audits: List<DayNumber> }
+
+// It stands for all of one side's visits that found the lapse on that day.
+pub data Finding { by: Visitor, day: DayNumber, fate: Fate }
 
 // The day is that of the first visit that closed the finding.
 pub type Fate = open | closed(DayNumber) | forgiven(DayNumber)
 
-// The finding is in the records, and has the fate and the last clean audit that they give it.
+// The finding is in the records, and has the fate that they give it.
 pub spec fn is_true_of(
   finding: Finding,
   scheme: Scheme,
@@ -33,7 +32,6 @@ pub spec fn is_true_of(
   opaque
   rulebook.is_finding(season, farm, criterion.id, finding.by, finding.day)
     and has_true_fate(finding, scheme, season, farm, criterion)
-    and has_true_last_clean_audit(finding, scheme, season, farm, criterion.id)
 }
 
 // The list has every finding of this lapse on the farm, and no other.
@@ -49,19 +47,23 @@ pub spec fn are_true_of(
     and has_all_by(findings, season, farm, criterion.id, :inspector)
 }
 
-// Returns the findings of this lapse on the farm, with the auditor's first.
-pub fn trace_all(farm: FarmDossier, criterion: Criterion, unreliable: Set<Text>) -> List<Finding> {
+// It's none if nobody found the lapse there.
+pub fn trace(farm: FarmDossier, criterion: Criterion, unreliable: Set<Text>) -> History? {
   claim every scheme: Scheme {
     every season: Season {
       if dossiers.is_filed(farm, season) and lapses.are_the_unreliable(unreliable, scheme, season) {
-        are_true_of(result, scheme, season, farm.farm, criterion)
+        match result {
+          some(history) => are_true_of(history.findings, scheme, season, farm.farm, criterion)
+            and are_closers(history.clean_audits, scheme, season, farm.farm, criterion.id, :auditor)
+          none => are_true_of([], scheme, season, farm.farm, criterion)
+        }
       }
     }
   }
 
   by_auditor = audit_findings(farm, criterion.id)
   by_inspector = inspection_findings(farm, criterion.id)
-  if by_auditor.is_empty() and by_inspector.is_empty() { return [] }
+  if by_auditor.is_empty() and by_inspector.is_empty() { return none }
 
   // Only the auditor closes or forgives the auditor's findings.
   audits = clean_audits(farm, by_auditor)
@@ -75,8 +77,9 @@ pub fn trace_all(farm: FarmDossier, criterion: Criterion, unreliable: Set<Text>)
     }
   }
 
-  judge_side(criterion, :auditor, by_auditor, audits, audits)
-    + judge_side(criterion, :inspector, by_inspector, visits, audits)
+  findings = judge_side(criterion, :auditor, by_auditor, audits)
+    + judge_side(criterion, :inspector, by_inspector, visits)
+  History { findings, clean_audits: audits }
 }
 
 fn audit_findings(farm: FarmDossier, lapse: Id) -> List<DayNumber> {
@@ -135,14 +138,12 @@ fn judge_side(
   by: Visitor,
   found: [DayNumber],
   closers: [DayNumber],
-  audits: [DayNumber],
 ) -> List<Finding> {
   claim every scheme: Scheme {
     every season: Season {
       every farm: Farm {
         if are_findings(found, season, farm, criterion.id, by)
-            and are_closers(closers, scheme, season, farm, criterion.id, by)
-            and are_closers(audits, scheme, season, farm, criterion.id, :auditor) {
+            and are_closers(closers, scheme, season, farm, criterion.id, by) {
           result.all(finding => is_true_of(finding, scheme, season, farm, criterion))
             and has_all_by(result, season, farm, criterion.id, by)
         }
@@ -152,23 +153,16 @@ fn judge_side(
 
   days = Set.of(found).keys()
   prove every day: DayNumber { days.has(day) == found.has(day) }
-  days.map(day => judge(criterion, by, day, closers, audits))
+  days.map(day => judge(criterion, by, day, closers))
 }
 
-fn judge(
-  criterion: Criterion,
-  by: Visitor,
-  day: DayNumber,
-  closers: [DayNumber],
-  audits: [DayNumber],
-) -> Finding {
+fn judge(criterion: Criterion, by: Visitor, day: DayNumber, closers: [DayNumber]) -> Finding {
   claim result.by == by and result.day == day
   claim every scheme: Scheme {
     every season: Season {
       every farm: Farm {
         if rulebook.is_finding(season, farm, criterion.id, by, day)
-            and are_closers(closers, scheme, season, farm, criterion.id, by)
-            and are_closers(audits, scheme, season, farm, criterion.id, :auditor) {
+            and are_closers(closers, scheme, season, farm, criterion.id, by) {
           is_true_of(result, scheme, season, farm, criterion)
         }
       }
@@ -181,5 +175,5 @@ fn judge(
     else => :open
   }
 
-  Finding { by, day, fate, last_clean_audit: audits.filter(earlier => earlier < day).max() }
+  Finding { by, day, fate }
 }

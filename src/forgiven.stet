@@ -223,8 +223,8 @@ fn find_for_lapse(
   }
 
   if criterion.grace_days == 0 { return [] }
-  fates.trace_all(farm, criterion, unreliable)
-    .filter_map(finding => entry_for(member, farm.farm, criterion, finding))
+  history = fates.trace(farm, criterion, unreliable) else return []
+  history.findings.filter_map(finding => entry_for(member, farm.farm, criterion, finding))
 }
 
 // It's none unless the finding was forgiven.

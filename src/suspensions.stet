@@ -156,32 +156,38 @@ fn find_for_farm(
   }
 
   if criterion.consequence is :warns { return [] }
-  findings = fates.trace_all(farm, criterion, unreliable)
+  history = fates.trace(farm, criterion, unreliable) else return []
   prove every scheme: Scheme {
     every season: Season {
       every day: DayNumber {
         if can_date(reach, scheme, season, unreliable) and dossiers.is_filed(farm, season) {
-          rulebook.is_in_span(scheme, season, farm.farm, criterion, day) == findings.any(
+          rulebook.is_in_span(scheme, season, farm.farm, criterion, day) == history.findings.any(
             finding => reaches(scheme, season, farm.farm, criterion, finding.by, finding.day, day)
           )
         }
       }
     }
   } by {
-    findings_reach(findings, scheme, season, farm.farm, criterion, day)
+    findings_reach(history.findings, scheme, season, farm.farm, criterion, day)
   }
 
-  findings.filter_map(finding => span_of(reach, criterion, finding))
+  history.findings.filter_map(finding => span_of(reach, criterion, finding, history.clean_audits))
 }
 
 // A forgiven finding has no span.
-fn span_of(reach: Reach, criterion: Criterion, finding: Finding) -> Span? {
+fn span_of(
+  reach: Reach,
+  criterion: Criterion,
+  finding: Finding,
+  clean_audits: [DayNumber],
+) -> Span? {
   claim every scheme: Scheme {
     every season: Season {
       every farm: Farm {
         every day: DayNumber {
           if reach.is_of(scheme, season)
-              and fates.is_true_of(finding, scheme, season, farm, criterion) {
+              and fates.is_true_of(finding, scheme, season, farm, criterion)
+              and fates.are_closers(clean_audits, scheme, season, farm, criterion.id, :auditor) {
             (result is some(span) and span.from <= day <= span.to)
               == (rulebook.is_in_season(season, day)
                 and reaches(scheme, season, farm, criterion, finding.by, finding.day, day))
@@ -189,6 +195,8 @@ fn span_of(reach: Reach, criterion: Criterion, finding: Finding) -> Span? {
         }
       }
     }
+  } by {
+    reaches_by_days(scheme, season, farm, criterion, finding.by, finding.day, day)
   }
 
   to = match finding.fate {
@@ -197,7 +205,8 @@ fn span_of(reach: Reach, criterion: Criterion, finding: Finding) -> Span? {
     :open => reach.last_day
   }
 
-  earliest = if finding.last_clean_audit is some(day) { day + 1 } else { reach.first_day }
+  last_clean = clean_audits.filter(day => day < finding.day).max()
+  earliest = if last_clean is some(day) { day + 1 } else { reach.first_day }
   from = finding.day - min(reach.look_back_days, finding.day - earliest)
   Span { from, to, lapses: [criterion.id] }
 }

@@ -196,18 +196,7 @@ proof fn span_unless_forgiven(
     rulebook.is_in_span(scheme, season, farm, criterion, found)
   }
 
-  prove every audit in season.audits {
-    if rulebook.is_clean_audit(season.audits, farm, criterion.id, audit) {
-      rulebook.closes(scheme, season, farm, criterion.id, by, audit.date.day_number())
-    }
-  }
-
-  prove every visit in season.inspections {
-    if by is :inspector
-        and rulebook.is_clean_inspection(scheme, season, farm, criterion.id, visit) {
-      rulebook.closes(scheme, season, farm, criterion.id, by, visit.date.day_number())
-    }
-  }
+  suspensions.clean_visits_close(scheme, season, farm, criterion.id, by)
 }
 
 proof fn verified_farms_were_seen(

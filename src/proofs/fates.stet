@@ -13,7 +13,7 @@ spec fn are_findings(
   }
 }
 
-spec fn are_closers(
+pub spec fn are_closers(
   days: [DayNumber],
   scheme: Scheme,
   season: Season,
@@ -57,23 +57,6 @@ spec fn has_true_fate(
         and rulebook.is_first_closed_on(scheme, season, farm, criterion.id, by, found, closed)
       :open => is_fatal or not any day: DayNumber {
         day > found and rulebook.closes(scheme, season, farm, criterion.id, by, day)
-      }
-    }
-}
-
-spec fn has_true_last_clean_audit(
-  finding: Finding,
-  scheme: Scheme,
-  season: Season,
-  farm: Farm,
-  lapse: Text,
-) -> Bool {
-  (if finding.last_clean_audit is some(last) {
-    last < finding.day and rulebook.closes(scheme, season, farm, lapse, :auditor, last)
-  })
-    and every day: DayNumber {
-      if day < finding.day and rulebook.closes(scheme, season, farm, lapse, :auditor, day) {
-        finding.last_clean_audit is some(last) and day <= last
       }
     }
 }

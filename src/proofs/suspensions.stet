@@ -32,6 +32,56 @@ spec fn reaches(
       or rulebook.inspections_leave_in_span(scheme, season, farm, criterion, found, day))
 }
 
+// The rulebook's spans speak of clean visits, and a finding's fate of the days that close it.
+pub proof fn clean_visits_close(
+  scheme: Scheme,
+  season: Season,
+  farm: Farm,
+  lapse: Id,
+  by: Visitor,
+) {
+  claim every audit in season.audits {
+    if rulebook.is_clean_audit(season.audits, farm, lapse, audit) {
+      rulebook.closes(scheme, season, farm, lapse, :auditor, audit.date.day_number())
+        and rulebook.closes(scheme, season, farm, lapse, by, audit.date.day_number())
+    }
+  }
+
+  claim every visit in season.inspections {
+    if by is :inspector and rulebook.is_clean_inspection(scheme, season, farm, lapse, visit) {
+      rulebook.closes(scheme, season, farm, lapse, by, visit.date.day_number())
+    }
+  }
+}
+
+proof fn reaches_by_days(
+  scheme: Scheme,
+  season: Season,
+  farm: Farm,
+  criterion: Criterion,
+  by: Visitor,
+  found: Int,
+  day: Int,
+) {
+  spec is_before_a_clean_audit = any clean: DayNumber {
+    day <= clean < found and rulebook.closes(scheme, season, farm, criterion.id, :auditor, clean)
+  }
+
+  spec is_freed = any clean: DayNumber {
+    rulebook.closes(scheme, season, farm, criterion.id, by, clean)
+      and (rulebook.forgives(criterion, found, clean)
+        or rulebook.is_served(criterion, found, clean, day))
+  }
+
+  claim reaches(scheme, season, farm, criterion, by, found, day)
+    == (scheme.dated_leaf is some(rules)
+      and day >= found - rules.look_back_days
+      and not is_before_a_clean_audit
+      and not is_freed)
+
+  clean_visits_close(scheme, season, farm, criterion.id, by)
+}
+
 proof fn findings_reach(
   findings: [Finding],
   scheme: Scheme,
