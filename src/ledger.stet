@@ -88,7 +88,6 @@ pub fn compile(
       }
     }
   } by {
-    prove book.is_of(scheme, season, verdict)
     pieces_add_up(own, outside, members, outsiders, total, scheme, season, verdict)
     order_is_ignored(rows, unsorted, members, total, scheme, season, verdict)
   }

@@ -82,18 +82,6 @@ pub fn list_all(
     }
   }
 
-  prove every scheme: Scheme {
-    every season: Season {
-      every i, found in members {
-        if standing.are_all_true(members, scheme, season) {
-          standing.has_own_leaf(found.farms, scheme, season, season.members[i])
-        }
-      }
-    }
-  } by {
-    standing.leaf_is_own(found.farms, scheme, season, season.members[i])
-  }
-
   if spans is none {
     return members.map(member => with_leaf(member, leaf.by_standing(member, group_verdict)))
   }

@@ -151,21 +151,11 @@ fn decide(farms: [FarmFindings]) -> Standing {
   }
 }
 
-// The farms' weights add up to what the records give for the member's.
-pub spec fn has_own_leaf(
-  farms: [FarmFindings],
-  scheme: Scheme,
-  season: Season,
-  member: Member,
-) -> Bool {
-  farms.sum(found => found.delivered.units)
-      == member.farms.sum(farm => rulebook.delivered(season.deliveries, farm.id))
-    and farms.sum(found => found.plausible.units)
-      == member.farms.sum(farm => rulebook.plausible(scheme, season, farm))
-}
-
 pub proof fn leaf_is_own(farms: [FarmFindings], scheme: Scheme, season: Season, member: Member) {
   require are_true_of(farms, scheme, season, member)
 
-  claim has_own_leaf(farms, scheme, season, member)
+  claim farms.sum(found => found.delivered.units)
+    == member.farms.sum(farm => rulebook.delivered(season.deliveries, farm.id))
+  claim farms.sum(found => found.plausible.units)
+    == member.farms.sum(farm => rulebook.plausible(scheme, season, farm))
 }
