@@ -48,7 +48,7 @@ pub spec fn are_true_of(
 }
 
 // It's none if nobody found the lapse there.
-pub fn trace(farm: FarmDossier, criterion: Criterion, unreliable: Set<Text>) -> History? {
+pub fn history_of(farm: FarmDossier, criterion: Criterion, unreliable: Set<Text>) -> History? {
   claim every scheme: Scheme {
     every season: Season {
       if dossiers.is_filed(farm, season) and lapses.are_the_unreliable(unreliable, scheme, season) {

@@ -223,7 +223,7 @@ fn find_for_lapse(
   }
 
   if criterion.grace_days == 0 { return [] }
-  history = fates.trace(farm, criterion, unreliable) else return []
+  history = fates.history_of(farm, criterion, unreliable) else return []
   history.findings.filter_map(finding => entry_for(member, farm.farm, criterion, finding))
 }
 

@@ -48,9 +48,10 @@ pub spec fn are_true_of(open: [Lapse], scheme: Scheme, season: Season, farm: Far
 // A lapse is closed by a later visit that doesn't find it. That has to be the auditor's if the
 // auditor found it, and is never an unreliable inspector's. One that fails the group stays open.
 //
-// fates.stet finds the first visit that closes each finding, but here the farm's last visit is
-// enough, whatever it found. If it found the lapse again, that's a finding of its own. If it's a
-// pass that the auditor contradicted that day, the lapse is open anyway, as the auditor's.
+// fates.stet finds the first clean visit after each finding. Here it's enough to know the last
+// visit by anyone who could close it, whatever that found. If it found the lapse again, that's a
+// finding of its own. If it's a pass that the auditor contradicted that day, the lapse is open
+// anyway, as the auditor's.
 //
 // Each criterion is listed once, in the scheme's order, and as the auditor's if both found it.
 pub fn still_open(scheme: Scheme, farm: FarmDossier, unreliable: Set<Text>) -> List<Lapse> {

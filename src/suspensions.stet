@@ -156,7 +156,7 @@ fn find_for_farm(
   }
 
   if criterion.consequence is :warns { return [] }
-  history = fates.trace(farm, criterion, unreliable) else return []
+  history = fates.history_of(farm, criterion, unreliable) else return []
   prove every scheme: Scheme {
     every season: Season {
       every day: DayNumber {
