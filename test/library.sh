@@ -50,3 +50,8 @@ keeps: 25060.80 kg certified
 loses: 0.00 kg certified
 refused: audits[6].farm: "F0" isn't listed
 END
+
+# README.md's own program prints what it says.
+awk '/^```/ { is_shown = ($0 == "```stet"); next } is_shown' "$library/README.md" > src/main.stet
+stet run > printed
+grep -qF "then prints \`$(cat printed)\`." "$library/README.md"

@@ -9,6 +9,9 @@ cd "$work"
 "$PROGRAM" "$example/scheme.json" "$example/season.json" > out
 diff "$example/report.txt" out
 
+# README.md shows the same report.
+awk '/^```/ { is_shown = ($0 == "```text"); next } is_shown' "$example/../README.md" | diff - out
+
 # The files in the wrong order are refused, and no report is printed.
 code=0
 "$PROGRAM" "$example/season.json" "$example/scheme.json" > out 2> err || code=$?
