@@ -1,5 +1,5 @@
-// The rules of NOTES.md, stated of a season's records as they're supplied. `assess` is proved to
-// follow them. None of this runs, and it must call none of the code that it judges.
+// The rules of README.md and NOTES.md, stated of a season's records as they're supplied. `assess`
+// is proved to follow them. None of this runs, and it must call none of the code that it judges.
 import time { Date, DayNumber, epoch_day }
 import ./harvest { Yield }
 import ./lapses { Visitor }
