@@ -28,4 +28,15 @@ pub proof fn is_listed_if_forgiven(
 
   claim has_finding(listed, farm.id, criterion.id, by, found)
     == rulebook.is_forgiven(scheme, season, farm, criterion, by, found)
+
+  // An entry names its farm and its lapse by ids, which no other farm or criterion has.
+  prove every owner in season.members {
+    every other in owner.farms {
+      if other.id == farm.id { other == farm }
+    }
+  }
+
+  prove every other in scheme.criteria {
+    if other.id == criterion.id { other == criterion }
+  }
 }
